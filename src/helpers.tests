@@ -1,0 +1,65 @@
+// Hand-drawn networks for the tests.
+import ./grid { Direction, Spot }
+import ./network { Network }
+
+pub fn at(x: Int, y: Int) -> Spot { Spot { x, y } }
+
+table fall(mark: u8) -> Direction? {
+  '^'  => :north
+  '>'  => :east
+  'v'  => :south
+  '<'  => :west
+  else => none
+}
+
+// Builds a network from a drawing, in which S is the sewer and each arrow points downhill.
+pub fn draw_network(drawing: Str) -> Network {
+  lines = drawing.lines()
+  sewer = grid.all_spots().first_where(spot => mark_at(lines, spot) == 'S') else panic("no sewer")
+  var pipes = Network.new(sewer), open: List<Spot> = [sewer]
+  while open.pop() is some(low) {
+    for direction in Direction.all {
+      if low.step(direction) is some(high) and fall(mark_at(lines, high)) == direction.opposite() {
+        pipes.lay(high, low)
+        open.push(high)
+      }
+    }
+  }
+
+  pipes
+}
+
+fn mark_at(lines: [Str], spot: Spot) -> u8 {
+  line = lines.get(spot.y) else return ' '
+  line.get(spot.x) else ' '
+}
+
+// Three drains from the house meet at (4, 4) and (4, 6). A disused spur starts at (7, 6).
+pub fn sample_network() -> Network {
+  draw_network("""
+    .........
+    v...v...v
+    v...v...v
+    v...v...v
+    >>>>v...v
+    ....v...v
+    ....v<<<<
+    ....v..^.
+    ....v..^.
+    ....S....
+    """)
+}
+
+// Grows any tree from the middle of the yard, with pipes that may lie side by side.
+pub fn grow_network(growth: [(u8, Direction, network.Obstacle)]) -> Network {
+  var pipes = Network.new(at(12, 8))
+  for (age, direction, obstacle) in growth {
+    low = pipes.pipes.keys().reversed()[age % pipes.pipes.size]
+    if low.step(direction) is some(high) and not pipes.pipes.has(high) {
+      pipes.lay(high, low)
+      pipes.obstruct(high, obstacle)
+    }
+  }
+
+  pipes
+}
