@@ -1,0 +1,181 @@
+// The camera, and the cable that tethers it to the cover that it went down.
+import ./grid { Direction, Spot }
+import ./network { Network }
+
+pub const reel_metres = 18
+
+// Each metre of cable adds 1 to the drag. Past `max_drag` the cable buckles.
+pub const drag_per_bend = 2
+pub const max_drag = 22
+
+// Why the cable won't go any further.
+pub type Refusal = snagged | no_opening | blocked | out_of_cable | too_much_drag
+
+// A route lists the squares from the entry onward. It follows the pipes a metre at a time, never
+// doubles back, and goes no further than a blockage.
+pub spec fn is_route(pipes: Network, route: [Spot]) -> Bool {
+  route.size >= 1
+    and (every i in 1..route.size { pipes.joins(route[i - 1], route[i]) })
+    and (every i in 1..route.size { not pipes.is_blocked(route[i - 1]) })
+    and (every i in 2..route.size { route[i] != route[i - 2] })
+}
+
+pub spec fn length_of(route: [Spot]) -> Int {
+  if route.size < 2 { return 0 }
+  last = route.size - 1
+  length_of(route[..last]) + route[last - 1].distance(route[last])
+}
+
+pub spec fn bends_in(route: [Spot]) -> Int {
+  claim 0 <= result <= route.size
+
+  if route.size < 3 { return 0 }
+  last = route.size - 1
+  turns = route[last].x != route[last - 2].x and route[last].y != route[last - 2].y
+  bends_in(route[..last]) + if turns { 1 } else { 0 }
+}
+
+pub spec fn is_within_reach(pipes: Network, route: [Spot]) -> Bool {
+  is_route(pipes, route)
+    and length_of(route) <= reel_metres
+    and length_of(route) + drag_per_bend * bends_in(route) <= max_drag
+}
+
+pub type Camera {
+  pub readonly pipes: Network,
+  pub readonly route: List<Spot>,
+  pub readonly counter: Size = 0,  // metres of cable paid out
+  pub readonly bends: Size = 0,
+  pub readonly snag: Size = 0,  // twists until the camera is free
+  aim: Direction,               // the way that the camera faces while it's at the entry
+} where route.size >= 1
+  claim is_within_reach(@pipes, @route)
+  // The counter always equals the length of the route back to the entry.
+  claim @counter == length_of(@route)
+  claim @bends == bends_in(@route)
+
+pub fn Camera.new(take pipes: Network, entry: Spot) -> Camera {
+  claim result.route == [entry] and result.snag == 0 and identical(result.pipes, pipes)
+
+  aim = pipes.openings(entry).first() else panic("an entry always opens onto a pipe")
+  Camera { pipes, route: [entry], aim }
+}
+
+pub fn Camera.entry(self) -> Spot { @route[0] }
+
+pub fn Camera.tip(self) -> Spot { @route[@route.size - 1] }
+
+pub fn Camera.is_at_entry(self) -> Bool { @route.size == 1 }
+
+pub fn Camera.drag(self) -> Int { @counter + drag_per_bend * @bends }
+
+pub fn Camera.facing(self) -> Direction {
+  if @is_at_entry() { return @aim }
+  @route[@route.size - 2].direction_to(@tip()) else panic("a route's squares are neighbours")
+}
+
+// At the entry, turns the camera to the next opening on its left or its right.
+pub fn Camera.swivel(edit self, turn: grid.Turn) {
+  require @is_at_entry()
+
+  for _ in Direction.all {
+    @aim = @aim.turned(turn)
+    if @pipes.follow(@entry(), @aim) is not none { return }
+  }
+}
+
+// Returns 1 if going on to `next` would put another bend in the cable.
+fn bends_added(route: [Spot], next: Spot) -> Size {
+  before = route.get(route.size - 2) else return 0
+  if before.x != next.x and before.y != next.y { 1 } else { 0 }
+}
+
+fn Camera.refusal(self, next: Spot) -> Refusal? {
+  if @snag > 0 { return :snagged }
+  if @pipes.is_blocked(@tip()) { return :blocked }
+  if not @pipes.joins(@tip(), next) or @route.get(@route.size - 2) == next { return :no_opening }
+  if @counter >= reel_metres { return :out_of_cable }
+  if @drag() + 1 + drag_per_bend * bends_added(@route, next) > max_drag { return :too_much_drag }
+  none
+}
+
+// Pays out a metre of cable, to move the camera to `next`. Roots there snag it.
+pub fn Camera.push(edit self, next: Spot) {
+  // A free camera goes wherever the cable can reach.
+  claim succeeds == (old @snag == 0 and is_within_reach(old @pipes, old @route + [next]))
+  claim if succeeds {
+    @route == old @route + [next] and @counter == old @counter + 1
+  }
+
+  claim if fails { identical(self, old self) }
+  claim identical(@pipes, old @pipes)
+
+  prove (@route + [next])[..@route.size] == @route
+  if @refusal(next) is some(reason) { fail reason }
+  @bends += bends_added(@route, next)
+  @counter += 1
+  @route.push(next)
+  if @pipes.pipes[next].obstacle is :roots(grip) { @snag = grip }
+}
+
+// Takes in a metre of cable. Roots only snag the camera on its way in.
+pub fn Camera.pull(edit self) {
+  require not @is_at_entry()
+  claim fails == (old @snag > 0)
+  claim if succeeds {
+    old @route == @route + [old @tip()] and @counter == old @counter - 1
+  }
+
+  claim if fails { identical(self, old self) }
+  claim identical(@pipes, old @pipes)
+
+  if @snag > 0 { fail Refusal.snagged }
+  left = @tip()
+  @route.truncate(@route.size - 1)
+  @bends -= bends_added(@route, left)
+  @counter -= 1
+}
+
+pub fn Camera.twist(edit self) {
+  require @snag > 0
+  claim identical(self, Camera { ..old self, snag: old @snag - 1 })
+
+  @snag -= 1
+}
+
+// A route visits no square twice, so the counter never includes a loop or a detour.
+pub proof fn never_revisits(pipes: Network, route: [Spot], i: Int, j: Int) {
+  require is_route(pipes, route), 0 <= i < j < route.size
+  claim route[i] != route[j]
+  decreases j - i
+
+  if pipes.below(route[i + 1]) == route[i] {
+    keeps_climbing(pipes, route, i, j)
+  } else if pipes.below(route[j - 1]) == route[j] {
+    was_descending(pipes, route, i, j)
+  } else if j - i > 2 {
+    // If both ends were one square, they'd drain into one square too.
+    never_revisits(pipes, route, i + 1, j - 1)
+  }
+}
+
+spec fn is_higher(pipes: Network, a: Spot, b: Spot) -> Bool {
+  pipes.pipes.has(a) and pipes.pipes.has(b) and pipes.pipes[a].height > pipes.pipes[b].height
+}
+
+// After a step uphill, the only way down is back.
+proof fn keeps_climbing(pipes: Network, route: [Spot], i: Int, j: Int) {
+  require is_route(pipes, route), 0 <= i < j < route.size, pipes.below(route[i + 1]) == route[i]
+  claim pipes.below(route[j]) == route[j - 1] and is_higher(pipes, route[j], route[i])
+  decreases j - i
+
+  if j > i + 1 { keeps_climbing(pipes, route, i, j - 1) }
+}
+
+proof fn was_descending(pipes: Network, route: [Spot], i: Int, j: Int) {
+  require is_route(pipes, route), 0 <= i < j < route.size, pipes.below(route[j - 1]) == route[j]
+  claim pipes.below(route[i]) == route[i + 1] and is_higher(pipes, route[i], route[j])
+  decreases j - i
+
+  if j > i + 1 { was_descending(pipes, route, i + 1, j) }
+}
