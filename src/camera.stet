@@ -143,6 +143,18 @@ pub fn Camera.twist(edit self) {
   @snag -= 1
 }
 
+// If the end of a route is within reach, so is every square before it.
+pub proof fn reaches_along_the_way(pipes: Network, route: [Spot], size: Int) {
+  require 1 <= size <= route.size
+  claim if is_within_reach(pipes, route) { is_within_reach(pipes, route[..size]) }
+  decreases route.size
+
+  if size < route.size {
+    reaches_along_the_way(pipes, route[..route.size - 1], size)
+    prove route[..route.size - 1][..size] == route[..size]
+  }
+}
+
 // A route visits no square twice, so the counter never includes a loop or a detour.
 pub proof fn never_revisits(pipes: Network, route: [Spot], i: Int, j: Int) {
   require is_route(pipes, route), 0 <= i < j < route.size

@@ -1,5 +1,6 @@
 // Hand-drawn networks for the tests.
 import ./grid { Direction, Spot }
+import ./job { Yard }
 import ./network { Network }
 
 pub fn at(x: Int, y: Int) -> Spot { Spot { x, y } }
@@ -62,4 +63,21 @@ pub fn grow_network(growth: [(u8, Direction, network.Obstacle)]) -> Network {
   }
 
   pipes
+}
+
+// The kitchen's drain is blocked at (2, 4), there are roots on the way to it, and the spur ends in
+// an old blockage.
+pub fn sample_yard() -> Yard {
+  var pipes = sample_network()
+  pipes.obstruct(at(2, 4), :blockage)
+  pipes.obstruct(at(4, 5), :roots(2))
+  pipes.obstruct(at(7, 8), :blockage)
+  Yard {
+    pipes,
+    inlets: [at(0, 1), at(4, 1), at(8, 1)],
+    covers: [at(4, 6), at(8, 4), at(0, 2)],
+    fault: at(2, 4),
+    way_in: [at(4, 6), at(4, 5), at(4, 4), at(3, 4), at(2, 4)],
+    puddle: at(15, 10),
+  }
 }

@@ -1,0 +1,66 @@
+// A job is a yard that has passed the checks that make it solvable.
+import ./camera { Camera, is_within_reach }
+import ./grid { Spot }
+import ./network { Network }
+import ./water
+
+pub type Room = kitchen | bathroom | laundry
+
+pub const cover_count = 3
+pub type Cover = Int where 0 <= it < cover_count
+
+pub data Yard {
+  pipes: Network,
+  inlets: [Spot; 3],            // where each Room's waste pipe comes down from upstairs
+  covers: [Spot; cover_count],  // the camera's entries
+  fault: Spot,
+  way_in: List<Spot>,  // the camera's route from a cover to the fault
+  shrubs: List<Spot> = [],
+  puddle: Spot,  // the lawn's low spot, which says nothing about where the fault is
+}
+
+pub fn Yard.inlet(self, room: Room) -> Spot { @inlets[Int(room)] }
+
+pub fn Yard.floods(self, room: Room) -> Bool { water.held_at(@pipes, @inlet(room)) is not none }
+
+pub type Job { pub readonly yard: Yard }
+  // The fault is within cable reach of an entry.
+  claim is_within_reach(@yard.pipes, @yard.way_in)
+  claim @yard.covers.has(@yard.way_in[0]) and @yard.way_in[@yard.way_in.size - 1] == @yard.fault
+  // It's under the lawn, it holds back a tap's water, and no other blockage does.
+  claim @yard.fault.is_lawn()
+  claim any inlet in @yard.inlets { water.first_blockage(@yard.pipes, inlet) == @yard.fault }
+  claim every inlet in @yard.inlets {
+    if water.first_blockage(@yard.pipes, inlet) is some(dam) { dam == @yard.fault }
+  }
+
+// Returns none if the yard would be unfair.
+pub fn Job.of(take yard: Yard) -> Job? {
+  probe = try drive(yard.pipes, yard.way_in)
+  if not yard.covers.has(probe.entry()) or probe.tip() != yard.fault { return none }
+  if not yard.fault.is_lawn() or not has_one_fault(yard) { return none }
+  Job { yard }
+}
+
+fn has_one_fault(yard: Yard) -> Bool {
+  yard.inlets.any(inlet => water.held_at(yard.pipes, inlet) == yard.fault)
+    and yard.inlets.all(inlet => (water.held_at(yard.pipes, inlet) else yard.fault) == yard.fault)
+}
+
+// Takes the real camera along a route, as a player would. Returns none if it can't get to the end.
+pub fn drive(pipes: Network, route: [Spot]) -> Camera? {
+  claim (result is not none) == is_within_reach(pipes, route)
+  claim if result is some(arrived) { arrived.route == route }
+
+  var probe = Camera.new(pipes, try route.first())
+  for i in 1..route.size {
+    invariant probe.route == route[..i] and identical(probe.pipes, pipes) and probe.snag == 0
+
+    prove route[..i] + [route[i]] == route[..i + 1]
+    proof camera.reaches_along_the_way(pipes, route, i + 1)
+    probe.push(route[i]) catch _ { return none }
+    while probe.snag > 0 { probe.twist() }
+  }
+
+  probe
+}
