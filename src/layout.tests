@@ -1,0 +1,22 @@
+test "every job's fault takes some finding, and can be found" (number: u32) {
+  set_time_limit(120s)
+  yard = job_for(number).yard
+  probe = job.drive(yard.pipes, yard.way_in) else panic("the fault is out of reach")
+  expect probe.tip() == yard.fault and probe.counter >= 7 and probe.bends >= 2
+  expect job.Room.all.count(room => yard.floods(room)) is 1 | 2
+}
+
+test "the taps start in the house, the covers are on pipes, and roots have a shrub" {
+  yard = job_for(u32(each(0..40))).yard
+  expect yard.inlets.all(inlet => inlet.y == 1) and Set.of(yard.inlets).size == 3
+  expect yard.covers.all(cover => cover.is_lawn() and yard.pipes.pipes.has(cover))
+  expect yard.pipes.pipes.count((_, pipe) => pipe.obstacle is :blockage) == 3
+  for spot, pipe in yard.pipes.pipes {
+    if pipe.obstacle is :roots(_) { expect yard.shrubs.any(shrub => shrub.distance(spot) == 1) }
+  }
+}
+
+test "a job's number decides its yard" {
+  expect job_for(7).yard.pipes.pipes == job_for(7).yard.pipes.pipes
+  expect job_for(7).yard.pipes.pipes != job_for(8).yard.pipes.pipes
+}
