@@ -1,6 +1,6 @@
 // Hand-drawn networks for the tests.
 import ./grid { Direction, Spot }
-import ./job { Yard }
+import ./job { Job, Yard }
 import ./network { Network }
 
 pub fn at(x: Int, y: Int) -> Spot { Spot { x, y } }
@@ -80,4 +80,8 @@ pub fn sample_yard() -> Yard {
     way_in: [at(4, 6), at(4, 5), at(4, 4), at(3, 4), at(2, 4)],
     puddle: at(15, 10),
   }
+}
+
+pub fn sample_job() -> Job {
+  Job.of(sample_yard()) else panic("the sample yard is unfair")
 }

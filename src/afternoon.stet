@@ -1,0 +1,148 @@
+// One afternoon on one job: what the plumber can do, how long it takes and how the day ends.
+import ./camera { Camera }
+import ./grid { Spot, Turn }
+import ./job { Cover, Job, Room }
+import ./water { Water }
+
+pub const daylight = 4h
+pub const cover_time = 10m
+pub const tap_time = 5m
+pub const dig_time = 45m
+const push_time = 45s
+const push_time_per_bend = 15s
+const pull_time = 30s
+const twist_time = 2m
+
+// The soil is sodden within this many metres of the fault.
+pub const sodden_metres = 2
+
+pub type Action = steer(Turn) | pull | twist | move_to(Cover) | turn_tap(Room) | dig(Spot)
+
+// What came of an action.
+pub type Report =
+  | pushed(Turn)
+  | swivelled
+  | pulled
+  | twisted
+  | moved
+  | tap_turned
+  | dug(Spot)
+  | stuck(camera.Refusal)
+  | refused(Refusal)
+
+pub type Refusal = day_over | too_dark | wound_in | not_snagged | same_cover | not_lawn | same_hole
+
+pub type Stage = working | fixed | beaten
+
+pub type Afternoon {
+  pub readonly job: Job,
+  pub readonly probe: Camera,
+  pub readonly cover: Cover = 0,
+  pub readonly tap: Room? = none,
+  pub readonly holes: List<Spot> = [],
+  pub readonly elapsed: Duration = 0s,
+  pub readonly stage: Stage = :working,
+}
+  // The camera is in this job's pipes, and its cable comes up through the chosen cover.
+  claim identical(@probe.pipes, @job.yard.pipes) and @probe.entry() == @job.yard.covers[@cover]
+  // Digging on the fault wins, and nothing else does.
+  claim (@stage is :fixed) == @holes.has(@job.yard.fault)
+  // Nobody loses in daylight, or without having dug.
+  claim if @stage is :beaten { @elapsed >= daylight and not @holes.is_empty() }
+
+pub fn Afternoon.new(take chosen: Job) -> Afternoon {
+  Afternoon { probe: Camera.new(chosen.yard.pipes, chosen.yard.covers[0]), job: chosen }
+}
+
+pub fn Afternoon.is_over(self) -> Bool { @stage is not :working }
+
+// After dark, there's nothing left to do but dig one last hole.
+pub fn Afternoon.is_dark(self) -> Bool { @elapsed >= daylight }
+
+pub fn Afternoon.water_at(self, spot: Spot) -> Water {
+  room = @tap else return :dry
+  water.water_at(@job.yard.pipes, @job.yard.inlet(room), spot)
+}
+
+pub fn Afternoon.is_flooding(self) -> Bool {
+  @stage is not :fixed and @tap is some(room) and @job.yard.floods(room)
+}
+
+pub fn Afternoon.is_sodden(self, spot: Spot) -> Bool {
+  spot.distance(@job.yard.fault) <= sodden_metres
+}
+
+pub fn Afternoon.act(edit self, action: Action) -> Report {
+  // Until the day is over, the fault can always be dug up, even after dark.
+  claim if old @stage is :working and action == :dig(old @job.yard.fault) { @stage is :fixed }
+
+  // An action that comes to nothing costs nothing.
+  claim if result is :stuck(_) | :refused(_) { identical(self, old self) }
+  claim identical(@job, old @job)
+
+  if @is_over() { return :refused(:day_over) }
+  if @is_dark() and action is not :dig(_) { return :refused(:too_dark) }
+  match action {
+    :steer(turn) => @steer(turn)
+    :pull => @pull()
+    :twist => @twist()
+    :move_to(cover) => @move_to(cover)
+    :turn_tap(room) => @turn_tap(room)
+    :dig(spot) => @dig(spot)
+  }
+}
+
+// At the entry, left and right choose an opening. In the pipe, they take a bend or a branch.
+fn Afternoon.steer(edit self, turn: Turn) -> Report {
+  if @probe.is_at_entry() and turn is not :ahead {
+    @probe.swivel(turn)
+    return :swivelled
+  }
+
+  next = @probe.tip().step(@probe.facing().turned(turn)) else return :stuck(:no_opening)
+  @probe.push(next) catch reason { return :stuck(reason) }
+  @elapsed += push_time + push_time_per_bend * @probe.bends
+  :pushed(turn)
+}
+
+fn Afternoon.pull(edit self) -> Report {
+  if @probe.is_at_entry() { return :refused(:wound_in) }
+  @probe.pull() catch reason { return :stuck(reason) }
+  @elapsed += pull_time
+  :pulled
+}
+
+fn Afternoon.twist(edit self) -> Report {
+  if @probe.snag == 0 { return :refused(:not_snagged) }
+  @probe.twist()
+  @elapsed += twist_time
+  :twisted
+}
+
+fn Afternoon.move_to(edit self, cover: Cover) -> Report {
+  if cover == @cover { return :refused(:same_cover) }
+  if @probe.snag > 0 { return :stuck(:snagged) }
+  @probe = Camera.new(@job.yard.pipes, @job.yard.covers[cover])
+  @cover = cover
+  @elapsed += cover_time
+  :moved
+}
+
+// Only one tap runs at a time.
+fn Afternoon.turn_tap(edit self, room: Room) -> Report {
+  @tap = if @tap == room { none } else { room }
+  @elapsed += tap_time
+  :tap_turned
+}
+
+fn Afternoon.dig(edit self, spot: Spot) -> Report {
+  require @stage is :working
+
+  if not spot.is_lawn() { return :refused(:not_lawn) }
+  if @holes.has(spot) { return :refused(:same_hole) }
+  @holes.push(spot)
+  @elapsed += dig_time
+  if spot == @job.yard.fault { @stage = :fixed } else if @is_dark() { @stage = :beaten }
+
+  :dug(spot)
+}

@@ -1,0 +1,93 @@
+import ./helpers { at, sample_job }
+import ./layout
+
+fn Afternoon.play(edit self, actions: [Action]) -> List<Report> {
+  actions.map(action => @act(action))
+}
+
+test "driving to the fault takes time, and longer after a bend" {
+  var day = Afternoon.new(sample_job())
+  expect day.play([:steer(:ahead), :steer(:ahead)]) == [:pushed(:ahead), :stuck(:snagged)]
+  expect day.act(:move_to(1)) == :stuck(:snagged)
+  expect day.play([:twist, :twist, :twist]) == [:twisted, :twisted, :refused(:not_snagged)]
+  expect day.play([:steer(:ahead), :steer(:right)]) == [:pushed(:ahead), :stuck(:no_opening)]
+  expect day.elapsed == 330s
+  _ = day.play([:steer(:left), :steer(:ahead)])
+  expect day.elapsed == 450s and day.probe.tip() == at(2, 4)
+  expect day.play([:steer(:ahead), :pull]) == [:stuck(:blocked), :pulled]
+}
+
+test "aiming at a cover is free, and moving to another winds the cable in" {
+  var day = Afternoon.new(sample_job())
+  expect day.play([:steer(:right), :pull]) == [:swivelled, :refused(:wound_in)]
+  expect day.elapsed == 0s and day.probe.facing() == :east
+  _ = day.act(:steer(:ahead))
+  expect day.play([:move_to(0), :move_to(1)]) == [:refused(:same_cover), :moved]
+  expect day.probe.route == [at(8, 4)] and day.probe.counter == 0 and day.elapsed == 645s
+}
+
+test "one tap runs at a time, and only a blocked one floods the garden" {
+  var day = Afternoon.new(sample_job())
+  _ = day.act(:turn_tap(:kitchen))
+  expect day.is_flooding() and day.water_at(at(0, 4)) == :standing
+  _ = day.act(:turn_tap(:laundry))
+  expect not day.is_flooding() and day.water_at(at(0, 4)) == :dry
+  expect day.water_at(at(6, 6)) == :running
+  _ = day.act(:turn_tap(:laundry))
+  expect day.water_at(at(6, 6)) == :dry and day.elapsed == 15m
+}
+
+test "a miss costs daylight, and a hit ends the day" {
+  var day = Afternoon.new(sample_job())
+  expect day.play([:dig(at(4, 1)), :dig(at(4, 15))]) == [:refused(:not_lawn), :refused(:not_lawn)]
+  expect day.play([:dig(at(7, 8)), :dig(at(7, 8))]) == [:dug(at(7, 8)), :refused(:same_hole)]
+  expect day.stage is :working and day.elapsed == 45m
+  expect day.is_sodden(at(3, 5)) and not day.is_sodden(at(4, 5))
+  expect day.play([:dig(at(2, 4)), :twist]) == [:dug(at(2, 4)), :refused(:day_over)]
+  expect day.stage is :fixed
+}
+
+test "after dark there's one last hole" {
+  var day = Afternoon.new(sample_job())
+  for _ in 0..48 { expect day.act(:turn_tap(:kitchen)) == :tap_turned }
+  expect day.act(:steer(:ahead)) == :refused(:too_dark) and not day.is_over()
+  (spot, stage) = each((at(2, 4), Stage.fixed), (at(3, 4), Stage.beaten))
+  _ = day.act(:dig(spot))
+  expect day.stage == stage
+}
+
+// Tries every branch from where the camera is, and stops at a blockage with water behind it.
+fn Afternoon.search(edit self) -> Bool {
+  while @act(:twist) is :twisted {}
+  if @probe.pipes.is_blocked(@probe.tip()) { return @water_at(@probe.tip()) is :standing }
+  if @probe.is_at_entry() {
+    for _ in @probe.pipes.openings(@probe.entry()) {
+      _ = @act(:steer(:left))
+      if @search_branch(:ahead) { return true }
+    }
+
+    return false
+  }
+
+  Turn.all.any(turn => @search_branch(turn))
+}
+
+fn Afternoon.search_branch(edit self, turn: Turn) -> Bool {
+  if @act(:steer(turn)) is not :pushed(_) { return false }
+  if @search() { return true }
+  _ = @act(:pull)
+  false
+}
+
+test "a plumber who starts at the right cover has time to try every branch" {
+  set_time_limit(120s)
+  var day = Afternoon.new(layout.job_for(u32(each(0..60))))
+  for room in Room.all {
+    if not day.is_flooding() { _ = day.act(:turn_tap(room)) }
+  }
+
+  _ = day.act(:move_to(day.job.yard.covers.find(day.job.yard.way_in[0]) else panic("no cover")))
+  expect day.search()
+  _ = day.act(:dig(day.probe.tip()))
+  expect day.stage is :fixed and not day.is_dark()
+}
