@@ -1,0 +1,122 @@
+// Draws the yard from above, with the sketch on it. A square is two columns wide: one for its mark,
+// and one for a line to the east.
+import extra/tui { Color, Frame, Style }
+import ./afternoon { Afternoon }
+import ./grid { Direction, Spot }
+import ./paint
+import ./sketch { Flag, Sketch }
+
+pub const width = grid.columns * 2
+
+// These are indexed by a bit for each Direction.
+const pencil_lines = " ╵╶└╷│┌├╴┘─┴┐┤┬┼"
+const pipe_lines = " ║═╚║║╔╠═╝═╩╗╣╦╬"
+
+const chalk: Color = :numbered(231)
+const clay: Color = :numbered(216)
+const earth: Color = :rgb(70, 45, 25)
+
+// One column of a square. It keeps the ground's background unless it has one of its own.
+data Cell { text: Text, color: Color, background: Color? = none }
+
+pub fn draw(day: Afternoon, page: Sketch) -> Frame {
+  var frame = Frame.new((width, grid.rows))
+  for spot in grid.all_spots() {
+    (ground, ground_east) = ground_at(day, spot)
+    (line, line_east) = if day.holes.has(spot) {
+      trench(day, spot)
+    } else {
+      sketched(page, spot) else (ground, ground_east)
+    }
+
+    mark = mark_at(day, page, spot) else line
+    var style = style_of(mark, ground)
+    if spot == page.pencil {
+      style = Style { color: :numbered(226), reverse: true, bold: true }
+    }
+
+    frame.put(spot.x * 2, spot.y, mark.text, style)
+    frame.put(spot.x * 2 + 1, spot.y, line_east.text, style_of(line_east, ground_east))
+  }
+
+  frame
+}
+
+fn style_of(cell: Cell, ground: Cell) -> Style {
+  Style { color: cell.color, background: cell.background else ground.background else :usual }
+}
+
+fn pair(left: Str, right: Str, color: Color, background: Color? = none) -> (Cell, Cell) {
+  (Cell { text: left, color, background }, Cell { text: right, color, background })
+}
+
+// Returns this square's two characters of a sign that runs across the yard.
+fn sign(text: Str, spot: Spot, color: Color, background: Color) -> (Cell, Cell) {
+  line = text.pad_start((width + text.size) / 2).pad_end(width)
+  at = spot.x * 2
+  pair(line[at..at + 1], line[at + 1..at + 2], color, background)
+}
+
+fn ground_at(day: Afternoon, spot: Spot) -> (Cell, Cell) {
+  if spot.y == 0 {
+    return sign("T H E   H O U S E", spot, :numbered(223), :numbered(95))
+  }
+
+  if spot.y < grid.house_rows { return pair("_", "|", :numbered(95), :numbered(131)) }
+  if spot.y == grid.street_row {
+    return sign("the street", spot, :numbered(248), :numbered(237))
+  }
+
+  // The lawn is mown in a check, to count metres by.
+  grass: Color = if (spot.x + spot.y) % 2 == 0 { :rgb(20, 85, 30) } else { :rgb(28, 100, 38) }
+  if day.job.yard.shrubs.has(spot) { return pair("♣", " ", :numbered(119), grass) }
+  if is_puddle(day, spot) { return pair("~", "~", :numbered(117), :numbered(24)) }
+  pair("·", " ", :numbered(71), grass)
+}
+
+fn is_puddle(day: Afternoon, spot: Spot) -> Bool {
+  radius = if day.is_flooding() { 2 } else { 1 }
+  day.stage is not :fixed and spot.distance(day.job.yard.puddle) <= radius
+}
+
+fn line_glyph(glyphs: Str, ways: [Direction]) -> Text {
+  "{glyphs.char_list()[ways.sum(way => 1 << Int(way))]}"
+}
+
+fn sketched(page: Sketch, spot: Spot) -> (Cell, Cell)? {
+  ways = page.lines_from(spot)
+  if ways.is_empty() { return none }
+  pair(line_glyph(pencil_lines, ways), if ways.has(:east) { "─" } else { " " }, chalk)
+}
+
+// A square with the turf off, and whatever is really under it.
+fn trench(day: Afternoon, spot: Spot) -> (Cell, Cell) {
+  ways = day.job.yard.pipes.openings(spot)
+  if ways.is_empty() { return pair("(", ")", :numbered(137), earth) }
+  pair(line_glyph(pipe_lines, ways), if ways.has(:east) { "═" } else { " " }, clay, earth)
+}
+
+// Returns what's drawn over any lines on this square.
+fn mark_at(day: Afternoon, page: Sketch, spot: Spot) -> Cell? {
+  if day.job.yard.covers.find(spot) is some(cover) {
+    background: Color = if cover == day.cover { :numbered(51) } else { :numbered(250) }
+    return Cell { text: "{cover + 1}", color: :numbered(16), background }
+  }
+
+  if day.holes.has(spot) { return none }
+  if page.mark == spot {
+    return Cell { text: "X", color: chalk, background: :numbered(160) }
+  }
+
+  flag_cell(try page.flags.get(spot))
+}
+
+fn flag_cell(flag: Flag) -> Cell {
+  match flag {
+    :kitchen => Cell { text: "K", color: paint.dye_color(:kitchen) }
+    :bathroom => Cell { text: "B", color: paint.dye_color(:bathroom) }
+    :laundry => Cell { text: "L", color: paint.dye_color(:laundry) }
+    :roots => Cell { text: "%", color: :numbered(222) }
+    :blockage => Cell { text: "#", color: :numbered(209) }
+  }
+}
