@@ -1,13 +1,37 @@
 // What the screen shows, and what each key does.
 import extra/term_ui as ui
 import extra/tui { Frame, Key, Style }
+import ./afternoon { Afternoon }
 import ./app { App }
 import ./grid { Direction }
-import ./paint { muted, strong }
+import ./job { Room }
+import ./monitor
+import ./paint { muted, strong, warning }
+import ./sight
+import ./words
 import ./yard_map
 
 const screen_columns = 80
 const screen_rows = 24
+const monitor_column = screen_columns - monitor.width
+
+const camera_help = [
+  ("←↑→", "push"),
+  ("↓", "pull"),
+  ("Space", "twist"),
+  ("1 2 3", "covers"),
+  ("k b l", "taps"),
+  ("q", "quit"),
+]
+
+const pencil_help = [
+  ("wasd", "pencil"),
+  ("Shift+wasd", "draw"),
+  ("e", "erase"),
+  ("f", "flag"),
+  ("x", "mark"),
+  ("Enter", "dig at mark"),
+]
 
 // This runs again after every key or timer, so the state only changes inside a handler.
 pub fn show(edit state: App) {
@@ -20,8 +44,31 @@ pub fn show(edit state: App) {
     }
   })
 
+  work_keys(edit state)
   sketch_keys(edit state)
   if ui.is_pressed(:char('q')) { ui.quit() }
+}
+
+table tap_key(room: Room) -> Char {
+  :kitchen  => 'k'
+  :bathroom => 'b'
+  :laundry  => 'l'
+}
+
+fn work_keys(edit state: App) {
+  if ui.is_pressed(:up) { state.act(:steer(:ahead)) }
+  if ui.is_pressed(:left) { state.act(:steer(:left)) }
+  if ui.is_pressed(:right) { state.act(:steer(:right)) }
+  if ui.is_pressed(:down) { state.act(:pull) }
+  if ui.is_pressed(:char(' ')) { state.act(:twist) }
+  if ui.is_pressed(:enter) { state.dig_at_mark() }
+  for cover, digit in ['1', '2', '3'] {
+    if ui.is_pressed(:char(digit)) { state.act(:move_to(cover)) }
+  }
+
+  for room in Room.all {
+    if is_letter_pressed(tap_key(room)) { state.act(:turn_tap(room)) }
+  }
 }
 
 table pencil_keys(direction: Direction) -> (Key, Key) {
@@ -54,14 +101,45 @@ fn screen(state: App) -> Frame {
   frame.put(16, 0, "job {state.job_number}", muted)
   frame.put_frame(0, 1, yard_map.draw(state.day, state.page))
   frame.put(0, 17, pencil_position(state), muted)
-  put_keys(edit frame, 23, [
-    ("wasd", "pencil"),
-    ("WASD", "draw"),
-    ("e", "erase"),
-    ("f", "flag"),
-    ("x", "mark"),
-    ("q", "quit"),
-  ])
+  put_clock(edit frame, state.day)
+  put_taps(edit frame, state.day)
+  frame.put_frame(monitor_column, 1, monitor.draw(state.day.probe, sight.look(state.day)))
+  frame.put_frame(0, 19, message(state))
+  put_keys(edit frame, 22, camera_help)
+  put_keys(edit frame, 23, pencil_help)
+  frame
+}
+
+fn put_clock(edit frame: Frame, day: Afternoon) {
+  frame.put(monitor_column, 0, "{words.time_of_day(day.elapsed)} ", strong)
+  if day.is_dark() { return frame.append("the light has gone", warning) }
+  left = afternoon.daylight - day.elapsed
+  frame.append(
+    paint.gauge(left.seconds(), afternoon.daylight.seconds(), 13),
+    if left <= afternoon.dig_time { warning } else { Style { color: :yellow } },
+  )
+  frame.append(" daylight", muted)
+}
+
+fn put_taps(edit frame: Frame, day: Afternoon) {
+  frame.put(0, 18, "Taps", muted)
+  for room in Room.all {
+    frame.append(" ", Style {})
+    frame.append(" {room.name} ", Style { color: paint.dye_color(room), reverse: day.tap == room })
+  }
+
+  if day.is_flooding() { frame.append(" floods!", warning) }
+}
+
+fn message(state: App) -> Frame {
+  var frame = Frame.new((screen_columns, 3))
+  is_setback = state.news is :did(:stuck(_) | :refused(_)) | :needs_mark
+  var text = words.message(state.day, state.news)
+  if state.day.is_dark() and not state.day.is_over() and not is_setback {
+    text.add(" It's five o'clock, and there's only time to dig one last hole.")
+  }
+
+  paint.paragraph(edit frame, 1, text, if is_setback { warning } else { Style {} })
   frame
 }
 

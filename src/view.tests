@@ -1,6 +1,11 @@
 // A Session runs the view with no terminal.
 import ./helpers { sample_job }
 
+const up = "\x1b[A"
+const down = "\x1b[B"
+const right = "\x1b[C"
+const left = "\x1b[D"
+
 type Player { state: App, session: ui.Session }
 
 fn Player.new(size: (Int, Int) = (80, 24)) -> Player {
@@ -40,4 +45,47 @@ test "the yard shows the covers, the sketch and the mark, but no pipes" {
 test "a small terminal is asked to grow" {
   var player = Player.new(each((79, 24), (80, 23), (20, 5)))
   expect player.press("").contains("enlarge")
+}
+
+fn shows(text: Str, parts: [Str]) -> Bool { parts.all(part => text.contains(part)) }
+
+test "the arrows drive the camera, and the counter and captions follow" {
+  var player = Player.new()
+  expect shows(player.press(""), [
+    "1:00 pm",
+    " 0 m of 18",
+    "cover 1, facing north",
+    "In 1 m: roots",
+  ])
+  expect shows(player.press(up + up), [" 1 m of 18", "SNAGGED", "Twist it free"])
+  expect shows(player.press("  " + up), ["1:05 pm", " 2 m of 18", "Here: a junction ← ↑"])
+  expect shows(player.press(right), [" 2 m of 18", "no opening"])
+  expect shows(player.press(left), [" 3 m of 18", "turns left at 2 m", "In 1 m: a blockage"])
+  expect shows(player.press(down), [" 2 m of 18", "Here: a junction"])
+}
+
+test "taps show in the pipes and on the lawn" {
+  expect shows(screen_after("l"), ["Flows from right to behind", "stays as it was"])
+  expect shows(screen_after("k"), ["No water here", "floods!", "The puddle spreads"])
+  expect screen_after("k").count("~") > screen_after("l").count("~")
+  expect shows(screen_after("k3"), ["Under backed-up water", "Pencil on cover 3"])
+}
+
+test "digging needs a mark, and a miss uncovers only its own square" {
+  expect screen_after("\r").contains("mark it with x first")
+  text = screen_after("wwax\rwx\r")
+  expect lawn(text) == """
+    3 · · · · · · · ·
+    · · · ()· · · · ·
+    · · · ══· · · · 2
+    · · · · · · · · ·
+    · · · · 1 · · · ·
+    · · · · · · · · ·
+    · · · · · · · · ·
+    """
+  expect shows(text, ["2:30 pm", "Nothing but earth. The soil is sodden"])
+}
+
+test "at five o'clock, only digging is left" {
+  expect shows(screen_after("k".repeat(48)), ["5:00 pm", "the light has gone", "one last hole"])
 }

@@ -1,0 +1,133 @@
+// The game's prose.
+import ./afternoon { Afternoon, Report }
+import ./app { News }
+import ./camera
+import ./grid { Spot, Turn }
+import ./sight { Landmark, Side, Sight, Square }
+
+const start_of_afternoon = 13h
+
+pub fn time_of_day(elapsed: Duration) -> Text {
+  minutes = (start_of_afternoon + elapsed).seconds() / 60
+  "{minutes / 60 - 12}:{(minutes % 60).zero_pad(2)} pm"
+}
+
+pub table arrow(turn: Turn) -> Str {
+  :left  => "←"
+  :ahead => "↑"
+  :right => "→"
+}
+
+table landmark_name(landmark: Landmark) -> Text {
+  :cover(cover) => "cover {cover + 1}"
+  :roots        => "roots"
+  :blockage     => "a blockage"
+  :sewer        => "the street sewer"
+  :downpipe     => "a downpipe"
+}
+
+pub fn square(seen: Square) -> Text {
+  if seen.landmark is some(landmark) { return landmark_name(landmark) }
+  match seen.ways {
+    [] => "a capped end"
+    [:ahead] => "straight pipe"
+    [turn] => "a bend {turn.name} {arrow(turn)}"
+    else => "a junction"
+  }
+}
+
+// Names the square, and lists its openings if there's a choice.
+pub fn joint(seen: Square) -> Text {
+  if seen.ways.size < 2 { return square(seen) }
+  "{square(seen)} {seen.ways.map(turn => arrow(turn)).join(" ")}"
+}
+
+pub fn ahead(seen: Sight) -> Text {
+  metres = seen.squares.size - 1
+  last = seen.squares[metres]
+  if metres == 0 { return "" }
+  if last.is_joint() { "In {metres} m: {joint(last)}" } else { "No joint within {metres} m" }
+}
+
+table side_name(side: Side) -> Text {
+  :way(turn) => "{turn.name}"
+  :behind    => "behind"
+  :above     => "above"
+}
+
+pub fn flow(seen: Sight) -> Text {
+  match seen.flow {
+    :dry => if seen.tap is none { "" } else { "No water here" }
+    :running(from, to) => "Flows from {side_name(from)} to {side_name(to)}"
+    :submerged => "Under backed-up water"
+    :held_back => "Water gurgles behind it!"
+  }
+}
+
+pub fn message(day: Afternoon, news: News) -> Text {
+  match news {
+    :arrived => "\"It floods whenever we use one of the taps.\" Find the blockage by five o'clock, "
+      + "and dig it up. The camera is down cover 1."
+    :needs_mark => "Move the pencil to where you'd dig, and mark it with x first."
+    :did(report) => report_text(day, report)
+  }
+}
+
+fn report_text(day: Afternoon, report: Report) -> Text {
+  metres = day.probe.counter
+  match report {
+    :pushed(_) | :twisted if day.probe.snag > 0 => "Roots have the camera. Twist with Space."
+    :pushed(:ahead) => "You feed in a metre of cable."
+    :pushed(turn) => "The camera turns {turn.name} at {metres - 1} m, and goes on a metre."
+    :swivelled => "The camera points {day.probe.facing().name}."
+    :pulled => "You pull back a metre of cable."
+    :twisted => "The roots tear, and the camera is free."
+    :moved => "You wind in the cable, and lower the camera down cover {day.cover + 1}."
+    :tap_turned => tap_text(day)
+    :dug(spot) => hole_text(day, spot)
+    :stuck(reason) => stuck_text(reason)
+    :refused(reason) => refusal_text(reason)
+  }
+}
+
+fn tap_text(day: Afternoon) -> Text {
+  room = day.tap else return "You turn off the tap, and the pipes drain."
+  outcome = if day.is_flooding() { "The puddle spreads!" } else { "The puddle stays as it was." }
+  "You run the {room.name} tap, with a dash of dye. {outcome}"
+}
+
+fn hole_text(day: Afternoon, spot: Spot) -> Text {
+  pipes = day.job.yard.pipes
+  if spot == day.job.yard.fault { return "There it is! The pipe is choked and split." }
+  find = if pipes.is_blocked(spot) {
+    "An old blockage, in a pipe that nobody uses."
+  } else if pipes.pipes.has(spot) {
+    "A pipe, but not the fault."
+  } else {
+    "Nothing but earth."
+  }
+
+  if day.is_sodden(spot) {
+    "{find} The soil is sodden: the fault is within {afternoon.sodden_metres} m."
+  } else {
+    "{find} The soil is dry."
+  }
+}
+
+table stuck_text(reason: camera.Refusal) -> Str {
+  :snagged       => "The cable won't move. Twist it free with Space."
+  :no_opening    => "There's no opening that way."
+  :blocked       => "The camera is hard against a blockage, and can't pass it."
+  :out_of_cable  => "The reel is empty. Another cover may be closer."
+  :too_much_drag => "Too much drag: the cable buckles. Another cover may be closer."
+}
+
+table refusal_text(reason: afternoon.Refusal) -> Str {
+  :day_over    => "The day's work is over."
+  :too_dark    => "It's too dark for that. Mark one last hole with x, and dig it with Enter."
+  :wound_in    => "The cable is all wound in."
+  :not_snagged => "The camera isn't caught on anything."
+  :same_cover  => "The camera is already down that cover."
+  :not_lawn    => "You can only dig in the lawn."
+  :same_hole   => "You've already dug there. Mark somewhere else with x."
+}
