@@ -10,6 +10,7 @@ pub type App {
   pub readonly job_number: u32,
   pub readonly day: Afternoon,
   pub readonly news: News = :arrived,
+  pub readonly news_time: Duration = 0s,  // since the program started, for animations
   pub page: Sketch,
 }
 
@@ -17,12 +18,12 @@ pub fn App.new(job_number: u32, take chosen: Job) -> App {
   App { job_number, page: Sketch.new(chosen.yard.covers[0]), day: Afternoon.new(chosen) }
 }
 
-pub fn App.act(edit self, action: Action) {
+pub fn App.act(edit self, action: Action, now: Duration) {
   report = @day.act(action)
   if report is :moved { @page.pencil = @day.probe.entry() }
-  @news = :did(report)
+  (@news, @news_time) = (:did(report), now)
 }
 
-pub fn App.dig_at_mark(edit self) {
-  if @page.mark is some(spot) { @act(:dig(spot)) } else { @news = :needs_mark }
+pub fn App.dig_at_mark(edit self, now: Duration) {
+  if @page.mark is some(spot) { @act(:dig(spot), now) } else { @news = :needs_mark }
 }

@@ -1,18 +1,20 @@
-// Draws the camera's monitor: its gauges, and what it sees.
+// Draws the camera's monitor: its picture, its gauges and its captions.
+import colors { ColorSupport }
 import extra/tui { Frame, Style }
 import ./camera { Camera }
 import ./paint { muted, strong, warning }
+import ./picture
 import ./sight { Sight }
 import ./words
 
-pub const width = 30
-const picture_rows = 12
+pub const width = picture.width
 const gauge_width = 11
 
-pub fn draw(probe: Camera, seen: Sight) -> Frame {
-  var frame = Frame.new((width, picture_rows + 6))
-  put_gauges(edit frame, picture_rows, probe)
-  put_captions(edit frame, picture_rows + 2, probe, seen)
+pub fn draw(probe: Camera, seen: Sight, motion: picture.Motion, palette: ColorSupport) -> Frame {
+  var frame = Frame.new((width, picture.rows + 6))
+  frame.put_frame(0, 0, picture.draw(seen, motion, palette))
+  put_gauges(edit frame, picture.rows, probe)
+  put_captions(edit frame, picture.rows + 2, probe, seen)
   frame
 }
 

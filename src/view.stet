@@ -1,4 +1,5 @@
 // What the screen shows, and what each key does.
+import colors { ColorSupport }
 import extra/term_ui as ui
 import extra/tui { Frame, Key, Style }
 import ./afternoon { Afternoon }
@@ -7,6 +8,7 @@ import ./grid { Direction }
 import ./job { Room }
 import ./monitor
 import ./paint { muted, strong, warning }
+import ./picture
 import ./sight
 import ./words
 import ./yard_map
@@ -14,6 +16,9 @@ import ./yard_map
 const screen_columns = 80
 const screen_rows = 24
 const monitor_column = screen_columns - monitor.width
+
+const frame_time = 60ms
+const glide_time = 300ms
 
 const camera_help = [
   ("←↑→", "push"),
@@ -34,19 +39,41 @@ const pencil_help = [
 ]
 
 // This runs again after every key or timer, so the state only changes inside a handler.
-pub fn show(edit state: App) {
+pub fn show(edit state: App, palette: ColorSupport) {
+  now = ui.elapsed()
+
+  // The timer's only job is to make the view run again.
+  if is_animating(state, now) { _ = ui.every("frame", frame_time) }
+
   ui.canvas((edit frame) => {
     if frame.columns < screen_columns or frame.rows < screen_rows {
       paint.paragraph(edit frame, 0, "Please enlarge the terminal to 80 by 24, or press q to quit.")
     } else {
       left = (frame.columns - screen_columns) / 2
-      frame.put_frame(left, (frame.rows - screen_rows) / 2, screen(state))
+      frame.put_frame(left, (frame.rows - screen_rows) / 2, screen(state, now, palette))
     }
   })
 
-  work_keys(edit state)
+  work_keys(edit state, now)
   sketch_keys(edit state)
   if ui.is_pressed(:char('q')) { ui.quit() }
+}
+
+fn is_animating(state: App, now: Duration) -> Bool {
+  now - state.news_time < glide_time or sight.look(state.day).flow is not :dry
+}
+
+// After a move, the picture glides to the camera's new place.
+fn lens_lag(state: App, now: Duration) -> F64 {
+  remaining = max(1.0 - (now - state.news_time).float_seconds() / glide_time.float_seconds(), 0.0)
+  metres = match state.news {
+    :did(:pushed(_)) => 1.0
+    :did(:pulled) => -0.6
+    :did(:twisted | :stuck(_)) => -0.15
+    else => 0.0
+  }
+
+  metres * remaining * remaining
 }
 
 table tap_key(room: Room) -> Char {
@@ -55,19 +82,19 @@ table tap_key(room: Room) -> Char {
   :laundry  => 'l'
 }
 
-fn work_keys(edit state: App) {
-  if ui.is_pressed(:up) { state.act(:steer(:ahead)) }
-  if ui.is_pressed(:left) { state.act(:steer(:left)) }
-  if ui.is_pressed(:right) { state.act(:steer(:right)) }
-  if ui.is_pressed(:down) { state.act(:pull) }
-  if ui.is_pressed(:char(' ')) { state.act(:twist) }
-  if ui.is_pressed(:enter) { state.dig_at_mark() }
+fn work_keys(edit state: App, now: Duration) {
+  if ui.is_pressed(:up) { state.act(:steer(:ahead), now) }
+  if ui.is_pressed(:left) { state.act(:steer(:left), now) }
+  if ui.is_pressed(:right) { state.act(:steer(:right), now) }
+  if ui.is_pressed(:down) { state.act(:pull, now) }
+  if ui.is_pressed(:char(' ')) { state.act(:twist, now) }
+  if ui.is_pressed(:enter) { state.dig_at_mark(now) }
   for cover, digit in ['1', '2', '3'] {
-    if ui.is_pressed(:char(digit)) { state.act(:move_to(cover)) }
+    if ui.is_pressed(:char(digit)) { state.act(:move_to(cover), now) }
   }
 
   for room in Room.all {
-    if is_letter_pressed(tap_key(room)) { state.act(:turn_tap(room)) }
+    if is_letter_pressed(tap_key(room)) { state.act(:turn_tap(room), now) }
   }
 }
 
@@ -95,7 +122,7 @@ fn is_letter_pressed(letter: Char) -> Bool {
   ui.is_pressed(:char(letter)) or ui.is_pressed(:char(letter.upper_ascii()))
 }
 
-fn screen(state: App) -> Frame {
+fn screen(state: App, now: Duration, palette: ColorSupport) -> Frame {
   var frame = Frame.new((screen_columns, screen_rows))
   frame.put(0, 0, "DOWN THE DRAIN", strong)
   frame.put(16, 0, "job {state.job_number}", muted)
@@ -103,7 +130,9 @@ fn screen(state: App) -> Frame {
   frame.put(0, 17, pencil_position(state), muted)
   put_clock(edit frame, state.day)
   put_taps(edit frame, state.day)
-  frame.put_frame(monitor_column, 1, monitor.draw(state.day.probe, sight.look(state.day)))
+  motion = picture.Motion { lag: lens_lag(state, now), seconds: now.float_seconds() }
+  seen = sight.look(state.day)
+  frame.put_frame(monitor_column, 1, monitor.draw(state.day.probe, seen, motion, palette))
   frame.put_frame(0, 19, message(state))
   put_keys(edit frame, 22, camera_help)
   put_keys(edit frame, 23, pencil_help)

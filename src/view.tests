@@ -15,7 +15,9 @@ fn Player.new(size: (Int, Int) = (80, 24)) -> Player {
 // Returns the text on the screen after these keys are typed.
 fn Player.press(edit self, keys: Str) -> Text {
   @session.send_keys(keys)
-  @session.render((edit provider) => with ui.View = edit provider { show(edit @state) }).text()
+  @session
+    .render((edit provider) => with ui.View = edit provider { show(edit @state, :no_color) })
+    .text()
 }
 
 fn screen_after(keys: Str) -> Text {
@@ -88,4 +90,15 @@ test "digging needs a mark, and a miss uncovers only its own square" {
 
 test "at five o'clock, only digging is left" {
   expect shows(screen_after("k".repeat(48)), ["5:00 pm", "the light has gone", "one last hole"])
+}
+
+test "the picture moves while the camera glides or water runs, and otherwise rests" {
+  var player = Player.new()
+  gliding = player.press(right + up)
+  player.session.advance(1s)
+  expect player.press("") != gliding and player.session.next_timeout() is none
+  _ = player.press("l")
+  player.session.advance(1s)
+  _ = player.press("")
+  expect player.session.next_timeout() is not none
 }

@@ -1,0 +1,33 @@
+import ./grid { Turn }
+import ./sight { Landmark }
+
+fn view_of(ways: [Turn], landmark: Landmark? = none) -> Sight {
+  Sight { squares: [Square { ways, landmark, water: :dry }], flow: :dry, tap: none }
+}
+
+fn is_dark_at(seen: Sight, column: Int) -> Bool { pixel(seen, Motion {}, column, rows).red < 40.0 }
+
+test "an opening is a dark hole, on the side that it's on" {
+  ways = each<List<Turn>>([], [:left], [:right], [:ahead], [:left, :right], [:ahead, :right])
+  seen = view_of(ways)
+  expect is_dark_at(seen, 7) == ways.has(:left)
+  expect is_dark_at(seen, 15) == ways.has(:ahead)
+  expect is_dark_at(seen, 22) == ways.has(:right)
+}
+
+test "every landmark can be told from a bare pipe, even without colour" {
+  landmark = each<Landmark>(:cover(0), :roots, :blockage, :sewer, :downpipe)
+  expect draw(view_of([], landmark), Motion {}, :no_color).text()
+    != draw(view_of([]), Motion {}, :no_color).text()
+}
+
+test "water has its tap's dye" {
+  seen = Sight {
+    squares: [Square { ways: [:ahead], landmark: none, water: :running }],
+    flow: :running(:way(:ahead), :behind),
+    tap: :bathroom,
+  }
+
+  floor = pixel(seen, Motion {}, 15, 22)
+  expect floor.blue > floor.green > floor.red
+}
