@@ -1,6 +1,7 @@
 // Everything that the screen shows. The rules are in the modules that this one holds together.
 import ./afternoon { Action, Afternoon, Report }
 import ./job { Job }
+import ./layout
 import ./sketch { Sketch }
 
 // The last thing that happened, for the message line.
@@ -17,6 +18,8 @@ pub type App {
 pub fn App.new(job_number: u32, take chosen: Job) -> App {
   App { job_number, page: Sketch.new(chosen.yard.covers[0]), day: Afternoon.new(chosen) }
 }
+
+pub fn App.for_job(job_number: u32) -> App { App.new(job_number, layout.job_for(job_number)) }
 
 pub fn App.act(edit self, action: Action, now: Duration) {
   report = @day.act(action)

@@ -7,7 +7,6 @@ import screen_io { ScreenIo }
 import terminal
 import extra/term_ui as ui
 import ./app { App }
-import ./layout
 import ./view
 
 // Drive a camera through buried pipes, and work out where to dig.
@@ -39,8 +38,7 @@ fn run_on_screen(edit app: App) -> ui.Ending {
 
 fn main() -> u8 {
   options = cli.read<Options>("down-the-drain") catch e { return cli.report(e) }
-  number = options.job else u32(Random.below(random_job_count))
-  var app = App.new(number, layout.job_for(number))
+  var app = App.for_job(options.job else u32(Random.below(random_job_count)))
   ending = run_on_screen(edit app) catch e {
     return io.report(1, "down-the-drain: can't use the terminal: {e}")
   }

@@ -4,6 +4,7 @@ import extra/term_ui as ui
 import extra/tui { Frame, Key, Style }
 import ./afternoon { Afternoon }
 import ./app { App }
+import ./debrief
 import ./grid { Direction }
 import ./job { Room }
 import ./monitor
@@ -54,13 +55,27 @@ pub fn show(edit state: App, palette: ColorSupport) {
     }
   })
 
-  work_keys(edit state, now)
-  sketch_keys(edit state)
+  if state.day.is_over() {
+    if is_letter_pressed('n') { state = App.for_job(state.job_number +% 1) }
+  } else {
+    work_keys(edit state, now)
+    sketch_keys(edit state)
+  }
+
   if ui.is_pressed(:char('q')) { ui.quit() }
 }
 
 fn is_animating(state: App, now: Duration) -> Bool {
+  if state.day.is_over() {
+    return uncovered_metres(state, now) < grid.columns + grid.rows
+  }
+
   now - state.news_time < glide_time or sight.look(state.day).flow is not :dry
+}
+
+// When the day is over, the trenches spread out from the last hole.
+fn uncovered_metres(state: App, now: Duration) -> Int {
+  (now - state.news_time).ms() / frame_time.ms()
 }
 
 // After a move, the picture glides to the camera's new place.
@@ -126,14 +141,21 @@ fn screen(state: App, now: Duration, palette: ColorSupport) -> Frame {
   var frame = Frame.new((screen_columns, screen_rows))
   frame.put(0, 0, "DOWN THE DRAIN", strong)
   frame.put(16, 0, "job {state.job_number}", muted)
-  frame.put_frame(0, 1, yard_map.draw(state.day, state.page))
-  frame.put(0, 17, pencil_position(state), muted)
+  frame.put_frame(0, 1, yard_map.draw(state.day, state.page, uncovered_metres(state, now)))
   put_clock(edit frame, state.day)
+  frame.put_frame(0, 19, message(state))
+  if state.day.is_over() {
+    frame.put_frame(monitor_column, 2, debrief.draw(state.day, state.page))
+    frame.put(0, 17, "═ pipe  ─ sketch  ! fault  # disused  % roots", muted)
+    put_keys(edit frame, 23, [("n", "next job"), ("q", "quit")])
+    return frame
+  }
+
+  frame.put(0, 17, pencil_position(state), muted)
   put_taps(edit frame, state.day)
   motion = picture.Motion { lag: lens_lag(state, now), seconds: now.float_seconds() }
   seen = sight.look(state.day)
   frame.put_frame(monitor_column, 1, monitor.draw(state.day.probe, seen, motion, palette))
-  frame.put_frame(0, 19, message(state))
   put_keys(edit frame, 22, camera_help)
   put_keys(edit frame, 23, pencil_help)
   frame

@@ -1,5 +1,5 @@
 // A Session runs the view with no terminal.
-import ./helpers { sample_job }
+import ./helpers { at, sample_job }
 
 const up = "\x1b[A"
 const down = "\x1b[B"
@@ -101,4 +101,61 @@ test "the picture moves while the camera glides or water runs, and otherwise res
   player.session.advance(1s)
   _ = player.press("")
   expect player.session.next_timeout() is not none
+}
+
+test "digging on the fault uncovers all of the pipes, and then there's a next job" {
+  var player = Player.new()
+  expect player.press("n").contains("job 1 ")
+  expect lawn(player.press("WWAAx\r")).count("║") == 0
+  player.session.advance(5s)
+  text = player.press(up + "wx")
+  expect lawn(text) == """
+    3 · · · ║ · · · ║
+    ║ · · · ║ · · · ║
+    ╚═══!═══╣ · · · 2
+    · · · · % · · · ║
+    · · · · 1═════╦═╝
+    · · · · ║ · · ║ ·
+    · · · · ║ · · # ·
+    """
+  expect shows(text, ["There it is!", "FIXED", "next job"])
+  expect player.session.next_timeout() is none
+  expect shows(player.press("n"), ["job 2 ", "1:00 pm", "Pencil on cover 1"])
+}
+
+test "a miss in the dark loses the job, and shows where the fault was" {
+  var player = Player.new()
+  _ = player.press("k".repeat(48) + "dddddx\r")
+  player.session.advance(5s)
+  expect shows(player.press(""), ["STILL FLOODING", "╚═══!═══╣", "5:45 pm"])
+}
+
+// The same yard as far as anyone can see from cover 1. It has a longer main, no spur, and another
+// course for the kitchen's drain and its fault.
+fn twin_job() -> job.Job {
+  var pipes = helpers.draw_network("""
+    .........
+    v...v...v
+    v...v...v
+    >>>>v...v
+    ....v...v
+    ....v...v
+    ....v<<<<
+    ....v....
+    ....v....
+    ....>>>>S
+    """)
+  pipes.obstruct(at(3, 3), :blockage)
+  pipes.obstruct(at(4, 5), :roots(1))
+  way_in: List<grid.Spot> = [at(4, 6), at(4, 5), at(4, 4), at(4, 3), at(3, 3)]
+  yard = job.Yard { ..helpers.sample_yard(), pipes, fault: at(3, 3), way_in }
+  job.Job.of(yard) else panic("the twin is unfair")
+}
+
+test "pipes that are out of the lamp's sight leave no trace on the screen" (choices: List<u8>) {
+  var player = Player.new(), twin = Player.new()
+  twin.state = App.new(1, twin_job())
+  keys = "wasdWASDefxkbl".char_list()
+  typed = choices.map(choice => "{keys[choice % keys.size]}").join("")
+  expect player.press(typed) == twin.press(typed)
 }

@@ -3,6 +3,7 @@
 import extra/tui { Color, Frame, Style }
 import ./afternoon { Afternoon }
 import ./grid { Direction, Spot }
+import ./job { Room }
 import ./paint
 import ./sketch { Flag, Sketch }
 
@@ -14,24 +15,29 @@ const pipe_lines = " ║═╚║║╔╠═╝═╩╗╣╦╬"
 
 const chalk: Color = :numbered(231)
 const clay: Color = :numbered(216)
+const alarm: Color = :numbered(160)
 const earth: Color = :rgb(70, 45, 25)
 
 // One column of a square. It keeps the ground's background unless it has one of its own.
 data Cell { text: Text, color: Color, background: Color? = none }
 
-pub fn draw(day: Afternoon, page: Sketch) -> Frame {
+// Once the day is over, every pipe within `uncovered_metres` of the last hole is shown.
+pub fn draw(day: Afternoon, page: Sketch, uncovered_metres: Int) -> Frame {
   var frame = Frame.new((width, grid.rows))
   for spot in grid.all_spots() {
     (ground, ground_east) = ground_at(day, spot)
-    (line, line_east) = if day.holes.has(spot) {
+    is_open = is_uncovered(day, spot, uncovered_metres)
+    (line, line_east) = if is_open {
       trench(day, spot)
     } else {
       sketched(page, spot) else (ground, ground_east)
     }
 
-    mark = mark_at(day, page, spot) else line
+    mark = cover_at(day, spot)
+      else (if is_open { find_at(day, spot) } else { jotting_at(page, spot) })
+      else line
     var style = style_of(mark, ground)
-    if spot == page.pencil {
+    if spot == page.pencil and not day.is_over() {
       style = Style { color: :numbered(226), reverse: true, bold: true }
     }
 
@@ -40,6 +46,17 @@ pub fn draw(day: Afternoon, page: Sketch) -> Frame {
   }
 
   frame
+}
+
+fn is_uncovered(day: Afternoon, spot: Spot, uncovered_metres: Int) -> Bool {
+  // While the job goes on, only the spade shows what's under the lawn.
+  claim if not day.is_over() { result == day.holes.has(spot) }
+
+  if day.holes.has(spot) { return true }
+  day.is_over()
+    and day.job.yard.pipes.pipes.has(spot)
+    and day.holes.last() is some(hole)
+    and hole.distance(spot) <= uncovered_metres
 }
 
 fn style_of(cell: Cell, ground: Cell) -> Style {
@@ -96,19 +113,34 @@ fn trench(day: Afternoon, spot: Spot) -> (Cell, Cell) {
   pair(line_glyph(pipe_lines, ways), if ways.has(:east) { "═" } else { " " }, clay, earth)
 }
 
-// Returns what's drawn over any lines on this square.
-fn mark_at(day: Afternoon, page: Sketch, spot: Spot) -> Cell? {
-  if day.job.yard.covers.find(spot) is some(cover) {
-    background: Color = if cover == day.cover { :numbered(51) } else { :numbered(250) }
-    return Cell { text: "{cover + 1}", color: :numbered(16), background }
+fn cover_at(day: Afternoon, spot: Spot) -> Cell? {
+  cover = try day.job.yard.covers.find(spot)
+  background: Color = if cover == day.cover { :numbered(51) } else { :numbered(250) }
+  Cell { text: "{cover + 1}", color: :numbered(16), background }
+}
+
+// Labels an uncovered pipe, in the same signs as the sketch uses.
+fn find_at(day: Afternoon, spot: Spot) -> Cell? {
+  yard = day.job.yard
+  if spot == yard.fault { return Cell { text: "!", color: chalk, background: alarm } }
+  flag = match (try yard.pipes.pipes.get(spot)).obstacle {
+    :blockage => Flag.blockage
+    :roots(_) => Flag.roots
+    :clear => room_flag(try Room.all.first_where(room => yard.inlet(room) == spot))
   }
 
-  if day.holes.has(spot) { return none }
-  if page.mark == spot {
-    return Cell { text: "X", color: chalk, background: :numbered(160) }
-  }
+  Cell { ..flag_cell(flag), background: earth }
+}
 
+fn jotting_at(page: Sketch, spot: Spot) -> Cell? {
+  if page.mark == spot { return Cell { text: "X", color: chalk, background: alarm } }
   flag_cell(try page.flags.get(spot))
+}
+
+table room_flag(room: Room) -> Flag {
+  :kitchen  => :kitchen
+  :bathroom => :bathroom
+  :laundry  => :laundry
 }
 
 fn flag_cell(flag: Flag) -> Cell {

@@ -1,0 +1,65 @@
+// How the day went. This takes the monitor's place once the pipes are uncovered.
+import extra/tui { Frame, Style }
+import ./afternoon { Afternoon }
+import ./grid { Spot, Turn }
+import ./job { Room, Yard }
+import ./monitor
+import ./paint
+import ./sketch { Sketch }
+
+pub fn draw(day: Afternoon, page: Sketch) -> Frame {
+  var frame = Frame.new((monitor.width, 17))
+  if day.stage is :fixed {
+    frame.put(0, 0, "FIXED  {"★".repeat(stars(day))}", Style { color: :green, bold: true })
+  } else {
+    frame.put(0, 0, "STILL FLOODING", paint.warning)
+  }
+
+  paragraphs = [verdict(day), fault_story(day.job.yard), sketch_score(day.job.yard, page)]
+  paint.paragraph(edit frame, 2, paragraphs.join("\n\n"))
+  frame
+}
+
+// One star is for the fix, one for digging only once, and one for finishing in daylight.
+fn stars(day: Afternoon) -> Int {
+  [true, day.holes.size == 1, not day.is_dark()].count(is_earned => is_earned)
+}
+
+fn verdict(day: Afternoon) -> Text {
+  holes = day.holes.size.with_noun("hole", "holes")
+  if day.stage is :fixed {
+    return "{holes}, {if day.is_dark() { "finished by torchlight" } else { "finished in daylight" }}."
+  }
+
+  miss = day.holes.map(hole => hole.distance(day.job.yard.fault)).min() else panic("she has dug")
+  "{holes}, the nearest {miss} m out."
+}
+
+fn fault_story(yard: Yard) -> Text {
+  rooms = Room.all.filter(room => yard.floods(room)).map(room => room.name).join(" and ")
+  cover = yard.covers.find(yard.way_in[0]) else panic("the way in starts at a cover")
+  "The fault was in the {rooms} drain. From cover {cover + 1}: {directions(yard.way_in)}."
+}
+
+// Returns a route of at least a metre in words, such as "north 2 m, left 3 m".
+fn directions(route: [Spot]) -> Text {
+  steps = List.filled_by(route.size - 1, i => {
+    route[i].direction_to(route[i + 1]) else panic("a route's squares are neighbours")
+  })
+
+  var legs = List<Text>(), heading = steps[0]
+  for run in steps.chunks_by(step => step) {
+    turn = [Turn.left, Turn.right].first_where(it => heading.turned(it) == run[0])
+    legs.push("{turn?.name else heading.name} {run.size} m")
+    heading = run[0]
+  }
+
+  legs.join(", ")
+}
+
+fn sketch_score(yard: Yard, page: Sketch) -> Text {
+  lines = page.lines()
+  if lines.is_empty() { return "You made no sketch." }
+  right = lines.count(((from, to)) => yard.pipes.joins(from, to))
+  "Of the {lines.size} m that you sketched, {right} m is really there."
+}
