@@ -7,12 +7,15 @@ import ./sketch { Sketch }
 // The last thing that happened, for the message line.
 pub type News = arrived | needs_mark | did(Report)
 
+pub type Dialog = help | leaving
+
 pub type App {
   pub readonly job_number: u32,
   pub readonly day: Afternoon,
   pub readonly news: News = :arrived,
   pub readonly news_time: Duration = 0s,  // since the program started, for animations
   pub page: Sketch,
+  pub dialog: Dialog? = none,
 }
 
 pub fn App.new(job_number: u32, take chosen: Job) -> App {

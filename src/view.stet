@@ -27,6 +27,7 @@ const camera_help = [
   ("Space", "twist"),
   ("1 2 3", "covers"),
   ("k b l", "taps"),
+  ("?", "help"),
   ("q", "quit"),
 ]
 
@@ -46,23 +47,57 @@ pub fn show(edit state: App, palette: ColorSupport) {
   // The timer's only job is to make the view run again.
   if is_animating(state, now) { _ = ui.every("frame", frame_time) }
 
-  ui.canvas((edit frame) => {
-    if frame.columns < screen_columns or frame.rows < screen_rows {
-      paint.paragraph(edit frame, 0, "Please enlarge the terminal to 80 by 24, or press q to quit.")
+  ui.with_size((columns, rows) => {
+    if columns < screen_columns or rows < screen_rows {
+      ui.text(
+        "Please enlarge the terminal to {screen_columns} by {screen_rows}, or press q to quit."
+      )
     } else {
-      left = (frame.columns - screen_columns) / 2
-      frame.put_frame(left, (frame.rows - screen_rows) / 2, screen(state, now, palette))
+      (left, top) = ((columns - screen_columns) / 2, (rows - screen_rows) / 2)
+      ui.canvas((edit frame) => frame.put_frame(left, top, screen(state, now, palette)))
+      game_keys(edit state, now)
     }
   })
 
+  // The key for quitting is next to the pencil's, so a job in progress asks first.
+  if is_letter_pressed('q') {
+    if state.day.is_over() { ui.quit() } else { state.dialog = :leaving }
+  }
+
+  if state.dialog is :help { help_dialog(edit state) }
+  if state.dialog is :leaving { leaving_dialog(edit state) }
+}
+
+fn game_keys(edit state: App, now: Duration) {
+  if ui.is_pressed(:char('?')) { state.dialog = :help }
   if state.day.is_over() {
     if is_letter_pressed('n') { state = App.for_job(state.job_number +% 1) }
   } else {
     work_keys(edit state, now)
     sketch_keys(edit state)
   }
+}
 
-  if ui.is_pressed(:char('q')) { ui.quit() }
+fn help_dialog(edit state: App) {
+  ui.dialog("help", "How to play", width: :fixed(78), () => {
+    ui.text(words.instructions())
+    if ui.is_pressed(:escape, help: "back")
+        or ui.is_pressed(:char('?'))
+        or ui.is_pressed(:enter)
+        or is_letter_pressed('q') {
+      state.dialog = none
+    }
+
+    ui.key_help()
+  })
+}
+
+fn leaving_dialog(edit state: App) {
+  ui.dialog("leaving", "Pack up and leave?", () => {
+    ui.text("The job and your sketch will be lost. y leaves, and n stays.")
+    if is_letter_pressed('y') { ui.quit() }
+    if is_letter_pressed('n') or ui.is_pressed(:escape) { state.dialog = none }
+  })
 }
 
 fn is_animating(state: App, now: Duration) -> Bool {

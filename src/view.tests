@@ -44,9 +44,12 @@ test "the yard shows the covers, the sketch and the mark, but no pipes" {
   expect text.contains("Pencil 4 m north, 2 m west of cover 1")
 }
 
-test "a small terminal is asked to grow" {
+test "a small terminal is asked to grow, and the game waits" {
   var player = Player.new(each((79, 24), (80, 23), (20, 5)))
-  expect player.press("").contains("enlarge")
+  expect player.press(up).contains("enlarge")
+  expect player.state.day.elapsed == 0s
+  _ = player.press("qy")
+  expect player.session.has_quit()
 }
 
 fn shows(text: Str, parts: [Str]) -> Bool { parts.all(part => text.contains(part)) }
@@ -158,4 +161,34 @@ test "pipes that are out of the lamp's sight leave no trace on the screen" (choi
   keys = "wasdWASDefxkbl".char_list()
   typed = choices.map(choice => "{keys[choice % keys.size]}").join("")
   expect player.press(typed) == twin.press(typed)
+}
+
+test "the help fits the screen, and keys don't reach the game behind it" {
+  var player = Player.new()
+  expect shows(player.press("?" + up), ["How to play", "(45 min)", "along the pipe.", "back"])
+  expect not player.press("?").contains("How to play") and player.state.day.elapsed == 0s
+}
+
+test "quitting asks first, unless the job is over" {
+  var player = Player.new()
+  expect player.press("q").contains("leave?") and not player.press("qn").contains("leave?")
+  expect not player.session.has_quit()
+  _ = player.press("wwaax\rq")
+  expect player.session.has_quit()
+}
+
+test "any keys can be played on any job" (number: u32, choices: List<u8>) {
+  set_time_limit(120s)
+  var player = Player.new()
+  player.state = App.for_job(number)
+  _ = player.press("")
+  for choice in choices.first_items(40) {
+    events = player.session.active_events()
+    player.session.send_event(events[choice % events.size])
+    text = player.press("")
+    if player.session.has_quit() { return }
+    if player.state.dialog is none and not player.state.day.is_over() {
+      expect text.contains(" {player.state.day.probe.route.size - 1} m of 18")
+    }
+  }
 }

@@ -7,6 +7,26 @@ import ./sight { Landmark, Side, Sight, Square }
 
 const start_of_afternoon = 13h
 
+pub fn instructions() -> Text {
+  [
+    "One blockage floods this garden. Find it with the camera, work out which square of lawn "
+      + "it's under, and dig there. Each square is a metre across.",
+    "CAMERA  1, 2 and 3 choose a cover ({in_minutes(afternoon.cover_time)}), where ← and → "
+      + "aim. ↑ pushes a metre, ← and → push into a side opening, and ↓ pulls back. Left and "
+      + "right are the camera's, so keep track of which way it faces. Bends add drag. Roots grow "
+      + "beside shrubs, and Space twists free of them.",
+    "TAPS  k, b and l run a tap ({in_minutes(afternoon.tap_time)}). If the puddle spreads, "
+      + "follow that dye. Disused pipes have blockages too, but only the fault holds water back.",
+    "SKETCH  w, a, s and d move the pencil, and draw with Shift. e erases, and f flags a "
+      + "square as K, B, L, % for roots or # for a blockage. It takes no time, and nor does "
+      + "thinking.",
+    "DIG  x marks a square, and Enter digs it ({in_minutes(afternoon.dig_time)}). With the "
+      + "camera hard against the fault, the counter is the distance to it along the pipe.",
+  ].join("\n\n")
+}
+
+fn in_minutes(time: Duration) -> Text { "{time.seconds() / 60} min" }
+
 pub fn time_of_day(elapsed: Duration) -> Text {
   minutes = (start_of_afternoon + elapsed).seconds() / 60
   "{minutes / 60 - 12}:{(minutes % 60).zero_pad(2)} pm"
@@ -66,8 +86,8 @@ pub fn flow(seen: Sight) -> Text {
 
 pub fn message(day: Afternoon, news: News) -> Text {
   match news {
-    :arrived => "\"It floods whenever we use one of the taps.\" Find the blockage by five o'clock, "
-      + "and dig it up. The camera is down cover 1."
+    :arrived => "\"The garden floods whenever we run the water.\" Find the blockage by five "
+      + "o'clock, and dig it up. The camera is down cover 1. Press ? for how to play."
     :needs_mark => "Move the pencil to where you'd dig, and mark it with x first."
     :did(report) => report_text(day, report)
   }

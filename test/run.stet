@@ -1,6 +1,4 @@
-// Types into the built program, PROGRAM, on a terminal of its own, and checks what it draws.
-//
-// Keep this to starting, a key or two and quitting. Test whole screens with a ui.Session.
+// Plays one job to its end in the built program, PROGRAM, on a terminal of its own.
 import exec
 import net
 import settings
@@ -29,8 +27,15 @@ fn main() {
   terminal = Exec.stream(child, :input) else panic("it has no terminal")
   var screen = tui.Pane.new(80, 24, 0)
   wait_for(terminal, edit screen, "Pencil on cover 1")
-  terminal.add("D".bytes)
-  wait_for(terminal, edit screen, "Pencil 1 m east")
+
+  // Job 3's fault is in the bathroom's drain: from cover 2, north 1 m, right 5 m, left 1 m.
+  (up, right, left) = ("\x1b[A", "\x1b[C", "\x1b[D")
+  terminal.add("b2{up}{right}{up.repeat(4)}{left}".bytes)
+  wait_for(terminal, edit screen, " 7 m of 18")
+  wait_for(terminal, edit screen, "Water gurgles behind it!")
+  terminal.add("WDDDDDWx\r".bytes)
+  wait_for(terminal, edit screen, "FIXED")
+  wait_for(terminal, edit screen, "╠═══╝")
   terminal.add("q".bytes)
 
   // Read to the end, since it can't end while the terminal's buffer is full.
