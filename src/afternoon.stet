@@ -22,7 +22,7 @@ pub type Action = steer(Turn) | pull | twist | move_to(Cover) | turn_tap(Room) |
 pub type Report =
   | pushed(Turn)
   | swivelled
-  | pulled
+  | pulled(Turn)  // the turn that the camera backed out of
   | twisted
   | moved
   | tap_turned
@@ -107,9 +107,10 @@ fn Afternoon.steer(edit self, turn: Turn) -> Report {
 
 fn Afternoon.pull(edit self) -> Report {
   if @probe.is_at_entry() { return :refused(:wound_in) }
+  was_facing = @probe.facing()
   @probe.pull() catch reason { return :stuck(reason) }
   @elapsed += pull_time
-  :pulled
+  :pulled(@probe.facing().turn_to(was_facing) else panic("a route never doubles back"))
 }
 
 fn Afternoon.twist(edit self) -> Report {

@@ -14,7 +14,8 @@ test "driving to the fault takes time, and longer after a bend" {
   expect day.elapsed == 330s
   _ = day.play([:steer(:left), :steer(:ahead)])
   expect day.elapsed == 450s and day.probe.tip() == at(2, 4)
-  expect day.play([:steer(:ahead), :pull]) == [:stuck(:blocked), :pulled]
+  expect day.play([:steer(:ahead), :pull]) == [:stuck(:blocked), :pulled(:ahead)]
+  expect day.act(:pull) == :pulled(:left)
 }
 
 test "aiming at a cover is free, and moving to another winds the cable in" {

@@ -1,7 +1,7 @@
 // How the day went. This takes the monitor's place once the pipes are uncovered.
 import extra/tui { Frame, Style }
 import ./afternoon { Afternoon }
-import ./grid { Spot, Turn }
+import ./grid { Spot }
 import ./job { Room, Yard }
 import ./monitor
 import ./paint
@@ -49,8 +49,10 @@ fn directions(route: [Spot]) -> Text {
 
   var legs = List<Text>(), heading = steps[0]
   for run in steps.chunks_by(step => step) {
-    turn = [Turn.left, Turn.right].first_where(it => heading.turned(it) == run[0])
-    legs.push("{turn?.name else heading.name} {run.size} m")
+    turn = heading.turn_to(run[0]) else panic("a route never doubles back")
+
+    // No-break spaces keep each leg on one line.
+    legs.push("{if turn is :ahead { heading.name } else { turn.name }}\u{a0}{run.size}\u{a0}m")
     heading = run[0]
   }
 

@@ -2,7 +2,7 @@ import ./helpers { at, sample_job, sample_yard }
 import ./layout
 
 test "the way in is told as the camera would drive it" {
-  expect fault_story(sample_yard())
+  expect fault_story(sample_yard()).replace("\u{a0}", " ")
     == "The fault was in the kitchen drain. From cover 1: north 2 m, left 2 m."
 }
 

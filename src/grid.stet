@@ -38,6 +38,11 @@ pub fn Direction.turned(self, turn: Turn) -> Direction {
   }
 }
 
+// Returns none if `other` is straight behind.
+pub fn Direction.turn_to(self, other: Direction) -> Turn? {
+  Turn.all.filter(turn => @turned(turn) == other).first()
+}
+
 // Returns the next square that way, or none at the edge of the yard.
 pub fn Spot.step(self, direction: Direction) -> Spot? {
   claim if result is some(next) { @distance(next) == 1 }

@@ -94,6 +94,6 @@ fn flow_at_tip(day: Afternoon) -> Flow {
 }
 
 fn side_of(facing: Direction, direction: Direction) -> Side {
-  turn = Turn.all.first_where(it => facing.turned(it) == direction) else return :behind
+  turn = facing.turn_to(direction) else return :behind
   :way(turn)
 }

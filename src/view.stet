@@ -118,7 +118,7 @@ fn lens_lag(state: App, now: Duration) -> F64 {
   remaining = max(1.0 - (now - state.news_time).float_seconds() / glide_time.float_seconds(), 0.0)
   metres = match state.news {
     :did(:pushed(_)) => 1.0
-    :did(:pulled) => -0.6
+    :did(:pulled(_)) => -0.6
     :did(:twisted | :stuck(_)) => -0.15
     else => 0.0
   }

@@ -66,7 +66,7 @@ test "the arrows drive the camera, and the counter and captions follow" {
   expect shows(player.press("  " + up), ["1:05 pm", " 2 m of 18", "Here: a junction ← ↑"])
   expect shows(player.press(right), [" 2 m of 18", "no opening"])
   expect shows(player.press(left), [" 3 m of 18", "turns left at 2 m", "In 1 m: a blockage"])
-  expect shows(player.press(down), [" 2 m of 18", "Here: a junction"])
+  expect shows(player.press(down), [" 2 m of 18", "backs out of a left turn"])
 }
 
 test "taps show in the pipes and on the lawn" {

@@ -100,7 +100,8 @@ fn report_text(day: Afternoon, report: Report) -> Text {
     :pushed(:ahead) => "You feed in a metre of cable."
     :pushed(turn) => "The camera turns {turn.name} at {metres - 1} m, and goes on a metre."
     :swivelled => "The camera points {day.probe.facing().name}."
-    :pulled => "You pull back a metre of cable."
+    :pulled(:ahead) => "You pull back a metre of cable."
+    :pulled(turn) => "The camera backs out of a {turn.name} turn, and faces the way it did before."
     :twisted => "The roots tear, and the camera is free."
     :moved => "You wind in the cable, and lower the camera down cover {day.cover + 1}."
     :tap_turned => tap_text(day)
