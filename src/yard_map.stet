@@ -16,6 +16,7 @@ const pipe_lines = " ║═╚║║╔╠═╝═╩╗╣╦╬"
 const chalk: Color = :numbered(231)
 const clay: Color = :numbered(216)
 const alarm: Color = :numbered(160)
+const pond: Color = :numbered(24)
 const earth: Color = :rgb(70, 45, 25)
 
 // One column of a square. It keeps the ground's background unless it has one of its own.
@@ -67,27 +68,29 @@ fn pair(left: Str, right: Str, color: Color, background: Color? = none) -> (Cell
   (Cell { text: left, color, background }, Cell { text: right, color, background })
 }
 
-// Returns this square's two characters of a sign that runs across the yard.
+// Returns this square's two characters of a sign that starts at the yard's west edge.
 fn sign(text: Str, spot: Spot, color: Color, background: Color) -> (Cell, Cell) {
-  line = text.pad_start((width + text.size) / 2).pad_end(width)
+  line = text.pad_end(width)
   at = spot.x * 2
   pair(line[at..at + 1], line[at + 1..at + 2], color, background)
 }
 
 fn ground_at(day: Afternoon, spot: Spot) -> (Cell, Cell) {
   if spot.y == 0 {
-    return sign("T H E   H O U S E", spot, :numbered(223), :numbered(95))
+    return sign(" T H E   H O U S E", spot, :numbered(223), :numbered(95))
   }
 
   if spot.y < grid.house_rows { return pair("_", "|", :numbered(95), :numbered(131)) }
-  if spot.y == grid.street_row {
-    return sign("the street", spot, :numbered(248), :numbered(237))
-  }
+  if spot.y == grid.street_row { return sign(" street", spot, :numbered(248), :numbered(237)) }
 
   // The lawn is mown in a check, to count metres by.
   grass: Color = if (spot.x + spot.y) % 2 == 0 { :rgb(20, 85, 30) } else { :rgb(28, 100, 38) }
-  if day.job.yard.shrubs.has(spot) { return pair("♣", " ", :numbered(119), grass) }
-  if is_puddle(day, spot) { return pair("~", "~", :numbered(117), :numbered(24)) }
+  is_wet = is_puddle(day, spot)
+  if day.job.yard.shrubs.has(spot) {
+    return pair("♣", " ", :numbered(119), if is_wet { pond } else { grass })
+  }
+
+  if is_wet { return pair("~", "~", :numbered(117), pond) }
   pair("·", " ", :numbered(71), grass)
 }
 
