@@ -9,6 +9,25 @@
 1. The cable counter always equals the length of the route back to the entry.
 2. Water from a tap follows the downhill pipes, and backs up behind a blockage. None gets past one.
 3. The fault is always within cable reach of at least one entry, drag included.
-4. There's one fault. It's under open lawn, and no other blockage holds back a tap's water.
+4. There's one fault. It's under the lawn, and no other blockage holds back a tap's water.
 5. Digging on the fault always wins, nothing else does, and the day never ends before I've dug.
-6. The screen never gives away a pipe that I haven't reached with the lamp or the spade.
+6. Until the job ends, the screen never shows a pipe that I haven't reached with the lamp or the spade.
+
+## Other rules
+- The afternoon runs from 1:00 to 5:00. A push takes 45 s, and 15 s more for each bend in the cable.
+  A pull takes 30 s, a twist 2 min, a tap 5 min, a change of cover 10 min and a hole 45 min.
+- Aiming, sketching and anything that's refused take no time.
+- From 5:00, the only thing left is to dig. A miss that ends at or after 5:00 loses the job.
+- The reel holds 18 m. Drag is 1 for each metre and 2 for each bend, and can't pass 22.
+- The camera stops in a blockage's own square, so that's the square to dig.
+- The lamp reaches the next joint or landmark, but no more than 3 m, or 1 m under water.
+- Roots snag the camera each time that it's pushed into them, and never on the way back. It takes one
+  to three twists to get free, and until then the camera can't move or change covers.
+- Roots always have a shrub beside them. Some shrubs have no roots in a pipe.
+- One tap runs at a time, and its water settles at once. It backs up 4 m behind the fault.
+- One or two of the three taps flood. The puddle is at least 4 m from the fault, and is no guide to it.
+- From any cover, the fault is at least 7 m in and around at least two bends.
+- Any square of lawn can be dug, once. A miss says whether the fault is within 2 m, along the grid.
+- A fix earns a star, with another for digging only once, and another for finishing before 5:00.
+- Changing covers moves the pencil to the new cover.
+- The next job has the next number, and 0 follows the last, 4294967295. Nothing is saved.
