@@ -149,10 +149,7 @@ pub proof fn reaches_along_the_way(pipes: Network, route: [Spot], size: Int) {
   claim if is_within_reach(pipes, route) { is_within_reach(pipes, route[..size]) }
   decreases route.size
 
-  if size < route.size {
-    reaches_along_the_way(pipes, route[..route.size - 1], size)
-    prove route[..route.size - 1][..size] == route[..size]
-  }
+  if size < route.size { reaches_along_the_way(pipes, route[..route.size - 1], size) }
 }
 
 // A route visits no square twice, so the counter never includes a loop or a detour.

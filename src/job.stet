@@ -56,7 +56,6 @@ pub fn drive(pipes: Network, route: [Spot]) -> Camera? {
   for i in 1..route.size {
     invariant probe.route == route[..i] and identical(probe.pipes, pipes) and probe.snag == 0
 
-    prove route[..i] + [route[i]] == route[..i + 1]
     proof camera.reaches_along_the_way(pipes, route, i + 1)
     probe.push(route[i]) catch _ { return none }
     while probe.snag > 0 { probe.twist() }

@@ -92,7 +92,6 @@ pub proof fn never_passes_a_blockage(pipes: Network, inlet: Spot, dam: Spot, spo
   require height(pipes, spot) < height(pipes, dam)
   claim water_at(pipes, inlet, spot) == :dry
 
-  stops_at(pipes, inlet, dam)
   stays_above(pipes, inlet, dam, spot)
 }
 
