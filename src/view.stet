@@ -94,7 +94,7 @@ fn help_dialog(edit state: App) {
 
 fn leaving_dialog(edit state: App) {
   ui.dialog("leaving", "Pack up and leave?", () => {
-    ui.text("The job and your sketch will be lost. y leaves, and n stays.")
+    ui.text("The job and your sketch will be lost.\nPress y to leave, or n to stay.")
     if is_letter_pressed('y') { ui.quit() }
     if is_letter_pressed('n') or ui.is_pressed(:escape) { state.dialog = none }
   })
