@@ -155,7 +155,11 @@ fn twin_job() -> job.Job {
   job.Job.of(yard) else panic("the twin is unfair")
 }
 
-test "pipes that are out of the lamp's sight leave no trace on the screen" (choices: List<u8>) {
+// Each key draws the whole screen, so a long list would be slow.
+type Choices = List<u8> where it.size <= 20
+
+test "pipes that are out of the lamp's sight leave no trace on the screen" (choices: Choices) {
+  set_time_limit(120s)
   var player = Player.new(), twin = Player.new()
   twin.state = App.new(1, twin_job())
   keys = "wasdWASDefxkbl".char_list()
