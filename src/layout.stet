@@ -7,6 +7,8 @@ import ./job { Job, Yard }
 import ./network { Network }
 import ./water
 
+// About one try in 13 gives a fair yard, so only a mistake here can use them all up.
+const tries_per_job = 1000
 const tries_per_branch = 60
 const spur_ends: List<network.Obstacle> = [:blockage, :blockage, :clear]
 const root_count = 4
@@ -20,9 +22,11 @@ const min_fault_bends = 2
 // The same number always gives the same job.
 pub fn job_for(number: u32) -> Job {
   var rng = random.new(number)
-  loop {
+  for _ in 0..tries_per_job {
     if propose(edit rng) is some(yard) and Job.of(yard) is some(fair) { return fair }
   }
+
+  panic("job {number} has no fair yard")
 }
 
 fn propose(edit rng: Rng) -> Yard? {

@@ -5,15 +5,19 @@ import settings
 import tasks
 import extra/tui
 
+// This is for the whole game. A limit on each read would never be reached while a tap runs, since
+// the ripples keep the output coming.
+const time_limit = 10s
+
 // Plays the program's output on `screen`, which is a terminal emulator, until that shows `text`.
 fn wait_for(terminal: net.Conn, edit screen: tui.Pane, text: Str) {
   while not screen.frame(0).text().contains(text) {
-    output = tasks.limit_waits(10s, () => terminal.next()) catch _ { none }
+    output = terminal.next() catch _ { none }
     _ = screen.push(output else panic("it didn't show {text}, but {screen.frame(0).text()}"))
   }
 }
 
-fn main() {
+fn play() {
   program = settings.program("PROGRAM") else panic("PROGRAM isn't set")
   options = exec.Start {
     input: :terminal,
@@ -39,6 +43,8 @@ fn main() {
   terminal.add("q".bytes)
 
   // Read to the end, since it can't end while the terminal's buffer is full.
-  while tasks.limit_waits(10s, () => terminal.next()) is not none {}
+  while terminal.next() is not none {}
   if not exec.wait_for_end(child) is :exited(0) { panic("it didn't end cleanly") }
 }
+
+fn main() { tasks.limit_waits(time_limit, () => play()) }
