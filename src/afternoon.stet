@@ -48,9 +48,12 @@ pub type Afternoon {
   // Digging on the fault wins, and nothing else does.
   claim (@stage is :fixed) == @holes.has(@job.yard.fault)
   // Nobody loses in daylight, or without having dug.
-  claim if @stage is :beaten { @elapsed >= daylight and not @holes.is_empty() }
+  claim if @stage is :beaten { @elapsed >= 4h and not @holes.is_empty() }
 
 pub fn Afternoon.new(take chosen: Job) -> Afternoon {
+  claim identical(result.job, chosen) and result.stage is :working and result.elapsed == 0s
+  claim result.holes.is_empty() and result.tap is none and result.probe.is_at_entry()
+
   Afternoon { probe: Camera.new(chosen.yard.pipes, chosen.yard.covers[0]), job: chosen }
 }
 
@@ -72,7 +75,40 @@ pub fn Afternoon.is_sodden(self, spot: Spot) -> Bool {
   spot.distance(@job.yard.fault) <= sodden_metres
 }
 
+// The times in NOTES.md. The claims write their numbers out, so that a slip in a constant shows.
+spec fn time_taken(report: Report, bends: Int) -> Duration {
+  match report {
+    :pushed(_) => 45s + 15s * bends
+    :pulled(_) => 30s
+    :twisted => 2m
+    :tap_turned => 5m
+    :moved => 10m
+    :dug(_) => 45m
+    :swivelled | :stuck(_) | :refused(_) => 0s
+  }
+}
+
 pub fn Afternoon.act(edit self, action: Action) -> Report {
+  claim @elapsed == old @elapsed + time_taken(result, @probe.bends)
+
+  // From 5:00 there's nothing left but to dig, and once the day is over there's nothing at all.
+  claim if old @elapsed >= 4h { result is :dug(_) | :refused(_) }
+  claim if old @stage is not :working { result is :refused(_) }
+
+  // Any square of lawn can be dug, once. The day only ends with a hole, and a miss ends it just if
+  // it's finished at or after 5:00.
+  claim if action is :dig(spot) and old @stage is :working {
+    (result == :dug(spot)) == (spot.is_lawn() and not (old @holes).has(spot))
+  }
+
+  claim if result is :dug(spot) {
+    action == :dig(spot)
+      and @holes == old @holes + [spot]
+      and (@stage is :beaten) == (spot != @job.yard.fault and @elapsed >= 4h)
+  } else {
+    @holes == old @holes and @stage == old @stage
+  }
+
   // Until the day is over, the fault can always be dug up, even after dark.
   claim if old @stage is :working and action == :dig(old @job.yard.fault) { @stage is :fixed }
 

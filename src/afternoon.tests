@@ -92,3 +92,19 @@ test "a plumber who starts at the right cover has time to try every branch" {
   _ = day.act(:dig(day.probe.tip()))
   expect day.stage is :fixed and not day.is_dark()
 }
+
+test "a miss loses the job if it ends at five o'clock exactly, but not just before" {
+  (tap_turns, stage) = each((38, Stage.working), (39, Stage.beaten), (40, Stage.beaten))
+  var day = Afternoon.new(sample_job())
+  for _ in 0..tap_turns { _ = day.act(:turn_tap(:kitchen)) }
+  expect day.act(:dig(at(3, 4))) == :dug(at(3, 4))
+  expect day.elapsed == 5m * tap_turns + 45m and day.stage == stage
+}
+
+test "a pull takes half a minute, and roots that hold the camera stop it" {
+  var day = Afternoon.new(sample_job())
+  expect day.play([:steer(:ahead), :pull]) == [:pushed(:ahead), :stuck(:snagged)]
+  expect day.elapsed == 45s
+  expect day.play([:twist, :twist, :pull]) == [:twisted, :twisted, :pulled(:ahead)]
+  expect day.elapsed == 45s + 4m + 30s
+}
