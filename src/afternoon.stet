@@ -1,5 +1,5 @@
 // One afternoon on one job: what the plumber can do, how long it takes and how the day ends.
-import ./camera { Camera }
+import ./camera { Camera, is_within_reach }
 import ./grid { Spot, Turn }
 import ./job { Cover, Job, Room }
 import ./water { Water }
@@ -68,6 +68,12 @@ pub fn Afternoon.water_at(self, spot: Spot) -> Water {
 }
 
 pub fn Afternoon.is_flooding(self) -> Bool {
+  // A tap floods the garden just if its water runs into the fault.
+  claim result
+    == (@stage is not :fixed
+      and @tap is some(room)
+      and water.first_blockage(@job.yard.pipes, @job.yard.inlet(room)) == @job.yard.fault)
+
   @stage is not :fixed and @tap is some(room) and @job.yard.floods(room)
 }
 
@@ -88,7 +94,43 @@ spec fn time_taken(report: Report, bends: Int) -> Duration {
   }
 }
 
+// What an action has to do while there's daylight. Whatever it isn't about stays as it was.
+spec fn is_carried_out(action: Action, before: Afternoon, after: Afternoon) -> Bool {
+  (was, now) = (before.probe, after.probe)
+  is_camera_right = match action {
+    :steer(turn) => if was.is_at_entry() and turn is not :ahead {
+      now.route == was.route and now.snag == was.snag
+    } else if was.snag == 0
+        and was.tip().step(was.facing().turned(turn)) is some(next)
+        and is_within_reach(was.pipes, was.route + [next]) {
+      now.route == was.route + [next]
+    } else {
+      identical(now, was)
+    }
+    :pull => if was.snag == 0 and not was.is_at_entry() {
+      was.route == now.route + [was.tip()] and now.snag == 0
+    } else {
+      identical(now, was)
+    }
+    :twist => now.route == was.route and now.snag == max(was.snag - 1, 0)
+    :move_to(cover) => if was.snag == 0 and cover != before.cover {
+      after.cover == cover and now.is_at_entry() and now.snag == 0
+    } else {
+      identical(now, was)
+    }
+    :turn_tap(_) | :dig(_) => identical(now, was)
+  }
+
+  is_tap_right = match action {
+    :turn_tap(room) => if before.tap == room { after.tap is none } else { after.tap == room }
+    else => after.tap == before.tap
+  }
+
+  is_camera_right and is_tap_right
+}
+
 pub fn Afternoon.act(edit self, action: Action) -> Report {
+  claim if old @stage is :working and old @elapsed < 4h { is_carried_out(action, old self, self) }
   claim @elapsed == old @elapsed + time_taken(result, @probe.bends)
 
   // From 5:00 there's nothing left but to dig, and once the day is over there's nothing at all.

@@ -107,6 +107,11 @@ pub fn Camera.push(edit self, next: Spot) {
     @route == old @route + [next] and @counter == old @counter + 1
   }
 
+  // Roots snag it every time, for as many twists as their grip, and nothing else does.
+  claim if succeeds {
+    @snag == if @pipes.pipes.get(next)?.obstacle is some(:roots(grip)) { grip } else { 0 }
+  }
+
   claim if fails { identical(self, old self) }
   claim identical(@pipes, old @pipes)
 
@@ -123,7 +128,7 @@ pub fn Camera.pull(edit self) {
   require not @is_at_entry()
   claim fails == (old @snag > 0)
   claim if succeeds {
-    old @route == @route + [old @tip()] and @counter == old @counter - 1
+    old @route == @route + [old @tip()] and @counter == old @counter - 1 and @snag == 0
   }
 
   claim if fails { identical(self, old self) }
@@ -141,6 +146,14 @@ pub fn Camera.twist(edit self) {
   claim identical(self, Camera { ..old self, snag: old @snag - 1 })
 
   @snag -= 1
+}
+
+// Left, ahead and right are enough to steer by, wherever a route goes next.
+pub proof fn can_steer(probe: Camera, next: Spot) {
+  require not probe.is_at_entry(), is_route(probe.pipes, probe.route + [next])
+  claim any turn in [grid.Turn.left, :ahead, :right] {
+    probe.tip().step(probe.facing().turned(turn)) == next
+  }
 }
 
 // If the end of a route is within reach, so is every square before it.

@@ -46,6 +46,9 @@ pub fn Direction.turn_to(self, other: Direction) -> Turn? {
 // Returns the next square that way, or none at the edge of the yard.
 pub fn Spot.step(self, direction: Direction) -> Spot? {
   claim if result is some(next) { @distance(next) == 1 }
+  claim every next: Spot {
+    (result == next) == (next.x == @x + direction.dx and next.y == @y + direction.dy)
+  }
 
   Spot { x: try Column.of(@x + direction.dx), y: try Row.of(@y + direction.dy) }
 }
@@ -80,3 +83,9 @@ test "a step can be retraced" (spot: Spot, direction: Direction) {
 
 expect Spot { x: 0, y: 0 }.step(:north) is none
 expect Spot { x: 0, y: 0 }.step(:south) == Spot { x: 0, y: 1 }
+
+test "the lawn is all of the yard between the house and the street" {
+  lawn = all_spots().filter(spot => spot.is_lawn())
+  expect lawn.first() == Spot { x: 0, y: 2 } and lawn.last() == Spot { x: 23, y: 14 }
+  expect lawn.size == 24 * 13
+}

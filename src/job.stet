@@ -36,6 +36,8 @@ pub type Job { pub readonly yard: Yard }
 
 // Returns none if the yard would be unfair.
 pub fn Job.of(take yard: Yard) -> Job? {
+  claim if result is some(fair) { identical(fair.yard, old yard) }
+
   probe = try drive(yard.pipes, yard.way_in)
   if not yard.covers.has(probe.entry()) or probe.tip() != yard.fault { return none }
   if not yard.fault.is_lawn() or not has_one_fault(yard) { return none }
