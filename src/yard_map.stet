@@ -1,11 +1,12 @@
 // Draws the yard from above, with the sketch on it. A square is two columns wide: one for its mark,
 // and one for a line to the east.
-import extra/tui { Color, Frame, Style }
+import extra/tui { Color, Frame, Run, Style }
 import ./afternoon { Afternoon }
 import ./grid { Direction, Spot }
 import ./job { Room }
 import ./paint
 import ./sketch { Flag, Sketch }
+import ./unseen
 
 pub const width = grid.columns * 2
 
@@ -22,31 +23,56 @@ const earth: Color = :rgb(70, 45, 25)
 // One column of a square. It keeps the ground's background unless it has one of its own.
 data Cell { text: Text, color: Color, background: Color? = none }
 
+// The two columns of a square, as they're drawn.
+data Tile { spot: Spot, mark: Run, east: Run }
+
 // Once the day is over, every pipe within `uncovered_metres` of the last hole is shown.
 pub fn draw(day: Afternoon, page: Sketch, uncovered_metres: Int) -> Frame {
+  lay_out(grid.all_spots().map(spot => tile_at(day, page, spot, uncovered_metres)))
+}
+
+// While the job goes on, the map gives away nothing that's still under the lawn.
+pub proof fn hides_the_pipes(a: Afternoon, b: Afternoon, page: Sketch, uncovered_metres: Int) {
+  require unseen.is_alike_from_above(a, b)
+  claim identical(draw(a, page, uncovered_metres), draw(b, page, uncovered_metres))
+
+  prove every spot: Spot {
+    tile_at(a, page, spot, uncovered_metres) == tile_at(b, page, spot, uncovered_metres)
+  }
+}
+
+fn lay_out(tiles: [Tile]) -> Frame {
   var frame = Frame.new((width, grid.rows))
-  for spot in grid.all_spots() {
-    (ground, ground_east) = ground_at(day, spot)
-    is_open = is_uncovered(day, spot, uncovered_metres)
-    (line, line_east) = if is_open {
-      trench(day, spot)
-    } else {
-      sketched(page, spot) else (ground, ground_east)
-    }
-
-    mark = cover_at(day, spot)
-      else (if is_open { find_at(day, spot) } else { jotting_at(page, spot) })
-      else line
-    var style = style_of(mark, ground)
-    if spot == page.pencil and not day.is_over() {
-      style = Style { color: :numbered(226), reverse: true, bold: true }
-    }
-
-    frame.put(spot.x * 2, spot.y, mark.text, style)
-    frame.put(spot.x * 2 + 1, spot.y, line_east.text, style_of(line_east, ground_east))
+  for tile in tiles {
+    frame.put(tile.spot.x * 2, tile.spot.y, tile.mark.text, tile.mark.style)
+    frame.put(tile.spot.x * 2 + 1, tile.spot.y, tile.east.text, tile.east.style)
   }
 
   frame
+}
+
+fn tile_at(day: Afternoon, page: Sketch, spot: Spot, uncovered_metres: Int) -> Tile {
+  (ground, ground_east) = ground_at(day, spot)
+  is_open = is_uncovered(day, spot, uncovered_metres)
+  (line, line_east) = if is_open {
+    trench(day, spot)
+  } else {
+    sketched(page, spot) else (ground, ground_east)
+  }
+
+  mark = cover_at(day, spot)
+    else (if is_open { find_at(day, spot) } else { jotting_at(page, spot) })
+    else line
+  var style = style_of(mark, ground)
+  if spot == page.pencil and not day.is_over() {
+    style = Style { color: :numbered(226), reverse: true, bold: true }
+  }
+
+  Tile {
+    spot,
+    mark: Run { text: mark.text, style },
+    east: Run { text: line_east.text, style: style_of(line_east, ground_east) },
+  }
 }
 
 fn is_uncovered(day: Afternoon, spot: Spot, uncovered_metres: Int) -> Bool {
