@@ -3,6 +3,7 @@
 import ./afternoon { Afternoon }
 import ./grid { Direction, Spot, Turn }
 import ./job { Cover, Room }
+import ./unseen
 import ./water { Water }
 
 const lamp_metres = 3
@@ -33,11 +34,25 @@ pub data Sight {
 pub fn Square.is_joint(self) -> Bool { @ways != [:ahead] or @landmark is not none }
 
 pub fn look(day: Afternoon) -> Sight {
+  // It shows every square that the lamp reaches, and no other.
+  claim every metres, square in result.squares {
+    unseen.lit(day, metres) is some(spot) and square == square_at(day, spot)
+  }
+
+  claim unseen.lit(day, result.squares.size) is none
+  claim result.flow == flow_at_tip(day) and result.tap == day.tap
+
   facing = day.probe.facing()
   flow = flow_at_tip(day)
   lamp = if flow is :submerged { lamp_metres_under_water } else { lamp_metres }
   var spot = day.probe.tip(), squares: List<Square> = [square_at(day, spot)]
   while squares.size <= lamp and not day.probe.pipes.is_blocked(spot) {
+    invariant unseen.lit(day, squares.size - 1) == spot
+    invariant squares.size == 1 or not unseen.is_joint(day, spot)
+    invariant every metres, square in squares {
+      unseen.lit(day, metres) is some(place) and square == square_at(day, place)
+    }
+
     spot = day.probe.pipes.follow(spot, facing) else break
     squares.push(square_at(day, spot))
     if squares[squares.size - 1].is_joint() { break }
@@ -46,7 +61,54 @@ pub fn look(day: Afternoon) -> Sight {
   Sight { squares, flow, tap: day.tap }
 }
 
+// Nothing beyond the lamp makes any difference to what the camera sees.
+pub proof fn ends_with_the_lamp(a: Afternoon, b: Afternoon) {
+  require unseen.is_alike_by_lamplight(a, b)
+  claim look(a) == look(b)
+
+  lit_alike(a, b, 4)
+  prove every metres in 0..=3 { unseen.lit(a, metres) == unseen.lit(b, metres) } by {
+    lit_alike(a, b, metres)
+  }
+
+  prove every metres in 0..=3 {
+    if unseen.lit(a, metres) is some(spot) { square_at(a, spot) == square_at(b, spot) }
+  } by {
+    squares_alike(a, b, metres)
+  }
+
+  prove flow_at_tip(a) == flow_at_tip(b) by { squares_alike(a, b, 0) }
+  prove look(a).squares.size == look(b).squares.size
+}
+
+proof fn lit_alike(a: Afternoon, b: Afternoon, metres: Int) {
+  require unseen.is_alike_by_lamplight(a, b)
+  claim unseen.lit(a, metres) == unseen.lit(b, metres)
+  decreases metres
+
+  if metres > 0 { lit_alike(a, b, metres - 1) }
+}
+
+proof fn squares_alike(a: Afternoon, b: Afternoon, metres: Int) {
+  require unseen.is_alike_by_lamplight(a, b), 0 <= metres <= 3
+  claim if unseen.lit(a, metres) is some(spot) { square_at(a, spot) == square_at(b, spot) }
+
+  if unseen.lit(a, metres) is some(spot) {
+    prove unseen.looks_alike(a, b, spot)
+    if a.job.yard.pipes.is_blocked(spot) {
+      if metres > 0 and unseen.lit(a, metres - 1) is some(near_side) {
+        prove spot.step(a.probe.facing().opposite()) == near_side
+        prove unseen.looks_alike(a, b, near_side)
+      }
+    } else {
+      prove landmark_at(a, spot) == landmark_at(b, spot)
+    }
+  }
+}
+
 fn square_at(day: Afternoon, spot: Spot) -> Square {
+  claim result.is_joint() == unseen.is_joint(day, spot)
+
   pipes = day.probe.pipes
   facing = day.probe.facing()
   if pipes.is_blocked(spot) {

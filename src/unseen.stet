@@ -32,3 +32,77 @@ spec fn opens_alike(a: Afternoon, b: Afternoon, spot: Spot) -> Bool {
     a.job.yard.pipes.follow(spot, way) == b.job.yard.pipes.follow(spot, way)
   }
 }
+
+// From inside the pipe, she sees the squares that the lamp reaches, and how the water moves around
+// the camera.
+pub spec fn is_alike_by_lamplight(a: Afternoon, b: Afternoon) -> Bool {
+  a.probe.tip() == b.probe.tip()
+    and a.probe.facing() == b.probe.facing()
+    and a.tap == b.tap
+    and a.job.yard.covers == b.job.yard.covers
+    and flows_alike(a, b, a.probe.tip())
+    and every metres in 0..=3 {
+      if lit(a, metres) is some(spot) { looks_alike(a, b, spot) }
+    }
+}
+
+// The square that's this far ahead of the camera, if the lamp reaches it. The lamp stops at a
+// blockage, at the next joint, and after 3 m, or 1 m under water.
+pub spec fn lit(day: Afternoon, metres: Int) -> Spot? {
+  decreases metres
+
+  if metres <= 0 { return day.probe.tip() }
+  if metres > if is_submerged(day) { 1 } else { 3 } { return none }
+  last = try lit(day, metres - 1)
+  if day.job.yard.pipes.is_blocked(last) or (metres > 1 and is_joint(day, last)) { return none }
+  day.job.yard.pipes.follow(last, day.probe.facing())
+}
+
+spec fn is_submerged(day: Afternoon) -> Bool { day.water_at(day.probe.tip()) is :standing }
+
+// Anything but a clear length of pipe that only goes straight on.
+pub spec fn is_joint(day: Afternoon, spot: Spot) -> Bool {
+  yard = day.job.yard
+  facing = day.probe.facing()
+  yard.pipes.is_blocked(spot)
+    or yard.pipes.follow(spot, facing) is none
+    or yard.pipes.follow(spot, facing.turned(:left)) is not none
+    or yard.pipes.follow(spot, facing.turned(:right)) is not none
+    or has_roots(day, spot)
+    or yard.covers.has(spot)
+    or yard.inlets.has(spot)
+    or yard.pipes.below(spot) is none
+}
+
+// How hard the roots grip is a secret.
+spec fn has_roots(day: Afternoon, spot: Spot) -> Bool {
+  day.job.yard.pipes.pipes.get(spot) is some(pipe) and pipe.obstacle is :roots(_)
+}
+
+// Only the near side of a blockage shows, so the fault looks like any other.
+pub spec fn looks_alike(a: Afternoon, b: Afternoon, spot: Spot) -> Bool {
+  (one, other) = (a.job.yard, b.job.yard)
+  if one.pipes.is_blocked(spot) or other.pipes.is_blocked(spot) {
+    return one.pipes.is_blocked(spot) and other.pipes.is_blocked(spot)
+  }
+
+  opens_alike(a, b, spot)
+    and has_roots(a, spot) == has_roots(b, spot)
+    and one.inlets.has(spot) == other.inlets.has(spot)
+    and (one.pipes.below(spot) is none) == (other.pipes.below(spot) is none)
+    and a.water_at(spot) == b.water_at(spot)
+}
+
+// She can tell how wet it is where the camera is and just behind it, and which way any water runs.
+spec fn flows_alike(a: Afternoon, b: Afternoon, tip: Spot) -> Bool {
+  behind = tip.step(a.probe.facing().opposite()) else tip
+  a.water_at(tip) == b.water_at(tip)
+    and (not a.job.yard.pipes.is_blocked(tip) or a.water_at(behind) == b.water_at(behind))
+    and (a.water_at(tip) is not :running
+      or (a.job.yard.pipes.below(tip) == b.job.yard.pipes.below(tip)
+        and every spot: Spot { runs_into(a, spot, tip) == runs_into(b, spot, tip) }))
+}
+
+spec fn runs_into(day: Afternoon, from: Spot, to: Spot) -> Bool {
+  day.job.yard.pipes.below(from) == to and day.water_at(from) is :running
+}

@@ -39,6 +39,7 @@ pub fn flows_through(pipes: Network, inlet: Spot, spot: Spot) -> Bool {
   var front = inlet
   while front != spot {
     invariant runs_to(pipes, front, spot) == runs_to(pipes, inlet, spot)
+    decreases height(pipes, front)
 
     front = next_downstream(pipes, front) else return false
   }
@@ -53,6 +54,7 @@ pub fn held_at(pipes: Network, inlet: Spot) -> Spot? {
   var front = inlet
   while not pipes.is_blocked(front) {
     invariant first_blockage(pipes, front) == first_blockage(pipes, inlet)
+    decreases height(pipes, front)
 
     front = try pipes.below(front)
   }
@@ -63,6 +65,9 @@ pub fn held_at(pipes: Network, inlet: Spot) -> Spot? {
 // Returns what's in the pipe at `spot` while a tap pours into `inlet`. Standing water finds its
 // level, so it fills side branches too.
 pub fn water_at(pipes: Network, inlet: Spot, spot: Spot) -> Water {
+  claim terminates
+  claim never panics
+
   if held_at(pipes, inlet) is some(dam) and held_at(pipes, spot) == dam {
     if pipes.pipes[spot].height - pipes.pipes[dam].height <= backup_metres { return :standing }
   }
