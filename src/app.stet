@@ -17,6 +17,8 @@ pub type App {
   pub page: Sketch,
   pub dialog: Dialog? = none,
 }
+  // The news only tells of a hole that has really been dug.
+  claim if @news is :did(:dug(spot)) { @day.holes.has(spot) }
 
 pub fn App.new(job_number: u32, take chosen: Job) -> App {
   App { job_number, page: Sketch.new(chosen.yard.covers[0]), day: Afternoon.new(chosen) }

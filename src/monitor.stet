@@ -2,6 +2,7 @@
 import colors { ColorSupport }
 import extra/tui { Frame, Style }
 import ./camera { Camera }
+import ./grid { Direction }
 import ./paint { muted, strong, warning }
 import ./picture
 import ./sight { Sight }
@@ -10,33 +11,49 @@ import ./words
 pub const width = picture.width
 const gauge_width = 11
 
-pub fn draw(probe: Camera, seen: Sight, motion: picture.Motion, palette: ColorSupport) -> Frame {
+// All that the monitor knows of the camera, which itself holds the whole network.
+pub data Readings { metres: Size, drag: Int, is_snagged: Bool, heading: Direction? }
+
+pub fn readings(probe: Camera) -> Readings {
+  claim result.metres == camera.length_of(probe.route)
+  claim result.drag == camera.length_of(probe.route) + 2 * camera.bends_in(probe.route)
+
+  Readings {
+    metres: probe.counter,
+    drag: probe.drag(),
+    is_snagged: probe.snag > 0,
+
+    // Below ground, keeping track of the heading is the player's job.
+    heading: if probe.is_at_entry() { probe.facing() } else { none },
+  }
+}
+
+pub fn draw(cable: Readings, seen: Sight, motion: picture.Motion, palette: ColorSupport) -> Frame {
   var frame = Frame.new((width, picture.rows + 6))
   frame.put_frame(0, 0, picture.draw(seen, motion, palette))
-  put_gauges(edit frame, picture.rows, probe)
-  put_captions(edit frame, picture.rows + 2, probe, seen)
+  put_gauges(edit frame, picture.rows, cable)
+  put_captions(edit frame, picture.rows + 2, cable.heading, seen)
   frame
 }
 
-fn put_gauges(edit frame: Frame, row: Int, probe: Camera) {
+fn put_gauges(edit frame: Frame, row: Int, cable: Readings) {
   frame.put(0, row, "Cable ", muted)
-  frame.append(paint.gauge(probe.counter, camera.reel_metres, gauge_width), Style { color: :cyan })
-  frame.append(" {probe.counter} m", strong)
+  frame.append(paint.gauge(cable.metres, camera.reel_metres, gauge_width), Style { color: :cyan })
+  frame.append(" {cable.metres} m", strong)
   frame.append(" of {camera.reel_metres}", muted)
 
-  is_tight = probe.drag() + 1 + camera.drag_per_bend > camera.max_drag
+  is_tight = cable.drag + 1 + camera.drag_per_bend > camera.max_drag
   frame.put(0, row + 1, "Drag  ", muted)
   frame.append(
-    paint.gauge(probe.drag(), camera.max_drag, gauge_width),
+    paint.gauge(cable.drag, camera.max_drag, gauge_width),
     if is_tight { warning } else { Style { color: :yellow } },
   )
-  if probe.snag > 0 { frame.append(" SNAGGED", warning) }
+  if cable.is_snagged { frame.append(" SNAGGED", warning) }
 }
 
-fn put_captions(edit frame: Frame, row: Int, probe: Camera, seen: Sight) {
-  // Below ground, keeping track of the heading is the player's job.
-  here = if probe.is_at_entry() {
-    "{words.square(seen.squares[0])}, facing {probe.facing().name}"
+fn put_captions(edit frame: Frame, row: Int, heading: Direction?, seen: Sight) {
+  here = if heading is some(way) {
+    "{words.square(seen.squares[0])}, facing {way.name}"
   } else {
     words.joint(seen.squares[0])
   }

@@ -1,8 +1,23 @@
 // What the plumber is allowed to know while a job goes on. Each function says when two afternoons
 // should look the same to her, and whatever it doesn't mention is a secret. Only proofs use these.
 import ./afternoon { Afternoon }
+import ./app { App }
 import ./grid { Direction, Spot }
 import ./job { Room }
+
+// She knows her own sketch, the time, what has just happened and where she has driven the camera.
+pub spec fn is_alike_to_her(a: App, b: App) -> Bool {
+  (one, other) = (a.day.probe, b.day.probe)
+  a.job_number == b.job_number
+    and identical(a.page, b.page)
+    and a.news == b.news
+    and a.news_time == b.news_time
+    and a.day.elapsed == b.day.elapsed
+    and one.route == other.route
+    and (one.snag > 0) == (other.snag > 0)
+    and is_alike_from_above(a.day, b.day)
+    and is_alike_by_lamplight(a.day, b.day)
+}
 
 // From above, she sees the surface and the holes that she has dug.
 pub spec fn is_alike_from_above(a: Afternoon, b: Afternoon) -> Bool {

@@ -2,7 +2,7 @@
 import colors { ColorSupport }
 import extra/term_ui as ui
 import extra/tui { Frame, Key, Style }
-import ./afternoon { Afternoon }
+import ./afternoon
 import ./app { App }
 import ./debrief
 import ./grid { Direction }
@@ -11,6 +11,7 @@ import ./monitor
 import ./paint { muted, strong, warning }
 import ./picture
 import ./sight
+import ./unseen
 import ./words
 import ./yard_map
 
@@ -177,7 +178,7 @@ fn screen(state: App, now: Duration, palette: ColorSupport) -> Frame {
   frame.put(0, 0, "DOWN THE DRAIN", strong)
   frame.put(16, 0, "job {state.job_number}", muted)
   frame.put_frame(0, 1, yard_map.draw(state.day, state.page, uncovered_metres(state, now)))
-  put_clock(edit frame, state.day)
+  put_clock(edit frame, state.day.elapsed, state.day.is_dark())
   frame.put_frame(0, 19, message(state))
   if state.day.is_over() {
     frame.put_frame(monitor_column, 2, debrief.draw(state.day, state.page))
@@ -187,19 +188,39 @@ fn screen(state: App, now: Duration, palette: ColorSupport) -> Frame {
   }
 
   frame.put(0, 17, pencil_position(state), muted)
-  put_taps(edit frame, state.day)
+  put_taps(edit frame, state.day.tap, state.day.is_flooding())
   motion = picture.Motion { lag: lens_lag(state, now), seconds: now.float_seconds() }
   seen = sight.look(state.day)
-  frame.put_frame(monitor_column, 1, monitor.draw(state.day.probe, seen, motion, palette))
+  cable = monitor.readings(state.day.probe)
+  frame.put_frame(monitor_column, 1, monitor.draw(cable, seen, motion, palette))
   put_keys(edit frame, 22, camera_help)
   put_keys(edit frame, 23, pencil_help)
   frame
 }
 
-fn put_clock(edit frame: Frame, day: Afternoon) {
-  frame.put(monitor_column, 0, "{words.time_of_day(day.elapsed)} ", strong)
-  if day.is_dark() { return frame.append("the light has gone", warning) }
-  left = afternoon.daylight - day.elapsed
+// Until the job ends, nothing that the plumber can't know makes any difference to the screen.
+pub proof fn gives_nothing_away(a: App, b: App, now: Duration, palette: ColorSupport) {
+  require unseen.is_alike_to_her(a, b)
+  claim if screen(a, now, palette) returns one and screen(b, now, palette) returns other {
+    identical(one, other)
+  }
+
+  yard_map.hides_the_pipes(a.day, b.day, a.page, uncovered_metres(a, now))
+  sight.ends_with_the_lamp(a.day, b.day)
+  prove words.message(a.day, a.news) == words.message(b.day, b.news)
+  prove identical(message(a), message(b))
+  prove uncovered_metres(a, now) == uncovered_metres(b, now)
+  prove pencil_position(a) == pencil_position(b)
+  prove a.day.probe.counter == b.day.probe.counter and a.day.probe.bends == b.day.probe.bends
+  prove identical(lens_lag(a, now), lens_lag(b, now))
+  prove identical(sight.look(a.day), sight.look(b.day))
+  prove monitor.readings(a.day.probe) == monitor.readings(b.day.probe)
+}
+
+fn put_clock(edit frame: Frame, elapsed: Duration, is_dark: Bool) {
+  frame.put(monitor_column, 0, "{words.time_of_day(elapsed)} ", strong)
+  if is_dark { return frame.append("the light has gone", warning) }
+  left = afternoon.daylight - elapsed
   frame.append(
     paint.gauge(left.seconds(), afternoon.daylight.seconds(), 13),
     if left <= afternoon.dig_time { warning } else { Style { color: :yellow } },
@@ -207,14 +228,14 @@ fn put_clock(edit frame: Frame, day: Afternoon) {
   frame.append(" daylight", muted)
 }
 
-fn put_taps(edit frame: Frame, day: Afternoon) {
+fn put_taps(edit frame: Frame, tap: Room?, is_flooding: Bool) {
   frame.put(0, 18, "Taps", muted)
   for room in Room.all {
     frame.append(" ", Style {})
-    frame.append(" {room.name} ", Style { color: paint.dye_color(room), reverse: day.tap == room })
+    frame.append(" {room.name} ", Style { color: paint.dye_color(room), reverse: tap == room })
   }
 
-  if day.is_flooding() { frame.append(" floods!", warning) }
+  if is_flooding { frame.append(" floods!", warning) }
 }
 
 fn message(state: App) -> Frame {
