@@ -1,5 +1,6 @@
 // A Session runs the view with no terminal.
 import ./helpers { at, sample_job }
+import ./twin { in_view, twin_of }
 
 const up = "\x1b[A"
 const down = "\x1b[B"
@@ -13,11 +14,11 @@ fn Player.new(size: (Int, Int) = (80, 24)) -> Player {
 }
 
 // Returns the text on the screen after these keys are typed.
-fn Player.press(edit self, keys: Str) -> Text {
+fn Player.press(edit self, keys: Str) -> Text { @frame_after(keys, :no_color).text() }
+
+fn Player.frame_after(edit self, keys: Str, palette: ColorSupport) -> Frame {
   @session.send_keys(keys)
-  @session
-    .render((edit provider) => with ui.View = edit provider { show(edit @state, :no_color) })
-    .text()
+  @session.render((edit provider) => with ui.View = edit provider { show(edit @state, palette) })
 }
 
 fn screen_after(keys: Str) -> Text {
@@ -165,6 +166,67 @@ test "pipes that are out of the lamp's sight leave no trace on the screen" (choi
   keys = "wasdWASDefxkbl".char_list()
   typed = choices.map(choice => "{keys[choice % keys.size]}").join("")
   expect player.press(typed) == twin.press(typed)
+}
+
+// Returns the keys that drive the camera this far along the way in, and leave the pencil over it.
+fn keys_toward_fault(yard: job.Yard, metres: Int) -> List<Text> {
+  var keys: List<Text> = ["{(yard.covers.find(yard.way_in[0]) else panic("no cover")) + 1}"]
+  var facing = yard.pipes.openings(yard.way_in[0])[0]
+  for i in 1..=metres {
+    way = yard.way_in[i - 1].direction_to(yard.way_in[i]) else panic("not a route")
+    keys.push(match facing.turn_to(way) {
+      none => left
+      some(:left) => left
+      some(:right) => right
+      some(:ahead) => ""
+    })
+
+    // At the cover an arrow only aims, so it takes another key to push.
+    if i == 1 or way == facing { keys.push(up) }
+    if yard.pipes.pipes[yard.way_in[i]].obstacle is :roots(grip) { keys.push(" ".repeat(grip)) }
+    keys.push(["w", "d", "s", "a"][Int(way)])
+    facing = way
+  }
+
+  keys.filter(key => not key.is_empty())
+}
+
+test "on any job, from any cover, what she hasn't reached makes no difference to the screen" (
+  number: u32,
+  metres: u8,
+  choices: Choices,
+) {
+  set_time_limit(120s)
+  var player = Player.new(), other = Player.new()
+  player.state = App.for_job(number)
+  yard = player.state.day.job.yard
+  moves = [up, up, up, left, right, down, "   ", "1", "2", "3", "k", "b", "l", "wx\r", "dx\r", "?"]
+  keys = keys_toward_fault(yard, metres % yard.way_in.size)
+    + choices.map(choice => copy moves[choice % moves.size])
+
+  var seen = Set.of(in_view(player.state.day)), frames = List<Frame>(), day = player.state.day
+  for key in keys {
+    frame = player.frame_after(key, :true_color)
+    if player.state.day.is_over() { break }
+    frames.push(frame)
+    day = player.state.day
+    seen.extend(in_view(day))
+  }
+
+  other.state = App.new(number, twin_of(day, seen))
+  for i, frame in frames {
+    expect other.frame_after(keys[i], :true_color).runs() == frame.runs()
+  }
+}
+
+test "the keys that lead along the way in end at the fault" {
+  set_time_limit(120s)
+  var player = Player.new()
+  player.state = App.for_job(u32(each(0..6)))
+  yard = player.state.day.job.yard
+  text = player.press(keys_toward_fault(yard, yard.way_in.size - 1).join(""))
+  expect shows(text, [" {yard.way_in.size - 1} m of 18", "Here: a blockage"])
+  expect player.press("x\r").contains("FIXED")
 }
 
 test "the help fits the screen, and keys don't reach the game behind it" {
