@@ -70,10 +70,27 @@ test "the arrows drive the camera, and the counter and captions follow" {
   expect shows(player.press(down), [" 2 m of 18", "backs out of a left turn"])
 }
 
+test "the gauges and the clock follow the work" {
+  text = screen_after(up + "  " + up + left + up)
+  expect shows(text, ["Cable ███░░░░░░░░ 4 m of 18", "Drag  ███░░░░░░░░", "1:07 pm █████████████ "])
+  expect screen_after("k".repeat(24)).contains("3:00 pm ███████░░░░░░ daylight")
+}
+
+test "only at a cover does the monitor say which way the camera faces" {
+  expect screen_after(right).contains("facing east")
+  expect not screen_after(right + up).contains("east")
+}
+
+test "the monitor says how far off the next landmark is" {
+  expect screen_after("2").contains("In 3 m: a downpipe")
+  expect screen_after(right + right).contains("In 3 m: the street sewer")
+}
+
 test "taps show in the pipes and on the lawn" {
   expect shows(screen_after("l"), ["Flows from right to behind", "stays as it was"])
   expect shows(screen_after("k"), ["No water here", "floods!", "The puddle spreads"])
   expect screen_after("k").count("~") > screen_after("l").count("~")
+  expect screen_after("k" + up + "  " + up + left + up).contains("Water gurgles behind it!")
   expect shows(screen_after("k3"), ["Under backed-up water", "Pencil on cover 3"])
 }
 
@@ -125,6 +142,14 @@ test "digging on the fault uncovers all of the pipes, and then there's a next jo
   expect shows(text, ["There it is!", "FIXED", "next job"])
   expect player.session.next_timeout() is none
   expect shows(player.press("n"), ["job 2 ", "1:00 pm", "Pencil on cover 1"])
+}
+
+test "job 0 follows the last one" {
+  var player = Player.new()
+  player.state = App.new(4294967295, sample_job())
+  _ = player.press("wwaax\r")
+  expect player.press("n").contains("job 0 ")
+  expect player.state.day.job.yard.covers == App.for_job(0).day.job.yard.covers
 }
 
 test "a miss in the dark loses the job, and shows where the fault was" {

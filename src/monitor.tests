@@ -1,0 +1,32 @@
+import ./grid { Spot }
+import ./helpers { at, draw_network }
+
+// Returns the two lines of gauges, once the camera has been pushed along a route.
+fn gauges(drawing: Str, route: [Spot]) -> List<Text> {
+  var probe = Camera.new(draw_network(drawing), route[0]), frame = Frame.new((width, 2))
+  for spot in route[1..] { probe.push(spot) }
+  put_gauges(edit frame, 0, readings(probe))
+  frame.text().lines().map(line => copy line.trim_end())
+}
+
+test "in a straight pipe, the reel empties before the drag is at its limit" {
+  route = List.filled_by(19, x => at(x, 0))
+  pipe = "S" + "<".repeat(23)
+  expect gauges(pipe, route[..1]) == ["Cable ░░░░░░░░░░░ 0 m of 18", "Drag  ░░░░░░░░░░░"]
+  expect gauges(pipe, route[..9]) == ["Cable █████░░░░░░ 8 m of 18", "Drag  ████░░░░░░░"]
+  expect gauges(pipe, route) == ["Cable ███████████ 18 m of 18", "Drag  █████████░░"]
+}
+
+test "bends fill the drag gauge, and not the cable's" {
+  route = List.filled_by(9, i => at((i + 1) / 2, i / 2))
+  pipe = "S<...\n.^<..\n..^<.\n...^<\n....^"
+  expect gauges(pipe, route[..3]) == ["Cable ██░░░░░░░░░ 2 m of 18", "Drag  ██░░░░░░░░░"]
+  expect gauges(pipe, route) == ["Cable █████░░░░░░ 8 m of 18", "Drag  ███████████"]
+}
+
+test "the drag gauge warns once there's no room for another bend" {
+  drag = each(19, 20)
+  var frame = Frame.new((width, 2))
+  put_gauges(edit frame, 0, Readings { metres: 12, drag, is_snagged: false, heading: none })
+  expect frame.runs()[1].any(run => run.style == warning) == (drag == 20)
+}
