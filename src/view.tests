@@ -195,25 +195,20 @@ test "pipes that are out of the lamp's sight leave no trace on the screen" (choi
 
 // Returns the keys that drive the camera this far along the way in, and leave the pencil over it.
 fn keys_toward_fault(yard: job.Yard, metres: Int) -> List<Text> {
-  var keys: List<Text> = ["{(yard.covers.find(yard.way_in[0]) else panic("no cover")) + 1}"]
-  var facing = yard.pipes.openings(yard.way_in[0])[0]
-  for i in 1..=metres {
-    way = yard.way_in[i - 1].direction_to(yard.way_in[i]) else panic("not a route")
-    keys.push(match facing.turn_to(way) {
-      none => left
-      some(:left) => left
-      some(:right) => right
-      some(:ahead) => ""
-    })
-
-    // At the cover an arrow only aims, so it takes another key to push.
-    if i == 1 or way == facing { keys.push(up) }
-    if yard.pipes.pipes[yard.way_in[i]].obstacle is :roots(grip) { keys.push(" ".repeat(grip)) }
+  route = yard.way_in
+  ways =
+    List.filled_by(route.size - 1, i => route[i].direction_to(route[i + 1]) else panic("a gap"))
+  cover = yard.covers.find(route[0]) else panic("no cover")
+  swivels = yard.pipes.openings(route[0]).find(ways[0]) else panic("no opening")
+  var keys: List<Text> = ["{cover + 1}", right.repeat(swivels)]
+  for i, way in ways[..metres] {
+    turn = ways[max(i - 1, 0)].turn_to(way) else panic("it doubles back")
+    keys.push([left, up, right][Int(turn)])
+    if yard.pipes.pipes[route[i + 1]].obstacle is :roots(grip) { keys.push(" ".repeat(grip)) }
     keys.push(["w", "d", "s", "a"][Int(way)])
-    facing = way
   }
 
-  keys.filter(key => not key.is_empty())
+  keys
 }
 
 test "on any job, from any cover, what she hasn't reached makes no difference to the screen" (
@@ -247,7 +242,7 @@ test "on any job, from any cover, what she hasn't reached makes no difference to
 test "the keys that lead along the way in end at the fault" {
   set_time_limit(120s)
   var player = Player.new()
-  player.state = App.for_job(u32(each(0..6)))
+  player.state = App.for_job(u32(each(0..30)))
   yard = player.state.day.job.yard
   text = player.press(keys_toward_fault(yard, yard.way_in.size - 1).join(""))
   expect shows(text, [" {yard.way_in.size - 1} m of 18", "Here: a blockage"])
