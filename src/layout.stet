@@ -1,5 +1,4 @@
-// Makes up yards. Nothing here needs a proof: it aims for a yard that's fun, and Job.of decides
-// whether that yard is fair.
+// Makes up yards. It aims for a yard that's fun, and Job.of decides whether that yard is fair.
 import random { Rng }
 import ./camera { Camera }
 import ./grid { Direction, Spot }
@@ -21,6 +20,9 @@ const min_fault_bends = 2
 
 // The same number always gives the same job.
 pub fn job_for(number: u32) -> Job {
+  // The puddle doesn't give the fault away.
+  claim result.yard.puddle.distance(result.yard.fault) >= 4
+
   var rng = random.new(number)
   for _ in 0..tries_per_job {
     if propose(edit rng) is some(yard) and Job.of(yard) is some(fair) { return fair }
@@ -30,6 +32,8 @@ pub fn job_for(number: u32) -> Job {
 }
 
 fn propose(edit rng: Rng) -> Yard? {
+  claim if result is some(yard) { yard.puddle.distance(yard.fault) >= 4 }
+
   sewer = Spot { x: rng.between(5, grid.columns - 6), y: grid.street_row }
   var pipes = Network.new(sewer), inlets = [sewer; 3]
   for edit inlet in inlets { inlet = try add_branch(edit pipes, :house, edit rng) }

@@ -20,3 +20,10 @@ test "a job's number decides its yard" {
   expect job_for(7).yard.pipes.pipes == job_for(7).yard.pipes.pipes
   expect job_for(7).yard.pipes.pipes != job_for(8).yard.pipes.pipes
 }
+
+test "a shrub doesn't always mean roots" {
+  yard = job_for(u32(each(0..10))).yard
+  roots = yard.pipes.pipes.keys().filter(spot => yard.pipes.pipes[spot].obstacle is :roots(_))
+  expect not roots.is_empty()
+  expect yard.shrubs.any(shrub => roots.all(spot => spot.distance(shrub) > 1))
+}

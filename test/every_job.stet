@@ -1,0 +1,63 @@
+// Holds every job that the game can pick at random to the rules in NOTES.md, and a few others too.
+import cores
+import /src/grid { Spot }
+import /src/job { Room, Yard }
+import /src/layout
+import /src/network { Network }
+
+fn main() -> u8 {
+  numbers = List.filled_by(10_000, i => u32(i)) + [65_536, 2_147_483_648, 4_294_967_295]
+  problems = cores.map(numbers, number => problems_with(number)).flat_map(found => found)
+  for problem in problems.first_items(20) { Console.print(problem) }
+  if problems.is_empty() { 0 } else { 1 }
+}
+
+fn problems_with(number: u32) -> List<Text> {
+  broken_rules(layout.job_for(number).yard).map(rule => "job {number} breaks the rule that {rule}")
+}
+
+fn broken_rules(yard: Yard) -> List<Text> {
+  ways = yard.covers.map(cover => route_between(yard.pipes, cover, yard.fault))
+  roots = yard.pipes.pipes.keys().filter(spot => yard.pipes.pipes[spot].obstacle is :roots(_))
+  old_blockages =
+    yard.pipes.pipes.keys().filter(spot => yard.pipes.is_blocked(spot) and spot != yard.fault)
+  drains = yard.inlets.flat_map(inlet => way_down(yard.pipes, inlet))
+  rules: List<(Bool, Text)> = [
+    (ways.all(way => way.size - 1 >= 7), "the fault is 7 m or more from any cover"),
+    (ways.all(way => bends(way) >= 2), "the fault is two bends or more from any cover"),
+    (
+      ways.any(way => way.size - 1 <= 18 and way.size - 1 + 2 * bends(way) <= 22),
+      "the fault is within reach",
+    ),
+    (Room.all.count(room => yard.floods(room)) is 1 | 2, "one or two taps flood"),
+    (old_blockages.all(spot => not drains.has(spot)), "other blockages are in disused pipes"),
+    (yard.puddle.distance(yard.fault) >= 4, "the puddle is 4 m or more from the fault"),
+    (roots.all(spot => yard.shrubs.any(shrub => shrub.distance(spot) == 1)), "roots have a shrub"),
+    (yard.inlets.all(inlet => inlet.y == 1), "the taps are in the house"),
+    (
+      yard.covers.all(cover => cover.is_lawn() and yard.pipes.pipes.has(cover)),
+      "covers are on pipes in the lawn",
+    ),
+  ]
+
+  rules.filter_map(((holds, rule)) => if holds { none } else { rule })
+}
+
+// The one way through the pipes, however long. This doesn't use the camera, as the generator does,
+// so it also measures from a cover that's out of the cable's reach.
+fn route_between(pipes: Network, from: Spot, to: Spot) -> List<Spot> {
+  (down, up) = (way_down(pipes, from), way_down(pipes, to).reversed())
+  meeting = down.find_where(spot => up.has(spot)) else panic("there's only one sewer")
+  down[..=meeting] + up.filter(spot => not down.has(spot))
+}
+
+fn way_down(pipes: Network, from: Spot) -> List<Spot> {
+  var way: List<Spot> = [from]
+  while pipes.below(way[way.size - 1]) is some(next) { way.push(next) }
+  way
+}
+
+fn bends(route: [Spot]) -> Int {
+  steps = List.filled_by(route.size - 1, i => route[i].direction_to(route[i + 1]))
+  List.filled_by(max(steps.size - 1, 0), i => steps[i] != steps[i + 1]).count(turns => turns)
+}
