@@ -1,19 +1,34 @@
-// Holds every job that the game can pick at random to the rules in NOTES.md, and a few others too.
+// Takes every job that the game can pick at random, and a few others. Each has to keep the rules in
+// NOTES.md, and be fixed by a player who starts out knowing nothing.
 import cores
 import /src/grid { Spot }
 import /src/job { Room, Yard }
 import /src/layout
 import /src/network { Network }
+import ./plumber
+import ./site { Site }
+
+data Outcome { problems: List<Text>, is_late: Bool }
 
 fn main() -> u8 {
   numbers = List.filled_by(10_000, i => u32(i)) + [65_536, 2_147_483_648, 4_294_967_295]
-  problems = cores.map(numbers, number => problems_with(number)).flat_map(found => found)
+  outcomes = cores.map(numbers, number => try_job(number))
+  var problems = outcomes.flat_map(outcome => outcome.problems)
+
+  // A fix after 5:00 still wins, but it costs a star, so it should be rare.
+  late_count = outcomes.count(outcome => outcome.is_late)
+  if late_count * 500 > numbers.size { problems.push("{late_count} jobs end after 5:00") }
   for problem in problems.first_items(20) { Console.print(problem) }
   if problems.is_empty() { 0 } else { 1 }
 }
 
-fn problems_with(number: u32) -> List<Text> {
-  broken_rules(layout.job_for(number).yard).map(rule => "job {number} breaks the rule that {rule}")
+fn try_job(number: u32) -> Outcome {
+  chosen = layout.job_for(number)
+  var problems = broken_rules(chosen.yard).map(rule => "job {number} breaks the rule that {rule}")
+  var played = Site.new(chosen)
+  plumber.work(edit played)
+  if not played.is_fixed() { problems.push("the plumber didn't fix job {number}") }
+  Outcome { problems, is_late: played.elapsed() >= 4h }
 }
 
 fn broken_rules(yard: Yard) -> List<Text> {
