@@ -87,8 +87,6 @@ pub proof fn backs_up(pipes: Network, inlet: Spot, spot: Spot) {
     == (first_blockage(pipes, inlet) is some(dam)
       and runs_to(pipes, spot, dam)
       and height(pipes, spot) <= height(pipes, dam) + backup_metres)
-
-  if first_blockage(pipes, inlet) is some(dam) { stops_at(pipes, spot, dam) }
 }
 
 // Once a tap's water meets a blockage, every pipe that's lower than it is dry.
@@ -96,22 +94,4 @@ pub proof fn never_passes_a_blockage(pipes: Network, inlet: Spot, dam: Spot, spo
   require pipes.is_blocked(dam), runs_to(pipes, inlet, dam)
   require height(pipes, spot) < height(pipes, dam)
   claim water_at(pipes, inlet, spot) == :dry
-
-  stays_above(pipes, inlet, dam, spot)
-}
-
-proof fn stops_at(pipes: Network, from: Spot, dam: Spot) {
-  require pipes.is_blocked(dam)
-  claim if runs_to(pipes, from, dam) { first_blockage(pipes, from) == dam }
-  decreases height(pipes, from)
-
-  if pipes.below(from) is some(next) { stops_at(pipes, next, dam) }
-}
-
-proof fn stays_above(pipes: Network, from: Spot, dam: Spot, spot: Spot) {
-  require pipes.is_blocked(dam), runs_to(pipes, from, dam)
-  claim if runs_to(pipes, from, spot) { height(pipes, spot) >= height(pipes, dam) }
-  decreases height(pipes, from)
-
-  if from != dam and pipes.below(from) is some(next) { stays_above(pipes, next, dam, spot) }
 }
