@@ -63,6 +63,12 @@ pub fn Afternoon.is_over(self) -> Bool { @stage is not :working }
 pub fn Afternoon.is_dark(self) -> Bool { @elapsed >= daylight }
 
 pub fn Afternoon.water_at(self, spot: Spot) -> Water {
+  // There's the running tap's water, and no other.
+  claim result == match @tap {
+    some(room) => water.water_at(@job.yard.pipes, @job.yard.inlets[Int(room)], spot)
+    none => :dry
+  }
+
   room = @tap else return :dry
   water.water_at(@job.yard.pipes, @job.yard.inlet(room), spot)
 }

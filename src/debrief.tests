@@ -27,3 +27,24 @@ test "the whole debrief fits its panel" {
   _ = day.act(:dig(day.job.yard.fault))
   expect draw(day, page).text().contains("there.")
 }
+
+test "a fix that ends at five o'clock exactly is too late for its star" {
+  (tap_turns, expected) = each((38, 3), (39, 2))
+  var day = Afternoon.new(sample_job())
+  for _ in 0..tap_turns { _ = day.act(:turn_tap(:kitchen)) }
+  _ = day.act(:dig(at(2, 4)))
+  expect stars(day) == expected and verdict(day).contains("daylight") == (expected == 3)
+}
+
+test "a lost job says how near the best hole was" {
+  var day = Afternoon.new(sample_job())
+  for x in [9, 8, 5, 10, 11, 12] { _ = day.act(:dig(at(x, 5))) }
+  expect day.stage is :beaten and verdict(day) == "6 holes, the nearest 4 m out."
+}
+
+test "the way in names the cover that it starts from" {
+  way_in: List<Spot> = [at(0, 2), at(0, 3), at(0, 4), at(1, 4), at(2, 4)]
+  expect fault_story(Yard { ..sample_yard(), way_in })
+    .replace("\u{a0}", " ")
+    .ends_with("From cover 3: south 2 m, left 2 m.")
+}

@@ -27,3 +27,10 @@ test "a shrub doesn't always mean roots" {
   expect not roots.is_empty()
   expect yard.shrubs.any(shrub => roots.all(spot => spot.distance(shrub) > 1))
 }
+
+test "roots take one, two or three twists" {
+  obstacles = List
+    .filled_by(10, i => job_for(u32(i)).yard)
+    .flat_map(yard => yard.pipes.pipes.values().map(pipe => pipe.obstacle))
+  expect obstacles.has(:roots(each(1, 2, 3)))
+}

@@ -31,3 +31,11 @@ test "water has its tap's dye" {
   floor = pixel(seen, Motion {}, 15, 22)
   expect floor.blue > floor.green > floor.red
 }
+
+test "in colour, a cell's upper half is the higher pixel" {
+  seen = view_of([:ahead])
+  top = draw(seen, Motion {}, :true_color).runs()[0]
+  expect top.any(run => run.text.contains("▀"))
+  expect top[0].style.color == pixel(seen, Motion {}, 0, 0).color()
+  expect top[0].style.background == pixel(seen, Motion {}, 0, 1).color()
+}

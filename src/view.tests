@@ -94,6 +94,11 @@ test "taps show in the pipes and on the lawn" {
   expect shows(screen_after("k3"), ["Under backed-up water", "Pencil on cover 3"])
 }
 
+test "the pencil follows the camera to a new cover, but stays put if the camera does" {
+  expect shows(screen_after("d2"), ["Pencil on cover 2", "Here: cover 2"])
+  expect screen_after(each("d1", "d" + up + "2")).contains("Pencil 1 m east of cover 1")
+}
+
 test "digging needs a mark, and a miss uncovers only its own square" {
   expect screen_after("\r").contains("mark it with x first")
   text = screen_after("wwax\rwx\r")

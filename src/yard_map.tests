@@ -1,5 +1,6 @@
 import ./grid { Turn }
 import ./helpers { at, sample_job }
+import ./layout
 
 test "driving the camera to the fault changes nothing on the map" {
   var day = Afternoon.new(sample_job())
@@ -14,4 +15,25 @@ test "driving the camera to the fault changes nothing on the map" {
   }
 
   expect day.probe.tip() == at(2, 4)
+}
+
+// Returns the squares where the map has this mark.
+fn squares_with(mark: Char, day: Afternoon) -> List<Spot> {
+  lines = draw(day, Sketch.new(at(0, 0)), 0).text().lines().map(line => line.char_list())
+  grid.all_spots().filter(spot => lines[spot.y].get(spot.x * 2) == mark)
+}
+
+test "the map shows each shrub and cover where it is" {
+  var day = Afternoon.new(layout.job_for(u32(each(0..5))))
+  expect Set.of(squares_with('♣', day)) == Set.of(day.job.yard.shrubs)
+  expect ['1', '2', '3'].flat_map(digit => squares_with(digit, day)) == day.job.yard.covers[..]
+}
+
+test "the puddle lies around the low spot, spreads in a flood, and goes with the fault" {
+  var day = Afternoon.new(sample_job())
+  expect squares_with('~', day) == [at(15, 9), at(14, 10), at(15, 10), at(16, 10), at(15, 11)]
+  _ = day.act(:turn_tap(:kitchen))
+  expect squares_with('~', day) == grid.all_spots().filter(spot => spot.distance(at(15, 10)) <= 2)
+  _ = day.act(:dig(at(2, 4)))
+  expect squares_with('~', day).is_empty()
 }
