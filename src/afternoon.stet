@@ -100,31 +100,45 @@ spec fn time_taken(report: Report, bends: Int) -> Duration {
   }
 }
 
-// What an action has to do while there's daylight. Whatever it isn't about stays as it was.
-spec fn is_carried_out(action: Action, before: Afternoon, after: Afternoon) -> Bool {
+// What an action has to do and report while there's daylight. Whatever it isn't about stays as it
+// was.
+spec fn is_carried_out(
+  action: Action,
+  report: Report,
+  before: Afternoon,
+  after: Afternoon,
+) -> Bool {
   (was, now) = (before.probe, after.probe)
+  is_refused = report is :stuck(_) | :refused(_)
   is_camera_right = match action {
     :steer(turn) => if was.is_at_entry() and turn is not :ahead {
-      now.route == was.route and now.snag == was.snag
+      report is :swivelled and now.route == was.route and now.snag == was.snag
     } else if was.snag == 0
         and was.tip().step(was.facing().turned(turn)) is some(next)
         and is_within_reach(was.pipes, was.route + [next]) {
-      now.route == was.route + [next]
+      report == :pushed(turn)
+        and now.route == was.route + [next]
+        and now.snag == camera.grip_at(was.pipes, next)
     } else {
-      identical(now, was)
+      is_refused
     }
     :pull => if was.snag == 0 and not was.is_at_entry() {
-      was.route == now.route + [was.tip()] and now.snag == 0
+      report is :pulled(_) and was.route == now.route + [was.tip()] and now.snag == 0
     } else {
-      identical(now, was)
+      is_refused
     }
-    :twist => now.route == was.route and now.snag == max(was.snag - 1, 0)
+    :twist => if was.snag > 0 {
+      report is :twisted and now.route == was.route and now.snag == was.snag - 1
+    } else {
+      is_refused
+    }
     :move_to(cover) => if was.snag == 0 and cover != before.cover {
-      after.cover == cover and now.is_at_entry() and now.snag == 0
+      report is :moved and after.cover == cover and now.is_at_entry() and now.snag == 0
     } else {
-      identical(now, was)
+      is_refused
     }
-    :turn_tap(_) | :dig(_) => identical(now, was)
+    :turn_tap(_) => report is :tap_turned and identical(now, was)
+    :dig(_) => (report is :dug(_) or is_refused) and identical(now, was)
   }
 
   is_tap_right = match action {
@@ -136,7 +150,10 @@ spec fn is_carried_out(action: Action, before: Afternoon, after: Afternoon) -> B
 }
 
 pub fn Afternoon.act(edit self, action: Action) -> Report {
-  claim if old @stage is :working and old @elapsed < 4h { is_carried_out(action, old self, self) }
+  claim if old @stage is :working and old @elapsed < 4h {
+    is_carried_out(action, result, old self, self)
+  }
+
   claim @elapsed == old @elapsed + time_taken(result, @probe.bends)
 
   // From 5:00 there's nothing left but to dig, and once the day is over there's nothing at all.

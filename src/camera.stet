@@ -41,6 +41,10 @@ pub spec fn is_within_reach(pipes: Network, route: [Spot]) -> Bool {
     and length_of(route) + drag_per_bend * bends_in(route) <= max_drag
 }
 
+pub spec fn grip_at(pipes: Network, spot: Spot) -> Int {
+  if pipes.pipes.get(spot)?.obstacle is some(:roots(grip)) { grip } else { 0 }
+}
+
 pub type Camera {
   pub readonly pipes: Network,
   pub readonly route: List<Spot>,
@@ -108,10 +112,7 @@ pub fn Camera.push(edit self, next: Spot) {
   }
 
   // Roots snag it every time, for as many twists as their grip, and nothing else does.
-  claim if succeeds {
-    @snag == if @pipes.pipes.get(next)?.obstacle is some(:roots(grip)) { grip } else { 0 }
-  }
-
+  claim if succeeds { @snag == grip_at(@pipes, next) }
   claim if fails { identical(self, old self) }
   claim identical(@pipes, old @pipes)
 
