@@ -4,6 +4,8 @@
 - Does the first hole end the game? The brief speaks of one digging spot. Here a miss uncovers only
   its own square and costs daylight, and the whole network is uncovered when the job ends.
 - Is the afternoon real time? Here it isn't. Only work moves the clock, so thinking is free.
+- Is the puddle's 4 m from the fault measured to its middle or its edge? Here it's the middle, so in
+  a flood its edge can be 2 m away. Measuring to the edge would move the puddle in existing jobs.
 
 ## Rules that must always hold
 1. The cable counter always equals the length of the route back to the entry.
@@ -25,7 +27,8 @@
   to three twists to get free, and until then the camera can't move or change covers.
 - Roots always have a shrub beside them. Some shrubs have no roots in a pipe.
 - One tap runs at a time, and its water settles at once. It backs up 4 m behind the fault.
-- One or two of the three taps flood. The puddle is at least 4 m from the fault, and is no guide to it.
+- One or two of the three taps flood. The puddle's middle is at least 4 m from the fault, and is no
+  guide to it. It reaches 1 m from there, or 2 m in a flood.
 - From any cover, the fault is at least 7 m in and around at least two bends.
 - Any square of lawn can be dug, once. A miss says whether the fault is within 2 m, along the grid.
 - A fix earns a star, with another for digging only once, and another for finishing before 5:00.

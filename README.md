@@ -37,19 +37,39 @@ sketch the route, and `x Enter` to dig.
 - A tap wets every pipe on its way downhill, and runs nowhere else. Water stands just in the pipes
   that lead down to the first blockage that it meets, up to one level. Every pipe lower than that
   blockage is dry.
-- Until the day is over, digging on the fault wins. Nothing else does, and nobody loses in daylight
-  or without having dug.
+- In daylight, each action does its job and takes the time in NOTES.md, and one that's refused
+  changes nothing. Roots snag the camera on every push into them, until it has been twisted free.
+  A tap floods the garden just if its water runs into the fault.
+- Any square of lawn can be dug once, and from 5:00 nothing else can be done. Digging on the fault
+  wins, and nothing else does. The job is lost just by a miss that ends at or after 5:00.
+- Until the job ends, the screen gives nothing away. Two games draw the same screen if they agree
+  on what the plumber may know: the surface, her sketch, the clock, the camera's route, what came
+  of her last action, the squares in the lamp's reach, the water at the camera, whether the tap
+  floods, and what each hole found, including sodden soil. src/unseen.stet says exactly what.
+- The middle of the puddle is at least 4 m from the fault.
+
+The proofs stop at the keys and at the drawing. The monitor is proved to be given the right counter
+and drag, but not to draw them well, and a blank screen would give nothing away either. The dialogs
+and the timing of redraws are outside the proof about the screen. Apart from where the water goes,
+nothing is proved never to panic. The proofs share a few short definitions with the code, such as
+which pipes are joined, which way is left and what counts as lawn, and those are only tested.
 
 ## What's checked at run time
 Each yard is checked before it's played, and another is made if it fails. The check is proved to
 pass a yard only if the camera can be driven from a cover to the fault, the fault is under the lawn
-and holds back a tap's water, and no other blockage does.
+and holds back a tap's water, and no other blockage does. After 1,000 failures the game would stop
+with a panic.
 
 ## What's only tested
-That a job's number leads to a yard that passes, and that there's time to solve it. What each action
-costs, the roots' grip, and the sketch. The keys and everything on the screen, including that it
-shows the right counter and water, and keeps unseen pipes hidden. The proofs share a few one-line
-definitions with the code, such as which pipes are joined and what counts as lawn.
+- For each of the 10,000 jobs that can be picked at random, and only a sample of higher numbers:
+  that it gets a yard, that the fault is at least 7 m and two bends from every cover, that one or
+  two taps flood, and that roots have a shrub.
+- That there's time. On each of those jobs, a scripted player who knows only what the screen shows
+  digs once, by dead reckoning, and finds the fault. She finishes before 5:00 on all but at most one
+  job in 500. She never loses her way, so a person may well take longer.
+- The keys, aiming at a cover, the sketch, the stars and the dialogs.
+- That the screen shows what it should: the counter, the gauges, the water, the map, and whether a
+  miss was within 2 m.
 
 ## The code
 | In src/ | What it has |
@@ -58,3 +78,4 @@ definitions with the code, such as which pipes are joined and what counts as law
 | job, layout | What makes a yard fair, and how one is made up |
 | afternoon, sketch, sight, app | The game's state and rules |
 | view, yard_map, monitor, picture, debrief, words, paint | The screen and the keys |
+| unseen | What the plumber may know, for the proof that the screen hides the rest |
