@@ -94,6 +94,10 @@ test "taps show in the pipes and on the lawn" {
   expect shows(screen_after("k3"), ["Under backed-up water", "Pencil on cover 3"])
 }
 
+test "going from a tap that floods to one that doesn't shrinks the puddle" {
+  expect screen_after("kl").contains("The puddle shrinks")
+}
+
 test "the pencil follows the camera to a new cover, but stays put if the camera does" {
   expect shows(screen_after("d2"), ["Pencil on cover 2", "Here: cover 2"])
   expect screen_after(each("d1", "d" + up + "2")).contains("Pencil 1 m east of cover 1")
