@@ -98,6 +98,20 @@ test "going from a tap that floods to one that doesn't shrinks the puddle" {
   expect screen_after("kl").contains("The puddle shrinks")
 }
 
+test "whichever tap ran before, the message says what the puddle on the map did" {
+  // The second yard's bathroom drains through the fault too.
+  var yard = helpers.sample_yard(), player = Player.new()
+  yard.inlets[1] = each(at(4, 1), at(0, 3))
+  player.state = App.new(1, job.Job.of(yard) else panic("the yard is unfair"))
+  (first, second) = (each("", "k", "b", "l"), each("k", "b", "l"))
+  if first == second { return }
+  was = player.press(first).count("~")
+  text = player.press(second)
+  expect text.contains("puddle spreads") == (text.count("~") > was)
+  expect text.contains("puddle shrinks") == (text.count("~") < was)
+  expect text.contains("puddle stays") == (text.count("~") == was)
+}
+
 test "the pencil follows the camera to a new cover, but stays put if the camera does" {
   expect shows(screen_after("d2"), ["Pencil on cover 2", "Here: cover 2"])
   expect screen_after(each("d1", "d" + up + "2")).contains("Pencil 1 m east of cover 1")
