@@ -25,7 +25,7 @@ pub type Report =
   | pulled(Turn)  // the turn that the camera backed out of
   | twisted
   | moved
-  | tap_turned
+  | tap_turned(was_flooding: Bool)
   | dug(Spot)
   | stuck(camera.Refusal)
   | refused(Refusal)
@@ -93,7 +93,7 @@ spec fn time_taken(report: Report, bends: Int) -> Duration {
     :pushed(_) => 45s + 15s * bends
     :pulled(_) => 30s
     :twisted => 2m
-    :tap_turned => 5m
+    :tap_turned(_) => 5m
     :moved => 10m
     :dug(_) => 45m
     :swivelled | :stuck(_) | :refused(_) => 0s
@@ -137,7 +137,7 @@ spec fn is_carried_out(
     } else {
       is_refused
     }
-    :turn_tap(_) => report is :tap_turned and identical(now, was)
+    :turn_tap(_) => report == :tap_turned(before.is_flooding()) and identical(now, was)
     :dig(_) => (report is :dug(_) or is_refused) and identical(now, was)
   }
 
@@ -232,9 +232,10 @@ fn Afternoon.move_to(edit self, cover: Cover) -> Report {
 
 // Only one tap runs at a time.
 fn Afternoon.turn_tap(edit self, room: Room) -> Report {
+  was_flooding = @is_flooding()
   @tap = if @tap == room { none } else { room }
   @elapsed += tap_time
-  :tap_turned
+  :tap_turned(was_flooding)
 }
 
 fn Afternoon.dig(edit self, spot: Spot) -> Report {

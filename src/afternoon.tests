@@ -50,7 +50,7 @@ test "a miss costs daylight, and a hit ends the day" {
 
 test "after dark there's one last hole" {
   var day = Afternoon.new(sample_job())
-  for _ in 0..48 { expect day.act(:turn_tap(:kitchen)) == :tap_turned }
+  for _ in 0..48 { expect day.act(:turn_tap(:kitchen)) is :tap_turned(_) }
   expect day.act(:steer(:ahead)) == :refused(:too_dark) and not day.is_over()
   (spot, stage) = each((at(2, 4), Stage.fixed), (at(3, 4), Stage.beaten))
   _ = day.act(:dig(spot))

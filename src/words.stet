@@ -104,17 +104,24 @@ fn report_text(day: Afternoon, report: Report) -> Text {
     :pulled(turn) => "The camera backs out of a {turn.name} turn, and faces the way it did before."
     :twisted => "The roots tear, and the camera is free."
     :moved => "You wind in the cable, and lower the camera down cover {day.cover + 1}."
-    :tap_turned => tap_text(day)
+    :tap_turned(was_flooding) => tap_text(day, was_flooding)
     :dug(spot) => hole_text(day, spot)
     :stuck(reason) => stuck_text(reason)
     :refused(reason) => refusal_text(reason)
   }
 }
 
-fn tap_text(day: Afternoon) -> Text {
+fn tap_text(day: Afternoon, was_flooding: Bool) -> Text {
   room = day.tap else return "You turn off the tap, and the pipes drain."
-  outcome = if day.is_flooding() { "The puddle spreads!" } else { "The puddle stays as it was." }
+  outcome = puddle_text(was_flooding, day.is_flooding())
   "You run the {room.name} tap, with a dash of dye. {outcome}"
+}
+
+table puddle_text(was_flooding: Bool, is_flooding: Bool) -> Str {
+  false | false => "The puddle stays as it was."
+  false | true  => "The puddle spreads!"
+  true  | false => "The puddle shrinks."
+  true  | true  => "The puddle stays in flood!"
 }
 
 fn hole_text(day: Afternoon, spot: Spot) -> Text {
