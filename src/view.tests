@@ -117,6 +117,11 @@ test "the pencil follows the camera to a new cover, but stays put if the camera 
   expect screen_after(each("d1", "d" + up + "2")).contains("Pencil 1 m east of cover 1")
 }
 
+test "a mark or a flag on a cover shows beside its number" {
+  (key, square) = each(("x", "1X"), ("f", "1K"))
+  expect lawn(screen_after(key)).contains(square)
+}
+
 test "digging needs a mark, and a miss uncovers only its own square" {
   expect screen_after("\r").contains("mark it with x first")
   text = screen_after("wwax\rwx\r")
