@@ -37,3 +37,25 @@ test "the puddle lies around the low spot, spreads in a flood, and goes with the
   _ = day.act(:dig(at(2, 4)))
   expect squares_with('~', day).is_empty()
 }
+
+test "a mark or a flag shows in its own square, whatever else is there" {
+  set_time_limit(120s)
+  var day = Afternoon.new(layout.job_for(3)), drawn = Sketch.new(at(0, 8))
+
+  // These find earth, a pipe, roots and a cover.
+  for hole in [at(0, 8), at(4, 7), at(2, 3), at(2, 9)] { _ = day.act(:dig(hole)) }
+  for _ in 0..3 { drawn.draw(:east) }
+  (is_marked, is_flagged) = each((true, false), (false, true), (true, true))
+  for spot in grid.all_spots() {
+    var page = copy drawn
+    page.pencil = spot
+    if is_marked { page.toggle_mark() }
+    if is_flagged { page.next_flag() }
+    square = draw(day, page, 0).text().lines()[spot.y].pad_end(width).char_list()[spot.x * 2..][..2]
+    if is_marked { expect square.has('X') }
+
+    // A square has room for two signs.
+    is_full = is_marked and (day.holes.has(spot) or day.job.yard.covers.has(spot))
+    if is_flagged and not is_full { expect square.has('K') }
+  }
+}
