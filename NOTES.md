@@ -33,4 +33,6 @@
 - Any square of lawn can be dug, once. A miss says whether the fault is within 2 m, along the grid.
 - A fix earns a star, with another for digging only once, and another for finishing before 5:00.
 - Changing covers moves the pencil to the new cover.
+- The digging mark always shows, even on a cover or a hole, and digging uses it up. A flag is hidden
+  only where the mark shares a cover or a hole with it.
 - The next job has the next number, and 0 follows the last, 4294967295. Nothing is saved.

@@ -29,6 +29,7 @@ pub fn App.for_job(job_number: u32) -> App { App.new(job_number, layout.job_for(
 pub fn App.act(edit self, action: Action, now: Duration) {
   report = @day.act(action)
   if report is :moved { @page.pencil = @day.probe.entry() }
+  if report is :dug(_) { @page.clear_mark() }
   (@news, @news_time) = (:did(report), now)
 }
 

@@ -58,3 +58,5 @@ pub fn Sketch.next_flag(edit self) {
 pub fn Sketch.toggle_mark(edit self) {
   @mark = if @mark == @pencil { none } else { @pencil }
 }
+
+pub fn Sketch.clear_mark(edit self) { @mark = none }

@@ -60,9 +60,16 @@ fn tile_at(day: Afternoon, page: Sketch, spot: Spot, uncovered_metres: Int) -> T
     sketched(page, spot) else (ground, ground_east)
   }
 
-  mark = cover_at(day, spot)
-    else (if is_open { find_at(day, spot) } else { jotting_at(page, spot) })
-    else line
+  // A second sign takes the place of the line to the east.
+  var signs = List<Cell>()
+  if cover_at(day, spot) is some(cover) {
+    signs.push(cover)
+  } else if is_open {
+    signs.push(find_at(day, spot) else line)
+  }
+
+  if not (is_open and day.is_over()) { signs.append(jottings_at(page, spot)) }
+  (mark, east) = (signs.get(0) else line, signs.get(1) else line_east)
   var style = style_of(mark, ground)
   if spot == page.pencil and not day.is_over() {
     style = Style { color: :numbered(226), reverse: true, bold: true }
@@ -71,7 +78,7 @@ fn tile_at(day: Afternoon, page: Sketch, spot: Spot, uncovered_metres: Int) -> T
   Tile {
     spot,
     mark: Run { text: mark.text, style },
-    east: Run { text: line_east.text, style: style_of(line_east, ground_east) },
+    east: Run { text: east.text, style: style_of(east, ground_east) },
   }
 }
 
@@ -161,9 +168,14 @@ fn find_at(day: Afternoon, spot: Spot) -> Cell? {
   Cell { ..flag_cell(flag), background: earth }
 }
 
-fn jotting_at(page: Sketch, spot: Spot) -> Cell? {
-  if page.mark == spot { return Cell { text: "X", color: chalk, background: alarm } }
-  flag_cell(try page.flags.get(spot))
+fn jottings_at(page: Sketch, spot: Spot) -> List<Cell> {
+  var jottings = List<Cell>()
+  if page.mark == spot {
+    jottings.push(Cell { text: "X", color: chalk, background: alarm })
+  }
+
+  if page.flags.get(spot) is some(flag) { jottings.push(flag_cell(flag)) }
+  jottings
 }
 
 table room_flag(room: Room) -> Flag {
