@@ -1,5 +1,5 @@
 import ./afternoon { Action }
-import ./helpers { sample_job }
+import ./helpers { at, sample_job, sample_yard }
 
 const to_junction: List<Action> = [:steer(:ahead), :twist, :twist, :steer(:ahead)]
 
@@ -42,4 +42,16 @@ test "the fault has water behind it, and an old blockage doesn't" {
   along: List<Action> = [:steer(:right), :steer(:ahead), :steer(:ahead), :steer(:ahead)]
   old_one = sight_after(tap + along + [:steer(:right), :steer(:ahead)])
   expect old_one.flow == :dry and landmarks(old_one) == [:blockage]
+}
+
+test "water that runs past a blocked branch isn't shown in it" {
+  // The fault is a metre up from the junction that the bathroom drains through.
+  var yard = sample_yard()
+  yard.pipes.obstruct(yard.fault, :clear)
+  _ = yard.way_in.pop()
+  yard.fault = at(3, 4)
+  yard.pipes.obstruct(yard.fault, :blockage)
+  var day = Afternoon.new(job.Job.of(yard) else panic("the yard is unfair"))
+  for action in to_junction + [:turn_tap(:bathroom), :steer(:left)] { _ = day.act(action) }
+  expect look(day).squares == [Square { ways: [], landmark: :blockage, water: :dry }]
 }
