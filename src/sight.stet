@@ -109,6 +109,10 @@ proof fn squares_alike(a: Afternoon, b: Afternoon, metres: Int) {
 fn square_at(day: Afternoon, spot: Spot) -> Square {
   claim result.is_joint() == unseen.is_joint(day, spot)
 
+  // It shows no water that isn't there, and only a blockage can hide any.
+  claim result.water == day.water_at(spot)
+    or (result.water is :dry and day.job.yard.pipes.is_blocked(spot))
+
   pipes = day.probe.pipes
   facing = day.probe.facing()
   if pipes.is_blocked(spot) {
