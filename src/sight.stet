@@ -118,7 +118,8 @@ fn square_at(day: Afternoon, spot: Spot) -> Square {
   if pipes.is_blocked(spot) {
     // Only its near side shows.
     near_side = spot.step(facing.opposite()) else spot
-    return Square { ways: [], landmark: :blockage, water: day.water_at(near_side) }
+    shown = if day.water_at(near_side) is :dry { Water.dry } else { day.water_at(spot) }
+    return Square { ways: [], landmark: :blockage, water: shown }
   }
 
   Square {

@@ -94,11 +94,15 @@ spec fn has_roots(day: Afternoon, spot: Spot) -> Bool {
   day.job.yard.pipes.pipes.get(spot) is some(pipe) and pipe.obstacle is :roots(_)
 }
 
-// Only the near side of a blockage shows, so the fault looks like any other.
+// Only the near side of a blockage shows, so from a dry pipe the fault looks like any other. From a
+// wet one, she sees whether the water reaches it.
 pub spec fn looks_alike(a: Afternoon, b: Afternoon, spot: Spot) -> Bool {
   (one, other) = (a.job.yard, b.job.yard)
   if one.pipes.is_blocked(spot) or other.pipes.is_blocked(spot) {
-    return one.pipes.is_blocked(spot) and other.pipes.is_blocked(spot)
+    near_side = spot.step(a.probe.facing().opposite()) else spot
+    return one.pipes.is_blocked(spot)
+      and other.pipes.is_blocked(spot)
+      and (a.water_at(near_side) is :dry or a.water_at(spot) == b.water_at(spot))
   }
 
   opens_alike(a, b, spot)
