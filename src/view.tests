@@ -152,6 +152,14 @@ test "the picture moves while the camera glides or water runs, and otherwise res
   expect player.session.next_timeout() is not none
 }
 
+test "water that's seen from a dry pipe keeps rippling" {
+  var player = Player.new()
+  _ = player.press("b2" + left + up + up + right + up)
+  player.session.advance(1s)
+  expect shows(player.press(""), ["No water here", "In 2 m: cover 1"])
+  expect player.session.next_timeout() is not none
+}
+
 test "digging on the fault uncovers all of the pipes, and then there's a next job" {
   var player = Player.new()
   expect player.press("n").contains("job 1 ")
