@@ -160,6 +160,30 @@ test "water that's seen from a dry pipe keeps rippling" {
   expect player.session.next_timeout() is not none
 }
 
+// Tries this place, and every place that the camera can go on to.
+fn expect_still_if_resting(state: App) {
+  if not is_animating(state, 10s) {
+    expect screen(state, 10s, :true_color).runs() == screen(state, 10300ms, :true_color).runs()
+  }
+
+  for turn in grid.Turn.all {
+    var next = copy state
+    next.act(:steer(turn), 0s)
+    if next.news is not :did(:pushed(_)) { continue }
+    while next.day.probe.snag > 0 { next.act(:twist, 0s) }
+    expect_still_if_resting(next)
+  }
+}
+
+test "wherever the camera is, the redraws only stop if the screen has stopped changing" {
+  set_time_limit(120s)
+  var state = App.new(1, sample_job())
+  state.act(:turn_tap(each(Room.all)), 0s)
+  state.act(:move_to(each(0..3)), 0s)
+  for _ in 0..each(0..3) { state.act(:steer(:right), 0s) }
+  expect_still_if_resting(state)
+}
+
 test "digging on the fault uncovers all of the pipes, and then there's a next job" {
   var player = Player.new()
   expect player.press("n").contains("job 1 ")
