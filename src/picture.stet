@@ -52,6 +52,12 @@ pub fn draw(seen: Sight, motion: Motion, palette: ColorSupport) -> Frame {
   frame
 }
 
+// Whether the picture changes with time, even while the camera is still.
+pub fn is_moving(seen: Sight) -> Bool {
+  seen.flow is not :dry
+    or seen.squares.any(square => square.water is not :dry or square.landmark is :sewer)
+}
+
 fn half_blocks(top: Light, bottom: Light) -> (Str, Style) {
   ("▀", Style { color: top.color(), background: bottom.color() })
 }

@@ -106,7 +106,7 @@ fn is_animating(state: App, now: Duration) -> Bool {
     return uncovered_metres(state, now) < grid.columns + grid.rows
   }
 
-  now - state.news_time < glide_time or sight.look(state.day).flow is not :dry
+  now - state.news_time < glide_time or picture.is_moving(sight.look(state.day))
 }
 
 // When the day is over, the trenches spread out from the last hole.
@@ -204,6 +204,8 @@ pub proof fn gives_nothing_away(a: App, b: App, now: Duration, palette: ColorSup
   claim if screen(a, now, palette) returns one and screen(b, now, palette) returns other {
     identical(one, other)
   }
+
+  claim is_animating(a, now) == is_animating(b, now)
 
   yard_map.hides_the_pipes(a.day, b.day, a.page, uncovered_metres(a, now))
   sight.ends_with_the_lamp(a.day, b.day)
