@@ -1,4 +1,6 @@
-// Hand-drawn networks for the tests.
+// Hand-drawn networks, and whatever else the tests share.
+import colors { ColorSupport }
+import extra/tui { Color, Run, Style }
 import ./grid { Direction, Spot }
 import ./job { Job, Yard }
 import ./network { Network }
@@ -84,4 +86,9 @@ pub fn sample_yard() -> Yard {
 
 pub fn sample_job() -> Job {
   Job.of(sample_yard()) else panic("the sample yard is unfair")
+}
+
+// Two colours look the same on a terminal if this is the same for both.
+pub fn as_shown(color: Color, palette: ColorSupport) -> Text {
+  tui.format_runs([Run { text: "x", style: Style { color } }], palette)
 }

@@ -1,5 +1,5 @@
 import ./grid { Turn }
-import ./helpers { at, sample_job }
+import ./helpers { as_shown, at, sample_job }
 import ./layout
 
 test "driving the camera to the fault changes nothing on the map" {
@@ -58,4 +58,10 @@ test "a mark or a flag shows in its own square, whatever else is there" {
     is_full = is_marked and (day.holes.has(spot) or day.job.yard.covers.has(spot))
     if is_flagged and not is_full { expect square.has('K') }
   }
+}
+
+test "with 16 colours, the lawn's dots still show, to count metres by" {
+  (dot, _) = ground_at(Afternoon.new(sample_job()), at(each(0, 1), 14))
+  grass = dot.background else panic("the lawn has no colour")
+  expect as_shown(dot.color, :ansi16) != as_shown(grass, :ansi16)
 }
