@@ -1,5 +1,5 @@
 // A Session runs the view with no terminal.
-import ./helpers { at, sample_job }
+import ./helpers { as_shown, at, sample_job }
 import ./twin { in_view, twin_of }
 
 const up = "\x1b[A"
@@ -202,6 +202,25 @@ test "digging on the fault uncovers all of the pipes, and then there's a next jo
   expect shows(text, ["There it is!", "FIXED", "next job"])
   expect player.session.next_timeout() is none
   expect shows(player.press("n"), ["job 2 ", "1:00 pm", "Pencil on cover 1"])
+}
+
+test "on any colour terminal, nothing is written in the colour of its background" {
+  palette = each<ColorSupport>(:ansi16, :ansi256, :true_color)
+  var player = Player.new()
+  player.state = App.for_job(3)
+
+  // These run a tap, draw each flag, dig up earth, and then mark and dig the fault.
+  for keys in ["bDfDffDfffDffffDfffff", "sx\r", "2WDDDDDWx", "\r"] {
+    _ = player.press(keys)
+    player.session.advance(5s)
+    for row in player.frame_after("", palette).runs() {
+      // The picture's half blocks are two pixels, which may well match.
+      for run in row.filter(run => not run.text.replace("▀", "").is_blank()) {
+        if run.style.background is :usual { continue }
+        expect as_shown(run.style.color, palette) != as_shown(run.style.background, palette)
+      }
+    }
+  }
 }
 
 test "job 0 follows the last one" {
