@@ -113,7 +113,7 @@ fn ground_at(day: Afternoon, spot: Spot) -> (Cell, Cell) {
     return sign(" T H E   H O U S E", spot, :numbered(223), :numbered(95))
   }
 
-  if spot.y < grid.house_rows { return pair("_", "|", :numbered(95), :numbered(131)) }
+  if spot.y < grid.house_rows { return pair("_", "|", :numbered(173), :numbered(131)) }
   if spot.y == grid.street_row { return sign(" street", spot, :numbered(248), :numbered(237)) }
 
   // The lawn is mown in a check, to count metres by.
@@ -124,7 +124,7 @@ fn ground_at(day: Afternoon, spot: Spot) -> (Cell, Cell) {
   }
 
   if is_wet { return pair("~", "~", :numbered(117), pond) }
-  pair("·", " ", :numbered(71), grass)
+  pair("·", " ", :numbered(114), grass)
 }
 
 fn is_puddle(day: Afternoon, spot: Spot) -> Bool {
@@ -145,7 +145,7 @@ fn sketched(page: Sketch, spot: Spot) -> (Cell, Cell)? {
 // A square with the turf off, and whatever is really under it.
 fn trench(day: Afternoon, spot: Spot) -> (Cell, Cell) {
   ways = day.job.yard.pipes.openings(spot)
-  if ways.is_empty() { return pair("(", ")", :numbered(137), earth) }
+  if ways.is_empty() { return pair("(", ")", :numbered(180), earth) }
   pair(line_glyph(pipe_lines, ways), if ways.has(:east) { "═" } else { " " }, clay, earth)
 }
 
