@@ -141,6 +141,11 @@ test "at five o'clock, only digging is left" {
   expect shows(screen_after("k".repeat(48)), ["5:00 pm", "the light has gone", "one last hole"])
 }
 
+test "a camera that snags as the light goes isn't to be twisted" {
+  text = screen_after("k".repeat(47) + right + (up + down).repeat(2) + left + up + " ")
+  expect text.contains("the light has gone") and not text.contains("Twist with Space")
+}
+
 test "the picture moves while the camera glides or water runs, and otherwise rests" {
   var player = Player.new()
   gliding = player.press(right + up)
