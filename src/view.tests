@@ -146,6 +146,35 @@ test "a camera that snags as the light goes isn't to be twisted" {
   expect text.contains("the light has gone") and not text.contains("Twist with Space")
 }
 
+test "whatever work uses up the daylight, the only advice from then on is to dig" {
+  var state = App.new(1, sample_job())
+  for _ in 0..each(43..=47) { state.act(:turn_tap(:kitchen), 0s) }
+
+  // Each trip along the clear pipe takes 75 s.
+  trip: List<afternoon.Action> = [:steer(:right), :steer(:ahead), :pull, :steer(:left)]
+  for _ in 0..each(0..4) {
+    for action in trip { state.act(action, 0s) }
+  }
+
+  work: List<afternoon.Action> = [
+    :steer(:ahead),
+    :twist,
+    :twist,
+    :steer(:ahead),
+    :steer(:left),
+    :pull,
+    :pull,
+    :move_to(1),
+  ]
+  for action in work {
+    state.act(action, 0s)
+    text = message(state).text().replace("\n", " ")
+    if state.day.is_dark() {
+      expect text.contains("one last hole") and not text.contains("Space")
+    }
+  }
+}
+
 test "the picture moves while the camera glides or water runs, and otherwise rests" {
   var player = Player.new()
   gliding = player.press(right + up)
