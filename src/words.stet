@@ -96,7 +96,11 @@ pub fn message(day: Afternoon, news: News) -> Text {
 fn report_text(day: Afternoon, report: Report) -> Text {
   metres = day.probe.counter
   match report {
-    :pushed(_) | :twisted if day.probe.snag > 0 => "Roots have the camera. Twist with Space."
+    :pushed(_) | :twisted if day.probe.snag > 0 => if day.is_dark() {
+      "Roots have the camera."
+    } else {
+      "Roots have the camera. Twist with Space."
+    }
     :pushed(:ahead) => "You feed in a metre of cable."
     :pushed(turn) => "The camera turns {turn.name} at {metres - 1} m, and goes on a metre."
     :swivelled => "The camera points {day.probe.facing().name}."
