@@ -34,5 +34,15 @@ pub fn App.act(edit self, action: Action, now: Duration) {
 }
 
 pub fn App.dig_at_mark(edit self, now: Duration) {
+  // The spade goes in at the mark if it can, and never anywhere else.
+  claim if old @page.mark is some(spot)
+      and old @day.stage is :working
+      and spot.is_lawn()
+      and not (old @day.holes).has(spot) {
+    @day.holes == old @day.holes + [spot]
+  } else {
+    @day.holes == old @day.holes
+  }
+
   if @page.mark is some(spot) { @act(:dig(spot), now) } else { @news = :needs_mark }
 }
