@@ -61,6 +61,17 @@ pub fn look(day: Afternoon) -> Sight {
   Sight { squares, flow, tap: day.tap }
 }
 
+// With the camera against a blockage, it finds water just if that's the fault and the tap floods.
+pub proof fn tells_the_fault_apart(day: Afternoon) {
+  require day.stage is :working, day.job.yard.pipes.is_blocked(day.probe.tip())
+  claim (look(day).flow is not :dry)
+    == (day.probe.tip() == day.job.yard.fault and day.is_flooding())
+
+  if day.tap is some(room) {
+    water.wets_one_blockage(day.job.yard.pipes, day.job.yard.inlet(room), day.probe.tip())
+  }
+}
+
 // Nothing beyond the lamp makes any difference to what the camera sees.
 pub proof fn ends_with_the_lamp(a: Afternoon, b: Afternoon) {
   require unseen.is_alike_by_lamplight(a, b)

@@ -95,3 +95,9 @@ pub proof fn never_passes_a_blockage(pipes: Network, inlet: Spot, dam: Spot, spo
   require height(pipes, spot) < height(pipes, dam)
   claim water_at(pipes, inlet, spot) == :dry
 }
+
+// A blockage is wet just if it's the one that holds the tap's water back.
+pub proof fn wets_one_blockage(pipes: Network, inlet: Spot, spot: Spot) {
+  require pipes.is_blocked(spot)
+  claim (water_at(pipes, inlet, spot) != :dry) == (first_blockage(pipes, inlet) == spot)
+}
