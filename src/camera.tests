@@ -35,6 +35,19 @@ test "at the entry, the camera swivels from one opening to the next" {
   expect probe.facing() == :south
 }
 
+test "whatever openings a cover has, swivelling either way aims at each of them in turn" {
+  ways = Direction.all.filter(_ => each(true, false))
+  if ways.is_empty() { return }
+  var pipes = Network.new(at(5, 5))
+  for way in ways { pipes.lay(at(5 + way.dx, 5 + way.dy), at(5, 5)) }
+  turn = each(grid.Turn.left, grid.Turn.right)
+  var probe = Camera.new(pipes, at(5, 5))
+  for i in 1..=ways.size {
+    probe.swivel(turn)
+    expect probe.facing() == ways[(if turn is :right { i } else { -i }).floor_mod(ways.size)]
+  }
+}
+
 test "the camera reaches a blockage, but doesn't pass it" {
   var pipes = sample_network()
   pipes.obstruct(at(4, 5), :blockage)

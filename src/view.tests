@@ -45,6 +45,19 @@ test "the yard shows the covers, the sketch and the mark, but no pipes" {
   expect text.contains("Pencil 4 m north, 2 m west of cover 1")
 }
 
+test "each pencil key goes its own way, and draws only with Shift" {
+  (key, way) = each(("w", "north"), ("a", "west"), ("s", "south"), ("d", "east"))
+  has_shift = each(false, true)
+  var player = Player.new()
+  text = player.press(if has_shift { key.upper_ascii() } else { key })
+  expect text.contains("Pencil 1 m {way} of cover 1")
+  expect player.state.page.lines().size == if has_shift { 1 } else { 0 }
+}
+
+test "e rubs out what's under the pencil" {
+  expect lawn(screen_after("Dfxe")) == lawn(screen_after(""))
+}
+
 test "a small terminal is asked to grow, and the game waits" {
   var player = Player.new(each((79, 24), (80, 23), (20, 5)))
   expect player.press(up).contains("enlarge")
@@ -84,6 +97,7 @@ test "only at a cover does the monitor say which way the camera faces" {
 test "the monitor says how far off the next landmark is" {
   expect screen_after("2").contains("In 3 m: a downpipe")
   expect screen_after(right + right).contains("In 3 m: the street sewer")
+  expect screen_after("k3" + left).contains("No joint within 1 m")
 }
 
 test "taps show in the pipes and on the lawn" {
@@ -92,6 +106,14 @@ test "taps show in the pipes and on the lawn" {
   expect screen_after("k").count("~") > screen_after("l").count("~")
   expect screen_after("k" + up + "  " + up + left + up).contains("Water gurgles behind it!")
   expect shows(screen_after("k3"), ["Under backed-up water", "Pencil on cover 3"])
+}
+
+test "each tap's key runs that tap, and lights up just its name" {
+  (key, room) = each(("k", "kitchen"), ("b", "bathroom"), ("l", "laundry"))
+  var player = Player.new()
+  frame = player.frame_after(key, :true_color)
+  expect frame.text().contains("You run the {room} tap")
+  expect frame.runs()[18].filter(run => run.style.reverse).map(run => run.text) == [" {room} "]
 }
 
 test "going from a tap that floods to one that doesn't shrinks the puddle" {
@@ -371,6 +393,9 @@ test "the help fits the screen, and keys don't reach the game behind it" {
 test "quitting asks first, unless the job is over" {
   var player = Player.new()
   expect player.press("q").contains("leave?") and not player.press("qn").contains("leave?")
+  _ = player.press("q")
+  player.session.send_event(:key(:escape, :plain))
+  expect not player.press("").contains("leave?")
   expect not player.session.has_quit()
   _ = player.press("wwaax\rq")
   expect player.session.has_quit()

@@ -65,3 +65,9 @@ test "with 16 colours, the lawn's dots still show, to count metres by" {
   grass = dot.background else panic("the lawn has no colour")
   expect as_shown(dot.color, :ansi16) != as_shown(grass, :ansi16)
 }
+
+test "once the pipes are uncovered, each downpipe has its room's letter" {
+  var day = Afternoon.new(sample_job())
+  _ = day.act(:dig(at(2, 4)))
+  expect draw(day, Sketch.new(at(0, 0)), 40).text().lines()[1].starts_with("K _|_|_|B _|_|_|L _|")
+}
