@@ -32,6 +32,23 @@ test "water has its tap's dye" {
   expect floor.blue > floor.green > floor.red
 }
 
+test "the ripples travel the way that the water runs" {
+  is_oncoming = each(true, false)
+  flow: sight.Flow = if is_oncoming {
+    :running(:way(:ahead), :behind)
+  } else {
+    :running(:behind, :way(:ahead))
+  }
+
+  seen = Sight { ..view_of([:ahead]), flow, tap: :bathroom }
+
+  // A point brightens just if the water that's about to reach it is brighter.
+  z = each(0.0, 0.2, 1.0)
+  here = ripple(seen, 0.0, z, 0.0).blue
+  upstream = ripple(seen, 0.0, if is_oncoming { z + 0.001 } else { z - 0.001 }, 0.0).blue
+  expect (ripple(seen, 0.0, z, 0.001).blue > here) == (upstream > here)
+}
+
 test "in colour, a cell's upper half is the higher pixel" {
   seen = view_of([:ahead])
   top = draw(seen, Motion {}, :true_color).runs()[0]
