@@ -6,6 +6,13 @@
 - Is the afternoon real time? Here it isn't. Only work moves the clock, so thinking is free.
 - Is the puddle's 4 m from the fault measured to its middle or its edge? Here it's the middle, so in
   a flood its edge can be 2 m away. Measuring to the edge would move the puddle in existing jobs.
+  It's also measured along the grid, so the middle can be 2.8 m away in a straight line.
+- Should a hole's hint stay on the map? Here "the soil is sodden" is only in the message line, so the
+  next action replaces it, and so does a second press of Enter. The map could tint such holes.
+- What should a hole in the puddle say? Here it's "The soil is dry", like any other that's more than
+  2 m from the fault. It could have words of its own.
+- Must every yard have a shrub with no roots beside it? Here job 310 has none, alone of the 10,000
+  random jobs. Requiring one would change that job's yard.
 
 ## Rules that must always hold
 1. The cable counter always equals the length of the route back to the entry.
@@ -25,11 +32,11 @@
 - The lamp reaches the next joint or landmark, but no more than 3 m, or 1 m under water.
 - Roots snag the camera each time that it's pushed into them, and never on the way back. It takes one
   to three twists to get free, and until then the camera can't move or change covers.
-- Roots always have a shrub beside them. Some shrubs have no roots in a pipe.
+- Roots always have a shrub beside them. Nearly every yard also has shrubs with no roots in a pipe.
 - One tap runs at a time, and its water settles at once. It backs up 4 m behind the fault.
 - One or two of the three taps flood. The puddle's middle is at least 4 m from the fault, and is no
-  guide to it. It reaches 1 m from there, or 2 m in a flood.
-- From any cover, the fault is at least 7 m in and around at least two bends.
+  other guide to it. It reaches 1 m from there, or 2 m in a flood.
+- From any cover, the fault is at least 7 m along the pipes and around at least two bends.
 - Any square of lawn can be dug, once. A miss says whether the fault is within 2 m, along the grid.
 - A fix earns a star, with another for digging only once, and another for finishing before 5:00.
 - Changing covers moves the pencil to the new cover.

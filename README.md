@@ -37,22 +37,27 @@ sketch the route, and `x Enter` to dig.
 - A tap wets every pipe on its way downhill, and runs nowhere else. Water stands just in the pipes
   that lead down to the first blockage that it meets, up to one level. Every pipe lower than that
   blockage is dry.
-- In daylight, each action does its job and takes the time in NOTES.md, and one that's refused
-  changes nothing. Roots snag the camera on every push into them, until it has been twisted free.
-  A tap floods the garden just if its water runs into the fault.
-- Any square of lawn can be dug once, and from 5:00 nothing else can be done. Digging on the fault
-  wins, and nothing else does. The job is lost just by a miss that ends at or after 5:00.
+- The camera sees no water that isn't there, and only a blockage can hide any from its lamp. Hard
+  against a blockage, it finds water just if that's the fault and the running tap floods.
+- In daylight, each action but aiming does its job. Each takes the time in NOTES.md, and one that's
+  refused changes nothing. Roots snag the camera on every push into them, and hold it until it has
+  been twisted free. A tap floods the garden just if its water runs into the fault.
+- Any square of lawn can be dug once, and from 5:00 nothing else can be done. The hole goes where
+  the mark is. Digging on the fault wins, and nothing else does. The job is lost just by a miss that
+  ends at or after 5:00.
 - Until the job ends, the screen gives nothing away. Two games draw the same screen if they agree
   on what the plumber may know: the surface, her sketch, the clock, the camera's route, what came
   of her last action, the squares in the lamp's reach, the water at the camera, whether the tap
-  floods, and what each hole found, including sodden soil. src/unseen.stet says exactly what.
-- The middle of the puddle is at least 4 m from the fault.
+  floods, and what each hole found, including sodden soil. src/unseen.stet says exactly what. They
+  also agree on whether the screen keeps redrawing.
+- The middle of the puddle is at least 4 m from the fault, along the grid.
 
 The proofs stop at the keys and at the drawing. The monitor is proved to be given the right counter
-and drag, but not to draw them well, and a blank screen would give nothing away either. The dialogs
-and the timing of redraws are outside the proof about the screen. Apart from where the water goes,
-nothing is proved never to panic. The proofs share a few short definitions with the code, such as
-which pipes are joined, which way is left and what counts as lawn, and those are only tested.
+and drag, but not to draw them or the water well, and a blank screen would give nothing away either.
+The dialogs are outside the proof about the screen. Apart from where the water goes, nothing is
+proved never to panic. The proofs share a few short definitions with the code, such as which pipes
+are joined, which way is left and what counts as lawn. They also share the limits on the reel, the
+drag and how far water backs up. All of those are only tested.
 
 ## What's checked at run time
 Each yard is checked before it's played, and another is made if it fails. The check is proved to
@@ -68,8 +73,9 @@ with a panic.
   digs once, by dead reckoning, and finds the fault. She finishes before 5:00 on all but at most one
   job in 500. She never loses her way, so a person may well take longer.
 - The keys, aiming at a cover, the sketch, the stars and the dialogs.
-- That the screen shows what it should: the counter, the gauges, the water, the map, and whether a
-  miss was within 2 m.
+- That the screen shows what it should: the counter, the gauges, the water and which way it runs,
+  the map with its mark and flags, what the puddle did, and whether a miss was within 2 m.
+- That with 16 colours, 256 or full colour, nothing is written in the colour of its background.
 
 ## The code
 | In src/ | What it has |

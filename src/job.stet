@@ -16,7 +16,7 @@ pub data Yard {
   fault: Spot,
   way_in: List<Spot>,  // the camera's route from a cover to the fault
   shrubs: List<Spot> = [],
-  puddle: Spot,  // the lawn's low spot, which says nothing about where the fault is
+  puddle: Spot,  // the lawn's low spot, which isn't near the fault
 }
 
 pub fn Yard.inlet(self, room: Room) -> Spot { @inlets[Int(room)] }
