@@ -42,6 +42,10 @@ pub fn look(day: Afternoon) -> Sight {
   claim unseen.lit(day, result.squares.size) is none
   claim result.flow == flow_at_tip(day) and result.tap == day.tap
 
+  // The caption tells of the water that the camera is really in.
+  claim (result.flow is :dry) == (day.water_at(day.probe.tip()) is :dry)
+  claim (result.flow is :running(_, _)) == (day.water_at(day.probe.tip()) is :running)
+
   facing = day.probe.facing()
   flow = flow_at_tip(day)
   lamp = if flow is :submerged { lamp_metres_under_water } else { lamp_metres }
