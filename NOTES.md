@@ -1,18 +1,10 @@
 # Notes
 
 ## Open questions
-- Does the first hole end the game? The brief speaks of one digging spot. Here a miss uncovers only
-  its own square and costs daylight, and the whole network is uncovered when the job ends.
-- Is the afternoon real time? Here it isn't. Only work moves the clock, so thinking is free.
-- Is the puddle's 4 m from the fault measured to its middle or its edge? Here it's the middle, so in
-  a flood its edge can be 2 m away. Measuring to the edge would move the puddle in existing jobs.
-  It's also measured along the grid, so the middle can be 2.8 m away in a straight line.
 - Should a hole's hint stay on the map? Here "the soil is sodden" is only in the message line, so the
   next action replaces it, and so does a second press of Enter. The map could tint such holes.
 - What should a hole in the puddle say? Here it's "The soil is dry", like any other that's more than
   2 m from the fault. It could have words of its own.
-- Must every yard have a shrub with no roots beside it? Here job 310 has none, alone of the 10,000
-  random jobs. Requiring one would change that job's yard.
 
 ## Rules that must always hold
 1. The cable counter always equals the length of the route back to the entry.
@@ -25,17 +17,21 @@
 ## Other rules
 - The afternoon runs from 1:00 to 5:00. A push takes 45 s, and 15 s more for each bend in the cable.
   A pull takes 30 s, a twist 2 min, a tap 5 min, a change of cover 10 min and a hole 45 min.
-- Aiming, sketching and anything that's refused take no time.
+- Only work moves the clock. Thinking, aiming, sketching and anything that's refused take no time.
+- A miss in daylight costs 45 min, and ends the job only if it finishes at or after 5:00.
 - From 5:00, the only thing left is to dig. A miss that ends at or after 5:00 loses the job.
+- A miss uncovers only its own square. The whole network is uncovered when the job ends.
 - The reel holds 18 m. Drag is 1 for each metre and 2 for each bend, and can't pass 22.
 - The camera stops in a blockage's own square, so that's the square to dig.
 - The lamp reaches the next joint or landmark, but no more than 3 m, or 1 m under water.
+- From a wet pipe, I can see whether its water reaches a blockage in the lamp.
 - Roots snag the camera each time that it's pushed into them, and never on the way back. It takes one
   to three twists to get free, and until then the camera can't move or change covers.
-- Roots always have a shrub beside them. Nearly every yard also has shrubs with no roots in a pipe.
+- Roots always have a shrub beside them. A yard needn't have a shrub with no roots: job 310 has none.
 - One tap runs at a time, and its water settles at once. It backs up 4 m behind the fault.
-- One or two of the three taps flood. The puddle's middle is at least 4 m from the fault, and is no
-  other guide to it. It reaches 1 m from there, or 2 m in a flood.
+- One or two of the three taps flood. The puddle's middle is at least 4 m from the fault, along the
+  grid, and is no other guide to it. It reaches 1 m from there, or 2 m in a flood, so its edge can
+  be 2 m from the fault.
 - From any cover, the fault is at least 7 m along the pipes and around at least two bends.
 - Any square of lawn can be dug, once. A miss says whether the fault is within 2 m, along the grid.
 - A fix earns a star, with another for digging only once, and another for finishing before 5:00.
