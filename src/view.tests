@@ -159,6 +159,21 @@ test "digging needs a mark, and a miss uncovers only its own square" {
   expect shows(text, ["2:30 pm", "Nothing but earth. The soil is sodden"])
 }
 
+fn Player.on_job(number: u32) -> Player { Player { ..Player.new(), state: App.for_job(number) } }
+
+// The monitor shares this row.
+fn pencil_line(text: Str) -> Text {
+  text.lines()[17].char_list().first_items(monitor_column).map(char => "{char}").join("").trim()
+}
+
+test "a hole's clue outlasts a second Enter, and the next action" {
+  var player = Player.on_job(3)
+  text = player.press("2ddddwwx\r\rk")
+  expect text.contains("2:00 pm")
+  expect pencil_line(text) == "Pencil 2 m north, 4 m east of cover 2 (sodden)"
+  expect pencil_line(player.press("a")) == "Pencil 2 m north, 3 m east of cover 2"
+}
+
 test "at five o'clock, only digging is left" {
   expect shows(screen_after("k".repeat(48)), ["5:00 pm", "the light has gone", "one last hole"])
 }
