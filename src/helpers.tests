@@ -1,6 +1,6 @@
 // Hand-drawn networks, and whatever else the tests share.
 import colors { ColorSupport }
-import extra/tui { Color, Run, Style }
+import extra/tui { Color, Frame, Run, Style }
 import ./grid { Direction, Spot }
 import ./job { Job, Yard }
 import ./network { Network }
@@ -91,4 +91,11 @@ pub fn sample_job() -> Job {
 // Two colours look the same on a terminal if this is the same for both.
 pub fn as_shown(color: Color, palette: ColorSupport) -> Text {
   tui.format_runs([Run { text: "x", style: Style { color } }], palette)
+}
+
+// Returns each cell's background as a terminal shows it, by row and then by column.
+pub fn backgrounds(frame: Frame, palette: ColorSupport) -> List<List<Text>> {
+  frame.runs().map(row => row.flat_map(run => {
+    List.filled(run.text.char_count(), as_shown(run.style.background, palette))
+  }))
 }

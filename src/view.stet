@@ -253,6 +253,14 @@ fn message(state: App) -> Frame {
 }
 
 fn pencil_position(state: App) -> Text {
+  // Whatever has happened since, the line tells the soil of a hole, and of no other square.
+  claim if state.day.stage is :working {
+    is_hole = state.day.holes.has(state.page.pencil)
+    is_near = state.page.pencil.distance(state.day.job.yard.fault) <= 2
+    result.ends_with(" (sodden)") == (is_hole and is_near)
+      and result.ends_with(" (firm)") == (is_hole and not is_near)
+  }
+
   cover = state.day.probe.entry()
   east = state.page.pencil.x - cover.x
   south = state.page.pencil.y - cover.y

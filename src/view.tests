@@ -174,6 +174,49 @@ test "a hole's clue outlasts a second Enter, and the next action" {
   expect pencil_line(player.press("a")) == "Pencil 2 m north, 3 m east of cover 2"
 }
 
+// Holes, in metres east and south of the fault. A sixth would end the job.
+type Offset = Int where -3 <= it <= 3
+type Misses = List<(Offset, Offset)> where it.size <= 5
+
+test "whatever she does next, the pencil reads each hole's soil for free, and no other square's" (
+  number: u32,
+  misses: Misses,
+  choices: Choices,
+) {
+  set_time_limit(120s)
+  var player = Player.on_job(number)
+  fault = player.state.day.job.yard.fault
+  nearby = grid.all_spots().filter(spot => spot.distance(fault) <= 6)
+  holes = nearby.filter(spot => {
+    spot.is_lawn()
+      and spot != fault
+      and misses.any(((east, south)) => spot.x == fault.x + east and spot.y == fault.y + south)
+  })
+
+  for hole in holes { player.state.act(:dig(hole), 0s) }
+
+  // A mark is only made at the end, so that Enter digs no more holes.
+  moves = [up, left, right, down, " ", "1", "2", "3", "k", "b", "l", "\r", "W", "D", "e", "f"]
+  player.state.page.pencil = holes.last() else fault
+  _ = player.press(choices.map(choice => moves[choice % moves.size]).join("") + "x")
+  elapsed = player.state.day.elapsed
+  for spot in holes + nearby.filter(spot => spot.distance(fault) <= 1) {
+    line = pencil_line(player.press(keys_between(player.state.page.pencil, spot)))
+    soil = if spot.distance(fault) <= 2 { " (sodden)" } else { " (firm)" }
+    cover = "cover {player.state.day.cover + 1}"
+    expect line.ends_with(if holes.has(spot) { cover + soil } else { cover })
+  }
+
+  expect player.state.day.elapsed == elapsed
+}
+
+// Returns the keys that move the pencil from one square to another.
+fn keys_between(from: grid.Spot, to: grid.Spot) -> Text {
+  across = if to.x > from.x { "d" } else { "a" }
+  along = if to.y > from.y { "s" } else { "w" }
+  across.repeat((to.x - from.x).abs()) + along.repeat((to.y - from.y).abs())
+}
+
 test "at five o'clock, only digging is left" {
   expect shows(screen_after("k".repeat(48)), ["5:00 pm", "the light has gone", "one last hole"])
 }

@@ -1,5 +1,6 @@
+import colors { ColorSupport }
 import ./grid { Turn }
-import ./helpers { as_shown, at, sample_job }
+import ./helpers { as_shown, at, backgrounds, sample_job }
 import ./layout
 
 test "driving the camera to the fault changes nothing on the map" {
@@ -70,4 +71,41 @@ test "once the pipes are uncovered, each downpipe has its room's letter" {
   var day = Afternoon.new(sample_job())
   _ = day.act(:dig(at(2, 4)))
   expect draw(day, Sketch.new(at(0, 0)), 40).text().lines()[1].starts_with("K _|_|_|B _|_|_|L _|")
+}
+
+// Within 2 m of this fault, at (2, 4), there are earth, clear pipes, roots, an old blockage, a
+// shrub and the edge of the flood.
+fn crowded_job() -> job.Job {
+  var yard = job.Yard { ..helpers.sample_yard(), shrubs: [at(3, 3)], puddle: at(2, 8) }
+  yard.pipes.obstruct(at(3, 4), :roots(1))
+  yard.pipes.lay(at(3, 5), at(3, 4))
+  yard.pipes.obstruct(at(3, 5), :blockage)
+  job.Job.of(yard) else panic("the crowded yard is unfair")
+}
+
+test "whatever it finds, a miss has a colour of its own just if it's within 2 m, to the very end" {
+  set_time_limit(120s)
+  palette = each<ColorSupport>(:ansi16, :ansi256, :true_color)
+  (fault, far_hole) = (at(2, 4), at(20, 12))
+
+  // The job goes on, with or without a flood, or it's fixed, or it's lost.
+  afterwards = each<List<afternoon.Action>>(
+    [],
+    [:turn_tap(:kitchen)],
+    [:dig(fault)],
+    List.filled_by(4, x => :dig(at(x, 13))),
+  )
+  for hole in grid.all_spots().filter(spot => spot.is_lawn() and 1 <= spot.distance(fault) <= 3) {
+    var day = Afternoon.new(crowded_job())
+    for spot in [far_hole, hole] { _ = day.act(:dig(spot)) }
+    for action in afterwards { _ = day.act(action) }
+    shown = backgrounds(draw(day, Sketch.new(at(0, 0)), 40), palette)
+    color = shown[hole.y][hole.x * 2]
+    expect shown[hole.y][hole.x * 2 + 1] == color
+    if hole.distance(fault) <= 2 {
+      expect shown.sum(row => row.count(other => other == color)) == 2
+    } else {
+      expect color == shown[far_hole.y][far_hole.x * 2]
+    }
+  }
 }
