@@ -1,8 +1,6 @@
 # Notes
 
 ## Open questions
-- Should a hole's hint stay on the map? Here "the soil is sodden" is only in the message line, so the
-  next action replaces it, and so does a second press of Enter. The map could tint such holes.
 - What should a hole in the puddle say? Here it's "The soil is dry", like any other that's more than
   2 m from the fault. It could have words of its own.
 
@@ -13,6 +11,10 @@
 4. There's one fault. It's under the lawn, and no other blockage holds back a tap's water.
 5. Digging on the fault always wins, nothing else does, and the day never ends before I've dug.
 6. Until the job ends, the screen never shows a pipe that I haven't reached with the lamp or the spade.
+7. Until the job ends, I can read what the soil was in every hole that I've dug, at no cost in time.
+8. The message, the tint and the pencil's line agree, and call a miss sodden just if the fault is
+   within 2 m, along the grid. Any other miss is firm.
+9. The screen tells me nothing of the soil in a square that I haven't dug.
 
 ## Other rules
 - The afternoon runs from 1:00 to 5:00. A push takes 45 s, and 15 s more for each bend in the cable.
@@ -34,6 +36,11 @@
   be 2 m from the fault.
 - From any cover, the fault is at least 7 m along the pipes and around at least two bends.
 - Any square of lawn can be dug, once. A miss says whether the fault is within 2 m, along the grid.
+- A sodden hole's tint differs from a firm hole, the puddle and the lawn, with 16 colours, 256 or full
+  colour. The hole still shows what the spade found, and stays tinted when the pipes are uncovered.
+  A cover, flag, mark or the pencil keeps its own look, and may hide the tint.
+- While the job goes on and the pencil is on a hole, its line ends in " (sodden)" or " (firm)",
+  whatever else is on that square.
 - A fix earns a star, with another for digging only once, and another for finishing before 5:00.
 - Changing covers moves the pencil to the new cover.
 - The digging mark always shows, even on a cover or a hole, and digging uses it up. A flag is hidden

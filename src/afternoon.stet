@@ -34,6 +34,8 @@ pub type Refusal = day_over | too_dark | wound_in | not_snagged | same_cover | n
 
 pub type Stage = working | fixed | beaten
 
+pub type Soil = sodden | firm
+
 pub type Afternoon {
   pub readonly job: Job,
   pub readonly probe: Camera,
@@ -83,8 +85,10 @@ pub fn Afternoon.is_flooding(self) -> Bool {
   @stage is not :fixed and @tap is some(room) and @job.yard.floods(room)
 }
 
-pub fn Afternoon.is_sodden(self, spot: Spot) -> Bool {
-  spot.distance(@job.yard.fault) <= sodden_metres
+// Only a miss tells of its soil, so this is none at the fault and wherever she hasn't dug.
+pub fn Afternoon.soil_at(self, spot: Spot) -> Soil? {
+  if not @holes.has(spot) or spot == @job.yard.fault { return none }
+  if spot.distance(@job.yard.fault) <= sodden_metres { :sodden } else { :firm }
 }
 
 // The times in NOTES.md. The claims write their numbers out, so that a slip in a constant shows.

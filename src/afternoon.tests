@@ -43,9 +43,16 @@ test "a miss costs daylight, and a hit ends the day" {
   expect day.play([:dig(at(4, 1)), :dig(at(4, 15))]) == [:refused(:not_lawn), :refused(:not_lawn)]
   expect day.play([:dig(at(7, 8)), :dig(at(7, 8))]) == [:dug(at(7, 8)), :refused(:same_hole)]
   expect day.stage is :working and day.elapsed == 45m
-  expect day.is_sodden(at(3, 5)) and not day.is_sodden(at(4, 5))
   expect day.play([:dig(at(2, 4)), :twist]) == [:dug(at(2, 4)), :refused(:day_over)]
   expect day.stage is :fixed
+}
+
+test "a square only tells of its soil once it has been dug, and the fault's never does" {
+  (spot, soil) = each<(Spot, Soil?)>((at(3, 5), :sodden), (at(4, 5), :firm), (at(2, 4), none))
+  var day = Afternoon.new(sample_job())
+  expect day.soil_at(spot) is none
+  _ = day.act(:dig(spot))
+  expect day.soil_at(spot) == soil
 }
 
 test "after dark there's one last hole" {

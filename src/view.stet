@@ -274,7 +274,8 @@ fn pencil_position(state: App) -> Text {
   }
 
   place = if parts.is_empty() { "on" } else { "{parts.join(", ")} of" }
-  "Pencil {place} cover {state.day.cover + 1}"
+  clue = if state.day.soil_at(state.page.pencil) is some(soil) { " ({soil.name})" } else { "" }
+  "Pencil {place} cover {state.day.cover + 1}{clue}"
 }
 
 fn put_keys(edit frame: Frame, row: Int, keys: [(Str, Str)]) {

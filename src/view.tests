@@ -1,5 +1,5 @@
 // A Session runs the view with no terminal.
-import ./helpers { as_shown, at, sample_job }
+import ./helpers { as_shown, at, backgrounds, sample_job }
 import ./twin { in_view, twin_of }
 
 const up = "\x1b[A"
@@ -166,12 +166,48 @@ fn pencil_line(text: Str) -> Text {
   text.lines()[17].char_list().first_items(monitor_column).map(char => "{char}").join("").trim()
 }
 
+fn Player.tinted_squares(edit self, palette: ColorSupport = :true_color) -> List<grid.Spot> {
+  shown = backgrounds(@frame_after("", palette), palette)
+  tint = as_shown(yard_map.sodden_earth, palette)
+  grid.all_spots().filter(spot => shown[spot.y + 1][spot.x * 2..][..2].has(tint))
+}
+
 test "a hole's clue outlasts a second Enter, and the next action" {
   var player = Player.on_job(3)
   text = player.press("2ddddwwx\r\rk")
   expect text.contains("2:00 pm")
   expect pencil_line(text) == "Pencil 2 m north, 4 m east of cover 2 (sodden)"
   expect pencil_line(player.press("a")) == "Pencil 2 m north, 3 m east of cover 2"
+  expect player.tinted_squares() == [at(10, 3)]
+}
+
+test "of two holes that show a pipe, only the one within 2 m is sodden, even under a flag and mark" {
+  var player = Player.on_job(3)
+  text = player.press("2ddddwx\rax\r")
+  expect text.contains("2:40 pm") and pencil_line(text).ends_with(" (firm)")
+  expect text.lines()[5].contains("════") and player.tinted_squares() == [at(10, 4)]
+  expect pencil_line(player.press("dfx")) == "Pencil 1 m north, 4 m east of cover 2 (sodden)"
+  beside_fault = player.press("d")
+  expect pencil_line(beside_fault) == "Pencil 1 m north, 5 m east of cover 2"
+  expect beside_fault.contains("2:40 pm")
+}
+
+test "without colour, the pencil reads a hole under a cover" {
+  (number, keys, line) = each<(u32, Text, Text)>(
+    (40, "2x\r", "Pencil on cover 2 (sodden)"),
+    (3, "x\r", "Pencil on cover 1 (firm)"),
+  )
+  var player = Player.on_job(number)
+  expect pencil_line(player.press(keys)) == line
+}
+
+test "a sodden hole is still tinted when all of the pipes are uncovered" {
+  var player = Player.on_job(3)
+  _ = player.press("2ddddwx\rdwx\r")
+  player.session.advance(5s)
+  text = player.press("")
+  expect shows(text, ["2:40 pm", "FIXED"]) and text.count("★") == 2
+  expect player.tinted_squares() == [at(10, 4)]
 }
 
 // Holes, in metres east and south of the fault. A sixth would end the job.

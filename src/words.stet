@@ -139,7 +139,7 @@ fn hole_text(day: Afternoon, spot: Spot) -> Text {
     "Nothing but earth."
   }
 
-  if day.is_sodden(spot) {
+  if day.soil_at(spot) is :sodden {
     "{find} The soil is sodden: the fault is within {afternoon.sodden_metres} m."
   } else {
     "{find} The soil is dry."

@@ -20,6 +20,9 @@ const alarm: Color = :numbered(160)
 const pond: Color = :numbered(24)
 const earth: Color = :rgb(70, 45, 25)
 
+// With 16 colours it's blue, and the pond is cyan.
+pub const sodden_earth: Color = :rgb(70, 0, 170)
+
 // One column of a square. It keeps the ground's background unless it has one of its own.
 data Cell { text: Text, color: Color, background: Color? = none }
 
@@ -52,6 +55,22 @@ fn lay_out(tiles: [Tile]) -> Frame {
 }
 
 fn tile_at(day: Afternoon, page: Sketch, spot: Spot, uncovered_metres: Int) -> Tile {
+  // Only a miss within 2 m of the fault is tinted. It always is, unless something is on top of it.
+  claim {
+    is_near_miss = day.holes.has(spot) and 1 <= spot.distance(day.job.yard.fault) <= 2
+    is_bare = not day.job.yard.covers.has(spot)
+      and not page.flags.has(spot)
+      and page.mark != spot
+      and (page.pencil != spot or day.is_over())
+    every run in [result.mark, result.east] {
+      if run.style.background == sodden_earth {
+        is_near_miss
+      } else {
+        not (is_near_miss and is_bare)
+      }
+    }
+  }
+
   (ground, ground_east) = ground_at(day, spot)
   is_open = is_uncovered(day, spot, uncovered_metres)
   (line, line_east) = if is_open {
@@ -145,8 +164,13 @@ fn sketched(page: Sketch, spot: Spot) -> (Cell, Cell)? {
 // A square with the turf off, and whatever is really under it.
 fn trench(day: Afternoon, spot: Spot) -> (Cell, Cell) {
   ways = day.job.yard.pipes.openings(spot)
-  if ways.is_empty() { return pair("(", ")", :numbered(180), earth) }
-  pair(line_glyph(pipe_lines, ways), if ways.has(:east) { "═" } else { " " }, clay, earth)
+  soil = soil_color(day, spot)
+  if ways.is_empty() { return pair("(", ")", :numbered(180), soil) }
+  pair(line_glyph(pipe_lines, ways), if ways.has(:east) { "═" } else { " " }, clay, soil)
+}
+
+fn soil_color(day: Afternoon, spot: Spot) -> Color {
+  if day.soil_at(spot) is :sodden { sodden_earth } else { earth }
 }
 
 fn cover_at(day: Afternoon, spot: Spot) -> Cell? {
@@ -165,7 +189,7 @@ fn find_at(day: Afternoon, spot: Spot) -> Cell? {
     :clear => room_flag(try Room.all.first_where(room => yard.inlet(room) == spot))
   }
 
-  Cell { ..flag_cell(flag), background: earth }
+  Cell { ..flag_cell(flag), background: soil_color(day, spot) }
 }
 
 fn jottings_at(page: Sketch, spot: Spot) -> List<Cell> {

@@ -109,3 +109,15 @@ test "whatever it finds, a miss has a colour of its own just if it's within 2 m,
     }
   }
 }
+
+test "a sodden hole still shows what the spade found, in any palette" {
+  palette = each<ColorSupport>(:ansi16, :ansi256, :true_color)
+  (hole, find) = each((at(2, 5), "()"), (at(1, 4), "══"), (at(3, 4), "%═"), (at(3, 5), "# "))
+  var day = Afternoon.new(crowded_job())
+  _ = day.act(:dig(hole))
+  tile = tile_at(day, Sketch.new(at(0, 0)), hole, 0)
+  expect tile.mark.text + tile.east.text == find
+  for run in [tile.mark, tile.east] {
+    expect as_shown(run.style.color, palette) != as_shown(run.style.background, palette)
+  }
+}
