@@ -210,6 +210,15 @@ test "a sodden hole is still tinted when all of the pipes are uncovered" {
   expect player.tinted_squares() == [at(10, 4)]
 }
 
+// Joins the rows that the message is wrapped over.
+fn message_line(text: Str) -> Text { text.lines()[19..22].join(" ").trim() }
+
+test "a hole in the puddle isn't called dry" {
+  var player = Player.on_job(3)
+  expect message_line(player.press("3dddddddwwx\r"))
+    == "Nothing but earth. Under the puddle, the soil is firm: the fault is more than 2 m away."
+}
+
 // Holes, in metres east and south of the fault. A sixth would end the job.
 type Offset = Int where -3 <= it <= 3
 type Misses = List<(Offset, Offset)> where it.size <= 5
