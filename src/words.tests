@@ -1,21 +1,36 @@
 import ./grid
-import ./helpers { at, sample_job }
+import ./helpers { at, backgrounds, sample_job, sample_yard }
+import ./job { Job, Room, Yard }
+import ./sketch { Sketch }
+import ./yard_map
 
-fn after_digging(spot: Spot) -> Text {
-  var day = Afternoon.new(sample_job())
+fn after_digging(spot: Spot, take day: Afternoon = Afternoon.new(sample_job())) -> Text {
   report = day.act(:dig(spot))
   message(day, :did(report))
 }
 
-test "a miss says that the fault is within 2 m just when it is, wherever the hole" {
+test "wherever the hole, a miss says how far the fault is, and whether the map has water there" {
   set_time_limit(120s)
 
-  // The fault is at (2, 4).
+  // The fault is at (2, 4), so the flood comes within 2 m of it. A shrub stands in the puddle.
+  yard = Yard { ..sample_yard(), puddle: at(2, 8), shrubs: [at(3, 8)] }
+  var before = Afternoon.new(Job.of(yard) else panic("the yard is unfair"))
+  for room in each<List<Room>>([], [:kitchen], [:kitchen, :laundry]) {
+    _ = before.act(:turn_tap(room))
+  }
+
+  ground = backgrounds(yard_map.draw(before, Sketch.new(at(0, 0)), 0), :true_color)
   for spot in grid.all_spots().filter(spot => spot.is_lawn() and spot != at(2, 4)) {
-    text = after_digging(spot)
-    is_near = (spot.x - 2).abs() + (spot.y - 4).abs() <= 2
-    expect text.contains("sodden: the fault is within 2 m.") == is_near
-    expect text.contains("The soil is dry.") == not is_near
+    soil = if (spot.x - 2).abs() + (spot.y - 4).abs() <= 2 {
+      "The soil is sodden: the fault is within 2 m."
+    } else if ground[spot.y][spot.x * 2 + 1] == ground[yard.puddle.y][yard.puddle.x * 2] {
+      "Under the puddle, the soil is firm: the fault is more than 2 m away."
+    } else {
+      "The soil is firm: the fault is more than 2 m away."
+    }
+
+    (_find, rest) = after_digging(spot, before).cut_text(". ")
+    expect rest == soil
   }
 }
 
