@@ -1,8 +1,7 @@
 # Notes
 
 ## Open questions
-- What should a hole in the puddle say? Here it's "The soil is dry", like any other that's more than
-  2 m from the fault. It could have words of its own.
+None.
 
 ## Rules that must always hold
 1. The cable counter always equals the length of the route back to the entry.
@@ -35,7 +34,11 @@
   grid, and is no other guide to it. It reaches 1 m from there, or 2 m in a flood, so its edge can
   be 2 m from the fault.
 - From any cover, the fault is at least 7 m along the pipes and around at least two bends.
-- Any square of lawn can be dug, once. A miss says whether the fault is within 2 m, along the grid.
+- Any square of lawn can be dug, once. After saying what the spade found, a miss says one of these:
+  - Sodden, in the puddle or not: "The soil is sodden: the fault is within 2 m."
+  - Firm, and in the puddle as it lies when I dig: "Under the puddle, the soil is firm: the fault is
+    more than 2 m away."
+  - Firm, anywhere else: "The soil is firm: the fault is more than 2 m away."
 - A sodden hole's tint differs from a firm hole, the puddle and the lawn, with 16 colours, 256 or full
   colour. The hole still shows what the spade found, and stays tinted when the pipes are uncovered.
   A cover, flag, mark or the pencil keeps its own look, and may hide the tint.

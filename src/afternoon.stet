@@ -85,6 +85,11 @@ pub fn Afternoon.is_flooding(self) -> Bool {
   @stage is not :fixed and @tap is some(room) and @job.yard.floods(room)
 }
 
+pub fn Afternoon.is_puddle(self, spot: Spot) -> Bool {
+  radius = if @is_flooding() { 2 } else { 1 }
+  @stage is not :fixed and spot.distance(@job.yard.puddle) <= radius
+}
+
 // Only a miss tells of its soil, so this is none at the fault and wherever she hasn't dug.
 pub fn Afternoon.soil_at(self, spot: Spot) -> Soil? {
   if not @holes.has(spot) or spot == @job.yard.fault { return none }

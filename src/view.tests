@@ -166,6 +166,9 @@ fn pencil_line(text: Str) -> Text {
   text.lines()[17].char_list().first_items(monitor_column).map(char => "{char}").join("").trim()
 }
 
+// Joins the rows that the message is wrapped over.
+fn message_line(text: Str) -> Text { text.lines()[19..22].join(" ").trim() }
+
 fn Player.tinted_squares(edit self, palette: ColorSupport = :true_color) -> List<grid.Spot> {
   shown = backgrounds(@frame_after("", palette), palette)
   tint = as_shown(yard_map.sodden_earth, palette)
@@ -185,6 +188,8 @@ test "of two holes that show a pipe, only the one within 2 m is sodden, even und
   var player = Player.on_job(3)
   text = player.press("2ddddwx\rax\r")
   expect text.contains("2:40 pm") and pencil_line(text).ends_with(" (firm)")
+  expect message_line(text)
+    == "A pipe, but not the fault. The soil is firm: the fault is more than 2 m away."
   expect text.lines()[5].contains("════") and player.tinted_squares() == [at(10, 4)]
   expect pencil_line(player.press("dfx")) == "Pencil 1 m north, 4 m east of cover 2 (sodden)"
   beside_fault = player.press("d")
@@ -210,13 +215,27 @@ test "a sodden hole is still tinted when all of the pipes are uncovered" {
   expect player.tinted_squares() == [at(10, 4)]
 }
 
-// Joins the rows that the message is wrapped over.
-fn message_line(text: Str) -> Text { text.lines()[19..22].join(" ").trim() }
-
 test "a hole in the puddle isn't called dry" {
   var player = Player.on_job(3)
   expect message_line(player.press("3dddddddwwx\r"))
     == "Nothing but earth. Under the puddle, the soil is firm: the fault is more than 2 m away."
+}
+
+test "a hole at the flood's edge is only under the puddle while the tap runs" {
+  (tap, opening) = each(("b", "Under the puddle, the"), ("", "The"))
+  var player = Player.on_job(3)
+  text = player.press(tap + "3dddddwx\r")
+  expect message_line(text)
+    == "Nothing but earth. {opening} soil is firm: the fault is more than 2 m away."
+  expect pencil_line(text) == "Pencil 1 m north, 5 m east of cover 3 (firm)"
+}
+
+test "a hole in the flood that's 2 m from the fault is sodden, and stands out from the puddle" {
+  palette = each<ColorSupport>(:ansi16, :ansi256, :true_color)
+  var player = Player.on_job(7)
+  expect message_line(player.press("b2wwwddx\r"))
+    == "Nothing but earth. The soil is sodden: the fault is within 2 m."
+  expect player.press("w").contains("~~()") and player.tinted_squares(palette) == [at(9, 9)]
 }
 
 // Holes, in metres east and south of the fault. A sixth would end the job.

@@ -1,5 +1,5 @@
 // The game's prose.
-import ./afternoon { Afternoon, Report }
+import ./afternoon { Afternoon, Report, Soil }
 import ./app { News }
 import ./camera
 import ./grid { Spot, Turn }
@@ -85,6 +85,15 @@ pub fn flow(seen: Sight) -> Text {
 }
 
 pub fn message(day: Afternoon, news: News) -> Text {
+  // A miss is called sodden if the fault is within 2 m, and otherwise firm.
+  claim if news is :did(:dug(spot)) and spot != day.job.yard.fault {
+    if spot.distance(day.job.yard.fault) <= 2 {
+      result.ends_with("soil is sodden: the fault is within 2 m.")
+    } else {
+      result.ends_with("soil is firm: the fault is more than 2 m away.")
+    }
+  }
+
   match news {
     :arrived => "\"The garden floods whenever we run the water.\" Find the blockage by five "
       + "o'clock, and dig it up. The camera is down cover 1. Press ? for how to play."
@@ -139,10 +148,17 @@ fn hole_text(day: Afternoon, spot: Spot) -> Text {
     "Nothing but earth."
   }
 
-  if day.soil_at(spot) is :sodden {
-    "{find} The soil is sodden: the fault is within {afternoon.sodden_metres} m."
-  } else {
-    "{find} The soil is dry."
+  soil = day.soil_at(spot) else panic("the news only tells of a hole that has been dug")
+  "{find} {soil_text(soil, day.is_puddle(spot))}"
+}
+
+fn soil_text(soil: Soil, is_in_puddle: Bool) -> Text {
+  metres = afternoon.sodden_metres
+  match soil {
+    :sodden => "The soil is sodden: the fault is within {metres} m."
+    :firm if is_in_puddle =>
+      "Under the puddle, the soil is firm: the fault is more than {metres} m away."
+    :firm => "The soil is firm: the fault is more than {metres} m away."
   }
 }
 

@@ -137,18 +137,13 @@ fn ground_at(day: Afternoon, spot: Spot) -> (Cell, Cell) {
 
   // The lawn is mown in a check, to count metres by.
   grass: Color = if (spot.x + spot.y) % 2 == 0 { :rgb(20, 85, 30) } else { :rgb(28, 100, 38) }
-  is_wet = is_puddle(day, spot)
+  is_wet = day.is_puddle(spot)
   if day.job.yard.shrubs.has(spot) {
     return pair("♣", " ", :numbered(119), if is_wet { pond } else { grass })
   }
 
   if is_wet { return pair("~", "~", :numbered(117), pond) }
   pair("·", " ", :numbered(114), grass)
-}
-
-fn is_puddle(day: Afternoon, spot: Spot) -> Bool {
-  radius = if day.is_flooding() { 2 } else { 1 }
-  day.stage is not :fixed and spot.distance(day.job.yard.puddle) <= radius
 }
 
 fn line_glyph(glyphs: Str, ways: [Direction]) -> Text {
