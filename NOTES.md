@@ -44,6 +44,7 @@ None.
   A cover, flag, mark or the pencil keeps its own look, and may hide the tint.
 - While the job goes on and the pencil is on a hole, its line ends in " (sodden)" or " (firm)",
   whatever else is on that square.
+- No message, and no pencil's line, is ever cut short.
 - A fix earns a star, with another for digging only once, and another for finishing before 5:00.
 - Changing covers moves the pencil to the new cover.
 - The digging mark always shows, even on a cover or a hole, and digging uses it up. A flag is hidden

@@ -281,6 +281,51 @@ fn keys_between(from: grid.Spot, to: grid.Spot) -> Text {
   across.repeat((to.x - from.x).abs()) + along.repeat((to.y - from.y).abs())
 }
 
+test "the longest pencil's line isn't cut short" {
+  var yard = helpers.sample_yard(), player = Player.new()
+  for x in 9..=23 { yard.pipes.lay(at(x, 6), at(x - 1, 6)) }
+  for y in 7..=14 { yard.pipes.lay(at(23, y), at(23, y - 1)) }
+  yard.covers[1] = at(23, 14)
+  player.state = App.new(1, job.Job.of(yard) else panic("the yard is unfair"))
+  text = player.press("2" + keys_between(at(23, 14), at(1, 3)) + "x\r")
+  expect pencil_line(text) == "Pencil 11 m north, 22 m west of cover 2 (sodden)"
+}
+
+fn expect_whole_message(state: App) {
+  whole = words.message(state.day, state.news)
+  shown = message_line(screen(state, 0s, :no_color).text())
+  expect shown == whole
+    or shown == "{whole} It's five o'clock, and there's only time to dig one last hole."
+}
+
+test "the longest messages aren't cut short, even as the light goes" {
+  (keys, part) = each<(Text, Text)>(
+    ("", "The garden floods"),
+    ("dddssx\r", "nobody uses. Under the puddle"),
+    ("k".repeat(39) + "dddssx\r", "nobody uses. Under the puddle"),
+    ("l".repeat(47) + "b", "stays as it was. It's five"),
+    ("k".repeat(46) + up + "  " + up + left + (up + down).repeat(2) + down, "before. It's five"),
+  )
+  var player = Player.new()
+  yard = job.Yard { ..helpers.sample_yard(), puddle: at(7, 8) }
+  player.state = App.new(1, job.Job.of(yard) else panic("the yard is unfair"))
+  expect message_line(player.press(keys)).contains(part)
+  expect_whole_message(player.state)
+}
+
+test "whatever she does, at any time of day, the message isn't cut short" (
+  tap_turns: u8,
+  actions: List<afternoon.Action>,
+) {
+  set_time_limit(120s)
+  var state = App.new(1, sample_job())
+  for _ in 0..tap_turns % 48 { state.act(:turn_tap(:kitchen), 0s) }
+  for action in actions.first_items(20) {
+    state.act(action, 0s)
+    expect_whole_message(state)
+  }
+}
+
 test "at five o'clock, only digging is left" {
   expect shows(screen_after("k".repeat(48)), ["5:00 pm", "the light has gone", "one last hole"])
 }
