@@ -27,6 +27,12 @@ Left and right are the camera's, and only the cover tells you which way is north
 taps: one that spreads the puddle drains through the fault, so follow its dye. Disused pipes have
 blockages too, but only the fault has water behind it.
 
+A miss costs 45 minutes and a star, but its soil is a clue. Within 2 m of the fault, along the grid,
+it's *sodden*, and the hole is tinted indigo (blue with 16 colours). Any other miss is *firm*, even
+under the puddle. To read a hole again, put the pencil on it, and the line under the map ends in
+"(sodden)" or "(firm)". That takes no time, and works without colour, or where a cover, flag or mark
+hides the tint.
+
 For a guided start on job 3, press `b 2 ↑ → ↑ ↑ ↑ ↑ ←` to reach the fault, `W D D D D D W` to
 sketch the route, and `x Enter` to dig.
 
@@ -50,14 +56,19 @@ sketch the route, and `x Enter` to dig.
   of her last action, the squares in the lamp's reach, the water at the camera, whether the tap
   floods, and what each hole found, including sodden soil. src/unseen.stet says exactly what. They
   also agree on whether the screen keeps redrawing.
+- The message, the tint and the pencil's line call a miss sodden just if the fault is within 2 m.
+  While the job goes on, the pencil's line gives the soil of any hole that it's on, and of no other
+  square. Only a sodden miss is tinted, and it stays so when the job ends, unless a cover, flag,
+  mark or the pencil is on it.
 - The middle of the puddle is at least 4 m from the fault, along the grid.
 
 The proofs stop at the keys and at the drawing. The monitor is proved to be given the right counter
 and drag, but not to draw them or the water well, and a blank screen would give nothing away either.
-The dialogs are outside the proof about the screen. Apart from where the water goes, nothing is
-proved never to panic. The proofs share a few short definitions with the code, such as which pipes
-are joined, which way is left and what counts as lawn. They also share the limits on the reel, the
-drag and how far water backs up. All of those are only tested.
+A hole's words and tint are proved to be chosen rightly, but not to reach the screen. The dialogs
+are outside the proof about the screen. Apart from where the water goes, nothing is proved never to
+panic. The proofs share a few short definitions with the code, such as which pipes are joined, which
+way is left, distance along the grid and what counts as lawn. They also share the limits on the
+reel, the drag and how far water backs up. All of those are only tested.
 
 ## What's checked at run time
 Each yard is checked before it's played, and another is made if it fails. The check is proved to
@@ -74,8 +85,10 @@ with a panic.
   job in 500. She never loses her way, so a person may well take longer.
 - The keys, aiming at a cover, the sketch, the stars and the dialogs.
 - That the screen shows what it should: the counter, the gauges, the water and which way it runs,
-  the map with its mark and flags, what the puddle did, and whether a miss was within 2 m.
-- That with 16 colours, 256 or full colour, nothing is written in the colour of its background.
+  the map with its mark and flags, what the puddle did, each hole's soil, and whether a miss was
+  under the puddle. No message or pencil's line is cut short, and the help fits.
+- That with 16 colours, 256 or full colour, nothing is written in the colour of its background, and
+  a sodden hole's tint differs from a firm hole, the puddle and the lawn.
 
 ## The code
 | In src/ | What it has |

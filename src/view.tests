@@ -557,6 +557,16 @@ test "the help fits the screen, and keys don't reach the game behind it" {
   expect not player.press("?").contains("How to play") and player.state.day.elapsed == 0s
 }
 
+test "the help says how to read a hole, and has room for all of its words" {
+  text = screen_after("?")
+  rows = text.lines()
+    .filter(line => line.contains("│"))
+    .map(line => { line.char_list()[2..78].map(char => "{char}").join("") })
+  shown = rows.join(" ").words().list().join(" ")
+  expect shown == words.instructions().words().list().join(" ") + " escape back"
+  expect shows(shown, ["within 2 m", "sodden", "tinted", "firm", "pencil on a hole"])
+}
+
 test "quitting asks first, unless the job is over" {
   var player = Player.new()
   expect player.press("q").contains("leave?") and not player.press("qn").contains("leave?")

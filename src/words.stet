@@ -21,7 +21,9 @@ pub fn instructions() -> Text {
       + "square as K, B, L, % for roots or # for a blockage. It takes no time, and nor does "
       + "thinking.",
     "DIG  x marks a square, and Enter digs it ({in_minutes(afternoon.dig_time)}). With the "
-      + "camera hard against the fault, the counter is the distance to it along the pipe.",
+      + "camera hard against the fault, the counter is the distance to it along the pipe. A miss "
+      + "within {afternoon.sodden_metres} m of the fault, along the grid, is sodden, and tinted "
+      + "indigo. Any other is firm. Put the pencil on a hole to read which.",
   ].join("\n\n")
 }
 
