@@ -4,18 +4,23 @@
 None.
 
 ## Rules that must always hold
-1. The cable counter always equals the length of the route back to the entry.
+1. With any kit or none, the cable counter equals the length of the route back to the entry, and the
+   recorder's legs add up to it.
 2. Water from a tap follows the downhill pipes, and backs up behind a blockage. None gets past one.
-3. The fault is always within cable reach of at least one entry, drag included.
+3. With any kit or none, the fault is within cable reach of at least one entry, drag included.
 4. There's one fault. It's under the lawn, and no other blockage holds back a tap's water.
 5. Digging on the fault always wins, nothing else does, and the day never ends before I've dug.
 6. Until the job ends, the screen never shows a pipe that I haven't reached with the lamp or the spade.
+   No kit gives away anything that I haven't found, and the shop tells nothing of tomorrow's yard.
 7. Until the job ends, I can read what the soil was in every hole that I've dug, at no cost in time.
 8. The message, the tint and the pencil's line agree, and call a miss sodden just if the fault is
    within 2 m, along the grid. Any other miss is firm.
 9. The screen tells me nothing of the soil in a square that I haven't dug.
+10. The purse always equals the week's pay so far, less the kit bought, and is never negative.
+11. Without `--week`, every job keeps its yard, times and stars, and has no money or kit.
 
 ## Other rules
+These are for a job with no kit. "The week" and "Kit" say what changes them.
 - The afternoon runs from 1:00 to 5:00. A push takes 45 s, and 15 s more for each bend in the cable.
   A pull takes 30 s, a twist 2 min, a tap 5 min, a change of cover 10 min and a hole 45 min.
 - Only work moves the clock. Thinking, aiming, sketching and anything that's refused take no time.
@@ -23,12 +28,16 @@ None.
 - From 5:00, the only thing left is to dig. A miss that ends at or after 5:00 loses the job.
 - A miss uncovers only its own square. The whole network is uncovered when the job ends.
 - The reel holds 18 m. Drag is 1 for each metre and 2 for each bend, and can't pass 22.
+- The drag gauge has a number, as "11 of 22", or "SNAGGED" in its place. It warns once there's no
+  room for another bend.
 - The camera stops in a blockage's own square, so that's the square to dig.
 - The lamp reaches the next joint or landmark, but no more than 3 m, or 1 m under water.
 - From a wet pipe, I can see whether its water reaches a blockage in the lamp.
 - Roots snag the camera each time that it's pushed into them, and never on the way back. It takes one
   to three twists to get free, and until then the camera can't move or change covers.
 - Roots always have a shrub beside them. A yard needn't have a shrub with no roots: job 310 has none.
+- With 16 colours, a shrub is neither green nor the colour of the lawn's dots.
+- "floods!" comes straight after the name of the running tap.
 - One tap runs at a time, and its water settles at once. It backs up 4 m behind the fault.
 - One or two of the three taps flood. The puddle's middle is at least 4 m from the fault, along the
   grid, and is no other guide to it. It reaches 1 m from there, or 2 m in a flood, so its edge can
@@ -50,3 +59,30 @@ None.
 - The digging mark always shows, even on a cover or a hole, and digging uses it up. A flag is hidden
   only where the mark shares a cover or a hole with it.
 - The next job has the next number, and 0 follows the last, 4294967295. Nothing is saved.
+
+### The week
+- `--week` plays five jobs in a row, from the given number or a random one, in their usual yards.
+  Monday starts at 1:00, and each day 30 min later. The light always goes at 5:00, and the daylight
+  gauge keeps its scale, so it starts part empty after Monday.
+- Pay is settled once, as a job ends. A fix pays £40 a star, and £1 for each minute from the time on
+  the clock until 5:00, so 2:35 and 30 s leaves 145. Each miss costs £25. A lost job has no stars.
+- A day's pay can be negative, but takes no more than the purse holds. The ending shows the whole sum
+  and what the purse limited it to. The sheet shows what was really paid.
+- After each of the first four jobs, fixed or lost, `n` opens the shop, and only Enter leaves it.
+  An item that I own is refused as owned, even if I couldn't afford it either.
+- After Friday, `n` shows the sheet: Master from 14 stars, Journeyman from 10, otherwise Apprentice.
+  There, `n` starts a fresh week at the next job, with no money and no kit.
+- Until Friday's job is over, `q` asks first, even at an ending or in the shop.
+- The help has a second page, on the week, in every game. Its times are those of the kit that I own,
+  from the moment that I buy it.
+
+### Kit
+- Kit lasts the week, and all works together.
+- Root cutter, £60: roots still snag once, and one twist frees the camera. For the rest of that job
+  they're "cut roots", which never snag, from any cover. They still stop the lamp, show as stumps in
+  the picture, and are % when dug up.
+- Recorder, £150: a line gives the present route, as "Route north 1, right 5, left 1". It's blank
+  when the cable is wound in, and goes when the job ends. If a route wouldn't fit in 80 columns, its
+  turns are written L and R.
+- Slick cable, £250: a bend adds 1 to drag, and no time to a push. The limits stay 18 m and 22.
+- Mini digger, £300: a hole takes 20 min.
