@@ -235,9 +235,10 @@ fn put_taps(edit frame: Frame, tap: Room?, is_flooding: Bool) {
   for room in Room.all {
     frame.append(" ", Style {})
     frame.append(" {room.name} ", Style { color: paint.dye_color(room), reverse: tap == room })
-  }
 
-  if is_flooding { frame.append(" floods!", warning) }
+    // It's nearer to this name than to the next, so that it reads without colour.
+    if is_flooding and tap == room { frame.append("floods! ", warning) }
+  }
 }
 
 fn message(state: App) -> Frame {

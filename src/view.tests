@@ -116,6 +116,18 @@ test "each tap's key runs that tap, and lights up just its name" {
   expect frame.runs()[18].filter(run => run.style.reverse).map(run => run.text) == [" {room} "]
 }
 
+test "the word floods! sits beside the running tap" {
+  (room, line) = each<(Room, Text)>(
+    (:kitchen, "Taps  kitchen floods!   bathroom   laundry"),
+    (:bathroom, "Taps  kitchen   bathroom floods!   laundry"),
+    (:laundry, "Taps  kitchen   bathroom   laundry floods!"),
+  )
+  var yard = helpers.sample_yard(), player = Player.new()
+  yard.inlets.swap(0, Int(room))
+  player.state = App.new(1, job.Job.of(yard) else panic("the yard is unfair"))
+  expect player.press("{tap_key(room)}").lines()[18].trim_end() == line
+}
+
 test "going from a tap that floods to one that doesn't shrinks the puddle" {
   expect screen_after("kl").contains("The puddle shrinks")
 }
