@@ -48,7 +48,9 @@ fn put_gauges(edit frame: Frame, row: Int, cable: Readings) {
     paint.gauge(cable.drag, camera.max_drag, gauge_width),
     if is_tight { warning } else { Style { color: :yellow } },
   )
-  if cable.is_snagged { frame.append(" SNAGGED", warning) }
+  if cable.is_snagged { return frame.append(" SNAGGED", warning) }
+  frame.append(" {cable.drag}", strong)
+  frame.append(" of {camera.max_drag}", muted)
 }
 
 fn put_captions(edit frame: Frame, row: Int, heading: Direction?, seen: Sight) {

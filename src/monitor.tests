@@ -12,16 +12,16 @@ fn gauges(drawing: Str, route: [Spot]) -> List<Text> {
 test "in a straight pipe, the reel empties before the drag is at its limit" {
   route = List.filled_by(19, x => at(x, 0))
   pipe = "S" + "<".repeat(23)
-  expect gauges(pipe, route[..1]) == ["Cable ░░░░░░░░░░░ 0 m of 18", "Drag  ░░░░░░░░░░░"]
-  expect gauges(pipe, route[..9]) == ["Cable █████░░░░░░ 8 m of 18", "Drag  ████░░░░░░░"]
-  expect gauges(pipe, route) == ["Cable ███████████ 18 m of 18", "Drag  █████████░░"]
+  expect gauges(pipe, route[..1]) == ["Cable ░░░░░░░░░░░ 0 m of 18", "Drag  ░░░░░░░░░░░ 0 of 22"]
+  expect gauges(pipe, route[..9]) == ["Cable █████░░░░░░ 8 m of 18", "Drag  ████░░░░░░░ 8 of 22"]
+  expect gauges(pipe, route) == ["Cable ███████████ 18 m of 18", "Drag  █████████░░ 18 of 22"]
 }
 
 test "bends fill the drag gauge, and not the cable's" {
   route = List.filled_by(9, i => at((i + 1) / 2, i / 2))
   pipe = "S<...\n.^<..\n..^<.\n...^<\n....^"
-  expect gauges(pipe, route[..3]) == ["Cable ██░░░░░░░░░ 2 m of 18", "Drag  ██░░░░░░░░░"]
-  expect gauges(pipe, route) == ["Cable █████░░░░░░ 8 m of 18", "Drag  ███████████"]
+  expect gauges(pipe, route[..3]) == ["Cable ██░░░░░░░░░ 2 m of 18", "Drag  ██░░░░░░░░░ 4 of 22"]
+  expect gauges(pipe, route) == ["Cable █████░░░░░░ 8 m of 18", "Drag  ███████████ 22 of 22"]
 }
 
 test "the drag gauge warns once there's no room for another bend" {

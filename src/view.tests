@@ -89,6 +89,12 @@ test "the gauges and the clock follow the work" {
   expect screen_after("k".repeat(24)).contains("3:00 pm ███████░░░░░░ daylight")
 }
 
+test "drag has a number, except while the camera is snagged" {
+  snagged = screen_after(up + " ")
+  expect snagged.contains("SNAGGED") and not snagged.contains("of 22")
+  expect screen_after(up + "  ").contains(" 1 of 22")
+}
+
 test "only at a cover does the monitor say which way the camera faces" {
   expect screen_after(right).contains("facing east")
   expect not screen_after(right + up).contains("east")
