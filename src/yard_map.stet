@@ -23,6 +23,9 @@ const earth: Color = :rgb(70, 45, 25)
 // With 16 colours it's blue, and the pond is cyan.
 pub const sodden_earth: Color = :rgb(70, 0, 170)
 
+// Any greener, and with 16 colours it would be green like the lawn, and not yellow.
+const leaves: Color = :numbered(191)
+
 // One column of a square. It keeps the ground's background unless it has one of its own.
 data Cell { text: Text, color: Color, background: Color? = none }
 
@@ -139,7 +142,7 @@ fn ground_at(day: Afternoon, spot: Spot) -> (Cell, Cell) {
   grass: Color = if (spot.x + spot.y) % 2 == 0 { :rgb(20, 85, 30) } else { :rgb(28, 100, 38) }
   is_wet = day.is_puddle(spot)
   if day.job.yard.shrubs.has(spot) {
-    return pair("♣", " ", :numbered(119), if is_wet { pond } else { grass })
+    return pair("♣", " ", leaves, if is_wet { pond } else { grass })
   }
 
   if is_wet { return pair("~", "~", :numbered(117), pond) }

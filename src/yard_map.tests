@@ -67,6 +67,16 @@ test "with 16 colours, the lawn's dots still show, to count metres by" {
   expect as_shown(dot.color, :ansi16) != as_shown(grass, :ansi16)
 }
 
+test "with 16 colours, a shrub is neither of the lawn's greens, and shows in the puddle too" {
+  spot = each(at(10, 10), at(11, 10), at(15, 10))
+  yard = job.Yard { ..helpers.sample_yard(), shrubs: [spot] }
+  day = Afternoon.new(job.Job.of(yard) else panic("the yard is unfair"))
+  (shrub, _) = ground_at(day, spot)
+  (dot, _) = ground_at(day, at(0, 14))
+  other = each<Color?>(dot.color, dot.background, shrub.background) else panic("it has no colour")
+  expect shrub.text == "♣" and as_shown(shrub.color, :ansi16) != as_shown(other, :ansi16)
+}
+
 test "once the pipes are uncovered, each downpipe has its room's letter" {
   var day = Afternoon.new(sample_job())
   _ = day.act(:dig(at(2, 4)))
