@@ -24,8 +24,10 @@ It needs a terminal of at least 80 by 24, and looks best in full colour.
 | ?, n, q | Show the help, take the next job when this one's over, or quit |
 
 Left and right are the camera's, and only the cover tells you which way is north. Start with the
-taps: one that spreads the puddle drains through the fault, so follow its dye. Disused pipes have
-blockages too, but only the fault has water behind it.
+taps: one that spreads the puddle drains through the fault, so follow its dye. Often it shows at no
+cover, and that's a clue too: where there's no dye, you're below the fault or on another branch. A
+tap that doesn't flood clears every pipe it runs through, so the fault is in none of those. Disused
+pipes have blockages too, but only the fault has water behind it.
 
 A miss costs 45 minutes and a star, but its soil is a clue. Within 2 m of the fault, along the grid,
 it's *sodden*, and the hole is tinted indigo (blue with 16 colours). Any other miss is *firm*, even

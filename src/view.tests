@@ -575,7 +575,7 @@ test "the help fits the screen, and keys don't reach the game behind it" {
   expect not player.press("?").contains("How to play") and player.state.day.elapsed == 0s
 }
 
-test "the help says how to read a hole, and has room for all of its words" {
+test "the help says how to read a hole and the dye, and has room for all of its words" {
   text = screen_after("?")
   rows = text.lines()
     .filter(line => line.contains("│"))
@@ -583,6 +583,7 @@ test "the help says how to read a hole, and has room for all of its words" {
   shown = rows.join(" ").words().list().join(" ")
   expect shown == words.instructions().words().list().join(" ") + " escape back"
   expect shows(shown, ["within 2 m", "sodden", "tinted", "firm", "pencil on a hole"])
+  expect shows(shown, ["below the fault or on another branch", "doesn't flood clears every pipe"])
 }
 
 test "quitting asks first, unless the job is over" {

@@ -16,7 +16,9 @@ pub fn instructions() -> Text {
       + "right are the camera's, so keep track of which way it faces. Bends add drag. Roots grow "
       + "beside shrubs, and Space twists free of them.",
     "TAPS  k, b and l run a tap ({in_minutes(afternoon.tap_time)}). If the puddle spreads, "
-      + "follow that dye. Disused pipes have blockages too, but only the fault holds water back.",
+      + "follow that dye. Where there's no dye, you're below the fault or on another branch. A tap "
+      + "that doesn't flood clears every pipe it runs through. Disused pipes have blockages too, "
+      + "but only the fault holds water back.",
     "SKETCH  w, a, s and d move the pencil, and draw with Shift. e erases, and f flags a "
       + "square as K, B, L, % for roots or # for a blockage. It takes no time, and nor does "
       + "thinking.",
