@@ -1,5 +1,6 @@
 // One afternoon on one job: what the plumber can do, how long it takes and how the day ends.
 import ./camera { Camera, is_within_reach }
+import ./gear { Kit }
 import ./grid { Spot, Turn }
 import ./job { Cover, Job, Room }
 import ./water { Water }
@@ -7,11 +8,14 @@ import ./water { Water }
 pub const daylight = 4h
 pub const cover_time = 10m
 pub const tap_time = 5m
-pub const dig_time = 45m
 const push_time = 45s
 const push_time_per_bend = 15s
 const pull_time = 30s
 const twist_time = 2m
+
+pub fn dig_time(kit: Kit) -> Duration {
+  if kit.has(:digger) { 20m } else { 45m }
+}
 
 // The soil is sodden within this many metres of the fault.
 pub const sodden_metres = 2
@@ -42,7 +46,7 @@ pub type Afternoon {
   pub readonly cover: Cover = 0,
   pub readonly tap: Room? = none,
   pub readonly holes: List<Spot> = [],
-  pub readonly elapsed: Duration = 0s,
+  pub readonly elapsed: Duration,  // since 1:00, however late she started
   pub readonly stage: Stage = :working,
 }
   // The camera is in this job's pipes, and its cable comes up through the chosen cover.
@@ -52,11 +56,13 @@ pub type Afternoon {
   // Nobody loses in daylight, or without having dug.
   claim if @stage is :beaten { @elapsed >= 4h and not @holes.is_empty() }
 
-pub fn Afternoon.new(take chosen: Job) -> Afternoon {
-  claim identical(result.job, chosen) and result.stage is :working and result.elapsed == 0s
+pub fn Afternoon.new(take chosen: Job, kit: Kit = [], start: Duration = 0s) -> Afternoon {
+  claim identical(result.job, chosen) and result.stage is :working and result.elapsed == start
   claim result.holes.is_empty() and result.tap is none and result.probe.is_at_entry()
+  claim result.probe.kit == kit
 
-  Afternoon { probe: Camera.new(chosen.yard.pipes, chosen.yard.covers[0]), job: chosen }
+  probe = Camera.new(chosen.yard.pipes, chosen.yard.covers[0], kit)
+  Afternoon { probe, job: chosen, elapsed: start }
 }
 
 pub fn Afternoon.is_over(self) -> Bool { @stage is not :working }
@@ -97,14 +103,14 @@ pub fn Afternoon.soil_at(self, spot: Spot) -> Soil? {
 }
 
 // The times in NOTES.md. The claims write their numbers out, so that a slip in a constant shows.
-spec fn time_taken(report: Report, bends: Int) -> Duration {
+spec fn time_taken(report: Report, bends: Int, kit: Kit) -> Duration {
   match report {
-    :pushed(_) => 45s + 15s * bends
+    :pushed(_) => if kit.has(:slick_cable) { 45s } else { 45s + 15s * bends }
     :pulled(_) => 30s
     :twisted => 2m
     :tap_turned(_) => 5m
     :moved => 10m
-    :dug(_) => 45m
+    :dug(_) => if kit.has(:digger) { 20m } else { 45m }
     :swivelled | :stuck(_) | :refused(_) => 0s
   }
 }
@@ -124,7 +130,7 @@ spec fn is_carried_out(
       report is :swivelled and now.route == was.route and now.snag == was.snag
     } else if was.snag == 0
         and was.tip().step(was.facing().turned(turn)) is some(next)
-        and is_within_reach(was.pipes, was.route + [next]) {
+        and is_within_reach(was.pipes, was.route + [next], was.kit) {
       report == :pushed(turn)
         and now.route == was.route + [next]
         and now.snag == camera.grip_at(was.pipes, next)
@@ -163,7 +169,7 @@ pub fn Afternoon.act(edit self, action: Action) -> Report {
     is_carried_out(action, result, old self, self)
   }
 
-  claim @elapsed == old @elapsed + time_taken(result, @probe.bends)
+  claim @elapsed == old @elapsed + time_taken(result, @probe.bends, @probe.kit)
 
   // From 5:00 there's nothing left but to dig, and once the day is over there's nothing at all.
   claim if old @elapsed >= 4h { result is :dug(_) | :refused(_) }
@@ -188,7 +194,7 @@ pub fn Afternoon.act(edit self, action: Action) -> Report {
 
   // An action that comes to nothing costs nothing.
   claim if result is :stuck(_) | :refused(_) { identical(self, old self) }
-  claim identical(@job, old @job)
+  claim identical(@job, old @job) and @probe.kit == old @probe.kit
 
   if @is_over() { return :refused(:day_over) }
   if @is_dark() and action is not :dig(_) { return :refused(:too_dark) }
@@ -211,7 +217,8 @@ fn Afternoon.steer(edit self, turn: Turn) -> Report {
 
   next = @probe.tip().step(@probe.facing().turned(turn)) else return :stuck(:no_opening)
   @probe.push(next) catch reason { return :stuck(reason) }
-  @elapsed += push_time + push_time_per_bend * @probe.bends
+  @elapsed += push_time
+  if not @probe.kit.has(:slick_cable) { @elapsed += push_time_per_bend * @probe.bends }
   :pushed(turn)
 }
 
@@ -233,7 +240,7 @@ fn Afternoon.twist(edit self) -> Report {
 fn Afternoon.move_to(edit self, cover: Cover) -> Report {
   if cover == @cover { return :refused(:same_cover) }
   if @probe.snag > 0 { return :stuck(:snagged) }
-  @probe = Camera.new(@job.yard.pipes, @job.yard.covers[cover])
+  @probe = Camera.new(@job.yard.pipes, @job.yard.covers[cover], @probe.kit)
   @cover = cover
   @elapsed += cover_time
   :moved
@@ -253,7 +260,7 @@ fn Afternoon.dig(edit self, spot: Spot) -> Report {
   if not spot.is_lawn() { return :refused(:not_lawn) }
   if @holes.has(spot) { return :refused(:same_hole) }
   @holes.push(spot)
-  @elapsed += dig_time
+  @elapsed += dig_time(@probe.kit)
   if spot == @job.yard.fault { @stage = :fixed } else if @is_dark() { @stage = :beaten }
 
   :dug(spot)

@@ -115,3 +115,17 @@ test "a pull takes half a minute, and roots that hold the camera stop it" {
   expect day.play([:twist, :twist, :pull]) == [:twisted, :twisted, :pulled(:ahead)]
   expect day.elapsed == 45s + 4m + 30s
 }
+
+test "with the slick cable, a bend adds no time to a push" {
+  var day = Afternoon.new(sample_job(), [:slick_cable])
+  _ = day.play([:steer(:ahead), :twist, :twist, :steer(:ahead), :steer(:left), :steer(:ahead)])
+  expect day.probe.tip() == at(2, 4) and day.elapsed == 45s * 4 + 4m and day.probe.drag() == 5
+}
+
+test "with the digger, a hole takes 20 minutes, and a late start still loses the light at five" {
+  var day = Afternoon.new(sample_job(), [:digger], start: 2h)
+  for x in 0..5 { _ = day.act(:dig(at(x, 12))) }
+  expect day.elapsed == 3h + 40m and day.stage is :working
+  _ = day.act(:dig(at(5, 12)))
+  expect day.elapsed == 4h and day.stage is :beaten
+}

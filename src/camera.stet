@@ -1,12 +1,16 @@
 // The camera, and the cable that tethers it to the cover that it went down.
+import ./gear { Kit }
 import ./grid { Direction, Spot }
 import ./network { Network }
 
 pub const reel_metres = 18
 
 // Each metre of cable adds 1 to the drag. Past `max_drag` the cable buckles.
-pub const drag_per_bend = 2
 pub const max_drag = 22
+
+pub fn drag_per_bend(kit: Kit) -> Int {
+  if kit.has(:slick_cable) { 1 } else { 2 }
+}
 
 // Why the cable won't go any further.
 pub type Refusal = snagged | no_opening | blocked | out_of_cable | too_much_drag
@@ -35,10 +39,10 @@ pub spec fn bends_in(route: [Spot]) -> Int {
   bends_in(route[..last]) + if turns { 1 } else { 0 }
 }
 
-pub spec fn is_within_reach(pipes: Network, route: [Spot]) -> Bool {
+pub spec fn is_within_reach(pipes: Network, route: [Spot], kit: Kit) -> Bool {
   is_route(pipes, route)
     and length_of(route) <= reel_metres
-    and length_of(route) + drag_per_bend * bends_in(route) <= max_drag
+    and length_of(route) + drag_per_bend(kit) * bends_in(route) <= max_drag
 }
 
 pub spec fn grip_at(pipes: Network, spot: Spot) -> Int {
@@ -47,22 +51,24 @@ pub spec fn grip_at(pipes: Network, spot: Spot) -> Int {
 
 pub type Camera {
   pub readonly pipes: Network,
+  pub readonly kit: Kit,
   pub readonly route: List<Spot>,
   pub readonly counter: Size = 0,  // metres of cable paid out
   pub readonly bends: Size = 0,
   pub readonly snag: Size = 0,  // twists until the camera is free
   aim: Direction,               // the way that the camera faces while it's at the entry
 } where route.size >= 1
-  claim is_within_reach(@pipes, @route)
+  claim is_within_reach(@pipes, @route, @kit)
   // The counter always equals the length of the route back to the entry.
   claim @counter == length_of(@route)
   claim @bends == bends_in(@route)
 
-pub fn Camera.new(take pipes: Network, entry: Spot) -> Camera {
+pub fn Camera.new(take pipes: Network, entry: Spot, kit: Kit = []) -> Camera {
   claim result.route == [entry] and result.snag == 0 and identical(result.pipes, pipes)
+  claim result.kit == kit
 
   aim = pipes.openings(entry).first() else panic("an entry always opens onto a pipe")
-  Camera { pipes, route: [entry], aim }
+  Camera { pipes, kit, route: [entry], aim }
 }
 
 pub fn Camera.entry(self) -> Spot { @route[0] }
@@ -71,7 +77,7 @@ pub fn Camera.tip(self) -> Spot { @route[@route.size - 1] }
 
 pub fn Camera.is_at_entry(self) -> Bool { @route.size == 1 }
 
-pub fn Camera.drag(self) -> Int { @counter + drag_per_bend * @bends }
+pub fn Camera.drag(self) -> Int { @counter + drag_per_bend(@kit) * @bends }
 
 pub fn Camera.facing(self) -> Direction {
   if @is_at_entry() { return @aim }
@@ -99,14 +105,17 @@ fn Camera.refusal(self, next: Spot) -> Refusal? {
   if @pipes.is_blocked(@tip()) { return :blocked }
   if not @pipes.joins(@tip(), next) or @route.get(@route.size - 2) == next { return :no_opening }
   if @counter >= reel_metres { return :out_of_cable }
-  if @drag() + 1 + drag_per_bend * bends_added(@route, next) > max_drag { return :too_much_drag }
+  if @drag() + 1 + drag_per_bend(@kit) * bends_added(@route, next) > max_drag {
+    return :too_much_drag
+  }
+
   none
 }
 
 // Pays out a metre of cable, to move the camera to `next`. Roots there snag it.
 pub fn Camera.push(edit self, next: Spot) {
   // A free camera goes wherever the cable can reach.
-  claim succeeds == (old @snag == 0 and is_within_reach(old @pipes, old @route + [next]))
+  claim succeeds == (old @snag == 0 and is_within_reach(old @pipes, old @route + [next], @kit))
   claim if succeeds {
     @route == old @route + [next] and @counter == old @counter + 1
   }
@@ -114,7 +123,7 @@ pub fn Camera.push(edit self, next: Spot) {
   // Roots snag it every time, for as many twists as their grip, and nothing else does.
   claim if succeeds { @snag == grip_at(@pipes, next) }
   claim if fails { identical(self, old self) }
-  claim identical(@pipes, old @pipes)
+  claim identical(@pipes, old @pipes) and @kit == old @kit
 
   prove (@route + [next])[..@route.size] == @route
   if @refusal(next) is some(reason) { fail reason }
@@ -133,7 +142,7 @@ pub fn Camera.pull(edit self) {
   }
 
   claim if fails { identical(self, old self) }
-  claim identical(@pipes, old @pipes)
+  claim identical(@pipes, old @pipes) and @kit == old @kit
 
   if @snag > 0 { fail Refusal.snagged }
   left = @tip()
@@ -158,12 +167,14 @@ pub proof fn can_steer(probe: Camera, next: Spot) {
 }
 
 // If the end of a route is within reach, so is every square before it.
-pub proof fn reaches_along_the_way(pipes: Network, route: [Spot], size: Int) {
+pub proof fn reaches_along_the_way(pipes: Network, route: [Spot], kit: Kit, size: Int) {
   require 1 <= size <= route.size
-  claim if is_within_reach(pipes, route) { is_within_reach(pipes, route[..size]) }
+  claim if is_within_reach(pipes, route, kit) { is_within_reach(pipes, route[..size], kit) }
   decreases route.size
 
-  if size < route.size { reaches_along_the_way(pipes, route[..route.size - 1], size) }
+  if size < route.size {
+    reaches_along_the_way(pipes, route[..route.size - 1], kit, size)
+  }
 }
 
 // A route visits no square twice, so the counter never includes a loop or a detour.

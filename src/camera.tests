@@ -73,7 +73,8 @@ test "roots hold the camera until it's twisted free, and only on the way in" {
 }
 
 test "a straight pipe takes the whole reel" {
-  var probe = Camera.new(draw_network("S" + "<".repeat(23)), at(0, 0))
+  var probe =
+    Camera.new(draw_network("S" + "<".repeat(23)), at(0, 0), each<Kit>([], [:slick_cable]))
   expect probe.go("e".repeat(19)) fails :out_of_cable
   expect probe.counter == 18
 }
@@ -82,6 +83,13 @@ test "a winding pipe stops the cable sooner" {
   var probe = Camera.new(draw_network("S<.....\n.^<....\n..^<...\n...^<..\n....^<."), at(0, 0))
   expect probe.go("esesesese") fails :too_much_drag
   expect (probe.counter, probe.drag()) == (8, 22)
+}
+
+test "the slick cable goes further along a winding pipe, up to the same drag" {
+  pipes = draw_network("S<.....\n.^<....\n..^<...\n...^<..\n....^<.\n.....^<\n......^")
+  var probe = Camera.new(pipes, at(0, 0), [:slick_cable])
+  expect probe.go("eseseseseses") fails :too_much_drag
+  expect (probe.counter, probe.drag()) == (11, 21)
 }
 
 // Measures the shortest way through the pipes by a search, which knows nothing about the cable.

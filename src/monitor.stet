@@ -12,15 +12,24 @@ pub const width = picture.width
 const gauge_width = 11
 
 // All that the monitor knows of the camera, which itself holds the whole network.
-pub data Readings { metres: Size, drag: Int, is_snagged: Bool, heading: Direction? }
+pub data Readings {
+  metres: Size,
+  drag: Int,
+  drag_per_bend: Int,
+  is_snagged: Bool,
+  heading: Direction?,
+}
 
 pub fn readings(probe: Camera) -> Readings {
   claim result.metres == camera.length_of(probe.route)
-  claim result.drag == camera.length_of(probe.route) + 2 * camera.bends_in(probe.route)
+  claim result.drag
+    == camera.length_of(probe.route)
+      + camera.bends_in(probe.route) * if probe.kit.has(:slick_cable) { 1 } else { 2 }
 
   Readings {
     metres: probe.counter,
     drag: probe.drag(),
+    drag_per_bend: camera.drag_per_bend(probe.kit),
     is_snagged: probe.snag > 0,
 
     // Below ground, keeping track of the heading is the player's job.
@@ -42,7 +51,7 @@ fn put_gauges(edit frame: Frame, row: Int, cable: Readings) {
   frame.append(" {cable.metres} m", strong)
   frame.append(" of {camera.reel_metres}", muted)
 
-  is_tight = cable.drag + 1 + camera.drag_per_bend > camera.max_drag
+  is_tight = cable.drag + 1 + cable.drag_per_bend > camera.max_drag
   frame.put(0, row + 1, "Drag  ", muted)
   frame.append(
     paint.gauge(cable.drag, camera.max_drag, gauge_width),

@@ -1,3 +1,4 @@
+import ./gear
 import ./grid { Spot }
 import ./helpers { at, draw_network }
 
@@ -25,8 +26,10 @@ test "bends fill the drag gauge, and not the cable's" {
 }
 
 test "the drag gauge warns once there's no room for another bend" {
-  drag = each(19, 20)
+  (kit, limit) = each<(gear.Kit, Int)>(([], 20), ([:slick_cable], 21))
+  drag = each(limit - 1, limit)
+  cable = readings(Camera.new(draw_network("S<"), at(0, 0), kit))
   var frame = Frame.new((width, 2))
-  put_gauges(edit frame, 0, Readings { metres: 12, drag, is_snagged: false, heading: none })
-  expect frame.runs()[1].any(run => run.style == warning) == (drag == 20)
+  put_gauges(edit frame, 0, Readings { ..cable, metres: 12, drag })
+  expect frame.runs()[1].any(run => run.style == warning) == (drag == limit)
 }

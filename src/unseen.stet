@@ -5,7 +5,7 @@ import ./app { App }
 import ./grid { Direction, Spot }
 import ./job { Room }
 
-// She knows her own sketch, the time, what has just happened and where she has driven the camera.
+// She knows her sketch and kit, the time, what has just happened and where the camera has gone.
 pub spec fn is_alike_to_her(a: App, b: App) -> Bool {
   (one, other) = (a.day.probe, b.day.probe)
   a.job_number == b.job_number
@@ -13,6 +13,7 @@ pub spec fn is_alike_to_her(a: App, b: App) -> Bool {
     and a.news == b.news
     and a.news_time == b.news_time
     and a.day.elapsed == b.day.elapsed
+    and one.kit == other.kit
     and one.route == other.route
     and (one.snag > 0) == (other.snag > 0)
     and is_alike_from_above(a.day, b.day)

@@ -5,6 +5,7 @@ import extra/tui { Frame, Key, Style }
 import ./afternoon
 import ./app { App }
 import ./debrief
+import ./gear { Kit }
 import ./grid { Direction }
 import ./job { Room }
 import ./monitor
@@ -81,7 +82,7 @@ fn game_keys(edit state: App, now: Duration) {
 
 fn help_dialog(edit state: App) {
   ui.dialog("help", "How to play", width: :fixed(78), () => {
-    ui.text(words.instructions())
+    ui.text(words.instructions(state.day.probe.kit))
     if ui.is_pressed(:escape, help: "back")
         or ui.is_pressed(:char('?'))
         or ui.is_pressed(:enter)
@@ -178,7 +179,7 @@ fn screen(state: App, now: Duration, palette: ColorSupport) -> Frame {
   frame.put(0, 0, "DOWN THE DRAIN", strong)
   frame.put(16, 0, "job {state.job_number}", muted)
   frame.put_frame(0, 1, yard_map.draw(state.day, state.page, uncovered_metres(state, now)))
-  put_clock(edit frame, state.day.elapsed, state.day.is_dark())
+  put_clock(edit frame, state.day.elapsed, state.day.is_dark(), state.day.probe.kit)
   frame.put_frame(0, 19, message(state))
   if state.day.is_over() {
     frame.put_frame(monitor_column, 2, debrief.draw(state.day, state.page))
@@ -219,13 +220,13 @@ pub proof fn gives_nothing_away(a: App, b: App, now: Duration, palette: ColorSup
   prove monitor.readings(a.day.probe) == monitor.readings(b.day.probe)
 }
 
-fn put_clock(edit frame: Frame, elapsed: Duration, is_dark: Bool) {
+fn put_clock(edit frame: Frame, elapsed: Duration, is_dark: Bool, kit: Kit) {
   frame.put(monitor_column, 0, "{words.time_of_day(elapsed)} ", strong)
   if is_dark { return frame.append("the light has gone", warning) }
   left = afternoon.daylight - elapsed
   frame.append(
     paint.gauge(left.seconds(), afternoon.daylight.seconds(), 13),
-    if left <= afternoon.dig_time { warning } else { Style { color: :yellow } },
+    if left <= afternoon.dig_time(kit) { warning } else { Style { color: :yellow } },
   )
   frame.append(" daylight", muted)
 }

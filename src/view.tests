@@ -581,7 +581,7 @@ test "the help says how to read a hole and the dye, and has room for all of its 
     .filter(line => line.contains("│"))
     .map(line => { line.char_list()[2..78].map(char => "{char}").join("") })
   shown = rows.join(" ").words().list().join(" ")
-  expect shown == words.instructions().words().list().join(" ") + " escape back"
+  expect shown == words.instructions([]).words().list().join(" ") + " escape back"
   expect shows(shown, ["within 2 m", "sodden", "tinted", "firm", "pencil on a hole"])
   expect shows(shown, ["below the fault or on another branch", "doesn't flood clears every pipe"])
 }

@@ -2,12 +2,13 @@
 import ./afternoon { Afternoon, Report, Soil }
 import ./app { News }
 import ./camera
+import ./gear { Kit }
 import ./grid { Spot, Turn }
 import ./sight { Landmark, Side, Sight, Square }
 
 const start_of_afternoon = 13h
 
-pub fn instructions() -> Text {
+pub fn instructions(kit: Kit) -> Text {
   [
     "One blockage floods this garden. Find it with the camera, work out which square of lawn "
       + "it's under, and dig there. Each square is a metre across.",
@@ -22,7 +23,7 @@ pub fn instructions() -> Text {
     "SKETCH  w, a, s and d move the pencil, and draw with Shift. e erases, and f flags a "
       + "square as K, B, L, % for roots or # for a blockage. It takes no time, and nor does "
       + "thinking.",
-    "DIG  x marks a square, and Enter digs it ({in_minutes(afternoon.dig_time)}). With the "
+    "DIG  x marks a square, and Enter digs it ({in_minutes(afternoon.dig_time(kit))}). With the "
       + "camera hard against the fault, the counter is the distance to it along the pipe. A miss "
       + "within {afternoon.sodden_metres} m of the fault, along the grid, is sodden, and tinted "
       + "indigo. Any other is firm. Put the pencil on a hole to read which.",
