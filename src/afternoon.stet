@@ -59,7 +59,7 @@ pub type Afternoon {
 pub fn Afternoon.new(take chosen: Job, kit: Kit = [], start: Duration = 0s) -> Afternoon {
   claim identical(result.job, chosen) and result.stage is :working and result.elapsed == start
   claim result.holes.is_empty() and result.tap is none and result.probe.is_at_entry()
-  claim result.probe.kit == kit
+  claim result.probe.kit == kit and result.probe.cut_roots.is_empty()
 
   probe = Camera.new(chosen.yard.pipes, chosen.yard.covers[0], kit)
   Afternoon { probe, job: chosen, elapsed: start }
@@ -133,7 +133,7 @@ spec fn is_carried_out(
         and is_within_reach(was.pipes, was.route + [next], was.kit) {
       report == :pushed(turn)
         and now.route == was.route + [next]
-        and now.snag == camera.grip_at(was.pipes, next)
+        and now.snag == camera.grip_at(was, next)
     } else {
       is_refused
     }
@@ -170,6 +170,13 @@ pub fn Afternoon.act(edit self, action: Action) -> Report {
   }
 
   claim @elapsed == old @elapsed + time_taken(result, @probe.bends, @probe.kit)
+
+  // Only a twist with the cutter cuts roots, and nothing brings them back.
+  claim if result is :twisted and @probe.kit.has(:cutter) {
+    @probe.cut_roots == old @probe.cut_roots + [@probe.tip()]
+  } else {
+    @probe.cut_roots == old @probe.cut_roots
+  }
 
   // From 5:00 there's nothing left but to dig, and once the day is over there's nothing at all.
   claim if old @elapsed >= 4h { result is :dug(_) | :refused(_) }
@@ -240,7 +247,7 @@ fn Afternoon.twist(edit self) -> Report {
 fn Afternoon.move_to(edit self, cover: Cover) -> Report {
   if cover == @cover { return :refused(:same_cover) }
   if @probe.snag > 0 { return :stuck(:snagged) }
-  @probe = Camera.new(@job.yard.pipes, @job.yard.covers[cover], @probe.kit)
+  @probe.move_to(@job.yard.covers[cover])
   @cover = cover
   @elapsed += cover_time
   :moved

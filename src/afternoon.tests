@@ -129,3 +129,26 @@ test "with the digger, a hole takes 20 minutes, and a late start still loses the
   _ = day.act(:dig(at(5, 12)))
   expect day.elapsed == 4h and day.stage is :beaten
 }
+
+test "with the cutter, one twist frees the camera, and those roots never snag it again" {
+  var day = Afternoon.new(sample_job(), [:cutter])
+  expect day.play([:steer(:ahead), :pull, :twist]) == [:pushed(:ahead), :stuck(:snagged), :twisted]
+  expect day.play([:pull, :steer(:ahead)]) == [:pulled(:ahead), :pushed(:ahead)]
+  expect day.probe.snag == 0
+
+  // This is the way to the same roots from cover 2.
+  _ = day.act(:move_to(1))
+  for turn in [Turn.left, :ahead, :ahead, :right, :ahead, :ahead, :ahead, :right] {
+    _ = day.act(:steer(turn))
+  }
+
+  expect day.probe.tip() == at(4, 5) and day.probe.snag == 0
+}
+
+test "cutting one lot of roots leaves the others whole" {
+  var yard = helpers.sample_yard()
+  yard.pipes.obstruct(at(4, 4), :roots(3))
+  var day = Afternoon.new(Job.of(yard) else panic("the yard is unfair"), [:cutter])
+  _ = day.play([:steer(:ahead), :twist, :steer(:ahead)])
+  expect day.play([:pull, :twist, :twist]) == [:stuck(:snagged), :twisted, :refused(:not_snagged)]
+}

@@ -45,14 +45,17 @@ pub spec fn is_within_reach(pipes: Network, route: [Spot], kit: Kit) -> Bool {
     and length_of(route) + drag_per_bend(kit) * bends_in(route) <= max_drag
 }
 
-pub spec fn grip_at(pipes: Network, spot: Spot) -> Int {
-  if pipes.pipes.get(spot)?.obstacle is some(:roots(grip)) { grip } else { 0 }
+// How many twists it would take to get free, after a push into this square.
+pub spec fn grip_at(probe: Camera, spot: Spot) -> Int {
+  some(:roots(grip)) = probe.pipes.pipes.get(spot)?.obstacle else return 0
+  if probe.cut_roots.has(spot) { 0 } else if probe.kit.has(:cutter) { 1 } else { grip }
 }
 
 pub type Camera {
   pub readonly pipes: Network,
   pub readonly kit: Kit,
   pub readonly route: List<Spot>,
+  pub readonly cut_roots: List<Spot> = [],
   pub readonly counter: Size = 0,  // metres of cable paid out
   pub readonly bends: Size = 0,
   pub readonly snag: Size = 0,  // twists until the camera is free
@@ -63,12 +66,17 @@ pub type Camera {
   claim @counter == length_of(@route)
   claim @bends == bends_in(@route)
 
-pub fn Camera.new(take pipes: Network, entry: Spot, kit: Kit = []) -> Camera {
+pub fn Camera.new(take pipes: Network, entry: Spot, take kit: Kit = []) -> Camera {
   claim result.route == [entry] and result.snag == 0 and identical(result.pipes, pipes)
-  claim result.kit == kit
+  claim result.kit == kit and result.cut_roots.is_empty()
 
   aim = pipes.openings(entry).first() else panic("an entry always opens onto a pipe")
   Camera { pipes, kit, route: [entry], aim }
+}
+
+// Winds in the cable, and starts again from another entry.
+pub fn Camera.move_to(edit self, entry: Spot) {
+  self = Camera { ..Camera.new(@pipes, entry, @kit), cut_roots: @cut_roots }
 }
 
 pub fn Camera.entry(self) -> Spot { @route[0] }
@@ -120,17 +128,19 @@ pub fn Camera.push(edit self, next: Spot) {
     @route == old @route + [next] and @counter == old @counter + 1
   }
 
-  // Roots snag it every time, for as many twists as their grip, and nothing else does.
-  claim if succeeds { @snag == grip_at(@pipes, next) }
+  // Roots snag it every time until they've been cut, and nothing else does.
+  claim if succeeds { @snag == grip_at(old self, next) }
   claim if fails { identical(self, old self) }
-  claim identical(@pipes, old @pipes) and @kit == old @kit
+  claim identical(@pipes, old @pipes) and @kit == old @kit and @cut_roots == old @cut_roots
 
   prove (@route + [next])[..@route.size] == @route
   if @refusal(next) is some(reason) { fail reason }
   @bends += bends_added(@route, next)
   @counter += 1
   @route.push(next)
-  if @pipes.pipes[next].obstacle is :roots(grip) { @snag = grip }
+  if @pipes.pipes[next].obstacle is :roots(grip) and not @cut_roots.has(next) {
+    @snag = if @kit.has(:cutter) { 1 } else { grip }
+  }
 }
 
 // Takes in a metre of cable. Roots only snag the camera on its way in.
@@ -142,7 +152,7 @@ pub fn Camera.pull(edit self) {
   }
 
   claim if fails { identical(self, old self) }
-  claim identical(@pipes, old @pipes) and @kit == old @kit
+  claim identical(@pipes, old @pipes) and @kit == old @kit and @cut_roots == old @cut_roots
 
   if @snag > 0 { fail Refusal.snagged }
   left = @tip()
@@ -153,9 +163,11 @@ pub fn Camera.pull(edit self) {
 
 pub fn Camera.twist(edit self) {
   require @snag > 0
-  claim identical(self, Camera { ..old self, snag: old @snag - 1 })
+  claim identical(self, Camera { ..old self, snag: old @snag - 1, cut_roots: @cut_roots })
+  claim @cut_roots == if @kit.has(:cutter) { old @cut_roots + [@tip()] } else { old @cut_roots }
 
   @snag -= 1
+  if @kit.has(:cutter) { @cut_roots.push(@tip()) }
 }
 
 // Left, ahead and right are enough to steer by, wherever a route goes next.

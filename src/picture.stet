@@ -9,6 +9,7 @@ pub const width = 30
 pub const rows = 12
 
 const radius = 0.4
+const cutter_radius = 0.28
 
 // The lens sits back from the middle of its square, so that the openings there are in view.
 const lens_setback = 0.85
@@ -157,10 +158,13 @@ fn end_face(seen: Sight, end: Square, x: F64, y: F64, seconds: F64) -> Light {
 // Returns the distance to the nearest root that the ray hits before `depth`.
 fn root_depth(seen: Sight, ray: Ray, depth: F64) -> F64? {
   for metres, square in seen.squares {
-    if square.landmark is not :roots { continue }
+    if square.landmark is not :roots | :cut_roots { continue }
     for curtain in [-0.3, 0.0] {
       near = F64(metres) + curtain - ray.origin
       (x, y) = (ray.dx * near, ray.dy * near)
+
+      // The cutter leaves stumps around the wall.
+      if square.landmark is :cut_roots and (x * x + y * y).sqrt() < cutter_radius { continue }
       strand = (x * 34.0 + (y * 11.0 + x * 7.0).sin() * 1.8 + curtain * 9.0).sin()
       if 0.0 < near < depth and strand > 0.62 + y * 1.1 { return near }
     }

@@ -16,9 +16,14 @@ test "an opening is a dark hole, on the side that it's on" {
 }
 
 test "every landmark can be told from a bare pipe, even without colour" {
-  landmark = each<Landmark>(:cover(0), :roots, :blockage, :sewer, :downpipe)
+  landmark = each<Landmark>(:cover(0), :roots, :cut_roots, :blockage, :sewer, :downpipe)
   expect draw(view_of([], landmark), Motion {}, :no_color).text()
     != draw(view_of([]), Motion {}, :no_color).text()
+}
+
+test "cut roots look different from whole ones, even without colour" {
+  expect draw(view_of([:ahead], :cut_roots), Motion {}, :no_color).text()
+    != draw(view_of([:ahead], :roots), Motion {}, :no_color).text()
 }
 
 test "water has its tap's dye" {

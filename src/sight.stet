@@ -9,7 +9,7 @@ import ./water { Water }
 const lamp_metres = 3
 const lamp_metres_under_water = 1
 
-pub type Landmark = cover(Cover) | roots | blockage | sewer | downpipe
+pub type Landmark = cover(Cover) | roots | cut_roots | blockage | sewer | downpipe
 
 pub data Square {
   ways: List<Turn>,  // the openings, apart from the one behind
@@ -149,7 +149,8 @@ fn landmark_at(day: Afternoon, spot: Spot) -> Landmark? {
   if yard.covers.find(spot) is some(cover) { return :cover(cover) }
   if yard.inlets.has(spot) { return :downpipe }
   if yard.pipes.below(spot) is none { return :sewer }
-  if yard.pipes.pipes[spot].obstacle is :roots(_) { :roots } else { none }
+  if yard.pipes.pipes[spot].obstacle is not :roots(_) { return none }
+  if day.probe.cut_roots.has(spot) { :cut_roots } else { :roots }
 }
 
 fn flow_at_tip(day: Afternoon) -> Flow {

@@ -55,3 +55,14 @@ test "water that runs past a blocked branch isn't shown in it" {
   for action in to_junction + [:turn_tap(:bathroom), :steer(:left)] { _ = day.act(action) }
   expect look(day).squares == [Square { ways: [], landmark: :blockage, water: :dry }]
 }
+
+test "roots are cut by the twist, and are still a landmark that stops the lamp" {
+  var day = Afternoon.new(sample_job(), [:cutter])
+  _ = day.act(:steer(:ahead))
+  expect look(day).squares[0].landmark == :roots
+  _ = day.act(:twist)
+  expect look(day).squares[0].landmark == :cut_roots
+  _ = day.act(:pull)
+  expect landmarks(look(day)) == [:cover(0), :cut_roots]
+  expect landmarks(sight_after([:steer(:ahead), :twist, :twist, :pull])) == [:cover(0), :roots]
+}

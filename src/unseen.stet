@@ -50,10 +50,11 @@ spec fn opens_alike(a: Afternoon, b: Afternoon, spot: Spot) -> Bool {
 }
 
 // From inside the pipe, she sees the squares that the lamp reaches, and how the water moves around
-// the camera.
+// the camera. She knows which roots she has cut.
 pub spec fn is_alike_by_lamplight(a: Afternoon, b: Afternoon) -> Bool {
   a.probe.tip() == b.probe.tip()
     and a.probe.facing() == b.probe.facing()
+    and a.probe.cut_roots == b.probe.cut_roots
     and a.tap == b.tap
     and a.job.yard.covers == b.job.yard.covers
     and flows_alike(a, b, a.probe.tip())

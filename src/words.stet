@@ -46,6 +46,7 @@ pub table arrow(turn: Turn) -> Str {
 table landmark_name(landmark: Landmark) -> Text {
   :cover(cover) => "cover {cover + 1}"
   :roots        => "roots"
+  :cut_roots    => "cut roots"
   :blockage     => "a blockage"
   :sewer        => "the street sewer"
   :downpipe     => "a downpipe"
@@ -120,6 +121,7 @@ fn report_text(day: Afternoon, report: Report) -> Text {
     :swivelled => "The camera points {day.probe.facing().name}."
     :pulled(:ahead) => "You pull back a metre of cable."
     :pulled(turn) => "The camera backs out of a {turn.name} turn, and faces the way it did before."
+    :twisted if day.probe.kit.has(:cutter) => "You cut through the roots, and the camera is free."
     :twisted => "The roots tear, and the camera is free."
     :moved => "You wind in the cable, and lower the camera down cover {day.cover + 1}."
     :tap_turned(was_flooding) => tap_text(day, was_flooding)
