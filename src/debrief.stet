@@ -3,6 +3,7 @@ import extra/tui { Frame, Style }
 import ./afternoon { Afternoon }
 import ./grid { Spot }
 import ./job { Room, Yard }
+import ./legs
 import ./monitor
 import ./paint
 import ./sketch { Sketch }
@@ -43,20 +44,8 @@ fn fault_story(yard: Yard) -> Text {
 
 // Returns a route of at least a metre in words, such as "north 2 m, left 3 m".
 fn directions(route: [Spot]) -> Text {
-  steps = List.filled_by(route.size - 1, i => {
-    route[i].direction_to(route[i + 1]) else panic("a route's squares are neighbours")
-  })
-
-  var legs = List<Text>(), heading = steps[0]
-  for run in steps.chunks_by(step => step) {
-    turn = heading.turn_to(run[0]) else panic("a route never doubles back")
-
-    // No-break spaces keep each leg on one line.
-    legs.push("{if turn is :ahead { heading.name } else { turn.name }}\u{a0}{run.size}\u{a0}m")
-    heading = run[0]
-  }
-
-  legs.join(", ")
+  // No-break spaces keep each leg on one line.
+  legs.named(route).map(((way, metres)) => "{way}\u{a0}{metres}\u{a0}m").join(", ")
 }
 
 fn sketch_score(yard: Yard, page: Sketch) -> Text {

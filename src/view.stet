@@ -190,6 +190,10 @@ fn screen(state: App, now: Duration, palette: ColorSupport) -> Frame {
 
   frame.put(0, 17, pencil_position(state), muted)
   put_taps(edit frame, state.day.tap, state.day.is_flooding())
+  if state.day.probe.kit.has(:recorder) {
+    frame.put(0, 19, words.recording(state.day.probe.route, screen_columns), Style { color: :cyan })
+  }
+
   motion = picture.Motion { lag: lens_lag(state, now), seconds: now.float_seconds() }
   seen = sight.look(state.day)
   cable = monitor.readings(state.day.probe)

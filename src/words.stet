@@ -4,6 +4,7 @@ import ./app { News }
 import ./camera
 import ./gear { Kit }
 import ./grid { Spot, Turn }
+import ./legs
 import ./sight { Landmark, Side, Sight, Square }
 
 const start_of_afternoon = 13h
@@ -73,6 +74,13 @@ pub fn ahead(seen: Sight) -> Text {
   last = seen.squares[metres]
   if metres == 0 { return "" }
   if last.is_joint() { "In {metres} m: {joint(last)}" } else { "No joint within {metres} m" }
+}
+
+// The recorder's line. If it wouldn't fit in `columns`, its turns are shortened.
+pub fn recording(route: [Spot], columns: Int) -> Text {
+  if route.size == 1 { return "" }
+  line = "Route {legs.named(route).map(((way, metres)) => "{way} {metres}").join(", ")}"
+  if line.size <= columns { line } else { line.replace("left", "L").replace("right", "R") }
 }
 
 table side_name(side: Side) -> Text {

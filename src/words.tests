@@ -69,3 +69,32 @@ test "a cable that won't go on says why" {
   )
   expect message(Afternoon.new(sample_job()), :did(:stuck(reason))).contains(text)
 }
+
+// Returns the route that goes a metre for each of the compass letters.
+fn route_of(letters: Str) -> List<Spot> {
+  var route: List<Spot> = [at(3, 3)]
+  for letter in letters.bytes {
+    way = grid.Direction.all.first_where(it => it.name[0] == letter) else panic("not a way")
+    route.push(route[route.size - 1].step(way) else panic("off the yard"))
+  }
+
+  route
+}
+
+test "the recorder gives the first leg by the compass, and the rest by the camera's turns" {
+  (letters, line) = each(
+    ("", ""),
+    ("ww", "Route west 2"),
+    ("neeeeen", "Route north 1, right 5, left 1"),
+    ("ssww", "Route south 2, right 2"),
+    ("eessww", "Route east 2, right 2, right 2"),
+  )
+  expect recording(route_of(letters), 80) == line
+}
+
+test "the most winding route that the slick cable can take still fits its line" {
+  route = route_of("sesesesesess")
+  expect recording(route, 80) == "Route south 1, L 1, R 1, L 1, R 1, L 1, R 1, L 1, R 1, L 1, R 2"
+  expect recording(route[..9], 80)
+    == "Route south 1, left 1, right 1, left 1, right 1, left 1, right 1, left 1"
+}

@@ -1,0 +1,38 @@
+// A route as its straight runs, which is how the recorder and the debrief tell it.
+import ./camera
+import ./grid { Direction, Spot }
+
+pub data Leg { heading: Direction, metres: Size }
+
+pub fn of(route: [Spot]) -> List<Leg> {
+  // They add up to the route's length, and following them leads to its end.
+  claim result.sum(leg => leg.metres) == camera.length_of(route)
+  claim if route.size > 0 { leads(result, route[0], route[route.size - 1]) }
+
+  var legs = List<Leg>()
+  for i in 1..route.size {
+    heading = route[i - 1].direction_to(route[i]) else panic("a route's squares are neighbours")
+    if legs.last()?.heading == heading {
+      legs[legs.size - 1].metres += 1
+    } else {
+      legs.push(Leg { heading, metres: 1 })
+    }
+  }
+
+  legs
+}
+
+spec fn leads(legs: [Leg], from: Spot, to: Spot) -> Bool {
+  from.x + legs.sum(leg => leg.heading.dx * leg.metres) == to.x
+    and from.y + legs.sum(leg => leg.heading.dy * leg.metres) == to.y
+}
+
+// Names the first leg by the compass, and the rest by the camera's turns.
+pub fn named(route: [Spot]) -> List<(Text, Size)> {
+  legs = of(route)
+  List.filled_by(legs.size, i => {
+    if i == 0 { return ("{legs[0].heading.name}", legs[0].metres) }
+    turn = legs[i - 1].heading.turn_to(legs[i].heading) else panic("a route never doubles back")
+    ("{turn.name}", legs[i].metres)
+  })
+}
