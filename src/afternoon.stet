@@ -70,6 +70,12 @@ pub fn Afternoon.is_over(self) -> Bool { @stage is not :working }
 // After dark, there's nothing left to do but dig one last hole.
 pub fn Afternoon.is_dark(self) -> Bool { @elapsed >= daylight }
 
+// One star is for the fix, one for digging only once, and one for finishing in daylight.
+pub fn Afternoon.stars(self) -> Size {
+  if @stage is not :fixed { return 0 }
+  [true, @holes.size == 1, not @is_dark()].count(is_earned => is_earned)
+}
+
 pub fn Afternoon.water_at(self, spot: Spot) -> Water {
   // There's the running tap's water, and no other.
   claim result == match @tap {

@@ -11,7 +11,7 @@ import ./sketch { Sketch }
 pub fn draw(day: Afternoon, page: Sketch) -> Frame {
   var frame = Frame.new((monitor.width, 17))
   if day.stage is :fixed {
-    frame.put(0, 0, "FIXED  {"★".repeat(stars(day))}", Style { color: :green, bold: true })
+    frame.put(0, 0, "FIXED  {"★".repeat(day.stars())}", Style { color: :green, bold: true })
   } else {
     frame.put(0, 0, "STILL FLOODING", paint.warning)
   }
@@ -19,11 +19,6 @@ pub fn draw(day: Afternoon, page: Sketch) -> Frame {
   paragraphs = [verdict(day), fault_story(day.job.yard), sketch_score(day.job.yard, page)]
   paint.paragraph(edit frame, 2, paragraphs.join("\n\n"))
   frame
-}
-
-// One star is for the fix, one for digging only once, and one for finishing in daylight.
-fn stars(day: Afternoon) -> Int {
-  [true, day.holes.size == 1, not day.is_dark()].count(is_earned => is_earned)
 }
 
 fn verdict(day: Afternoon) -> Text {

@@ -18,7 +18,7 @@ test "a wasted hole and a late finish each cost a star" {
   var day = Afternoon.new(sample_job())
   for x in 0..misses { _ = day.act(:dig(at(x, 12))) }
   _ = day.act(:dig(at(2, 4)))
-  expect day.stage is :fixed and stars(day) == expected
+  expect day.stage is :fixed and day.stars() == expected
 }
 
 test "the whole debrief fits its panel" {
@@ -33,7 +33,7 @@ test "a fix that ends at five o'clock exactly is too late for its star" {
   var day = Afternoon.new(sample_job())
   for _ in 0..tap_turns { _ = day.act(:turn_tap(:kitchen)) }
   _ = day.act(:dig(at(2, 4)))
-  expect stars(day) == expected and verdict(day).contains("daylight") == (expected == 3)
+  expect day.stars() == expected and verdict(day).contains("daylight") == (expected == 3)
 }
 
 test "a lost job says how near the best hole was" {
