@@ -3,6 +3,7 @@ import ./afternoon { Action, Afternoon, Report }
 import ./job { Job }
 import ./layout
 import ./sketch { Sketch }
+import ./working_week { Week }
 
 // The last thing that happened, for the message line.
 pub type News = arrived | needs_mark | did(Report)
@@ -12,6 +13,7 @@ pub type Dialog = help | leaving
 pub type App {
   pub readonly job_number: u32,
   pub readonly day: Afternoon,
+  pub readonly week: Week?,
   pub readonly news: News = :arrived,
   pub readonly news_time: Duration = 0s,  // since the program started, for animations
   pub page: Sketch,
@@ -19,17 +21,42 @@ pub type App {
 }
   // The news only tells of a hole that has really been dug.
   claim if @news is :did(:dug(spot)) { @day.holes.has(spot) }
+  // In a week, a job has been paid for just if it's over. Outside one, there's no kit.
+  claim match @week {
+    some(week) =>
+      week.is_paid() == @day.is_over() and (@day.is_over() or @day.probe.kit == week.kit)
+    none => @day.probe.kit.is_empty()
+  }
 
-pub fn App.new(job_number: u32, take chosen: Job) -> App {
-  App { job_number, page: Sketch.new(chosen.yard.covers[0]), day: Afternoon.new(chosen) }
+pub fn App.new(job_number: u32, take chosen: Job, take week: Week? = none) -> App {
+  page = Sketch.new(chosen.yard.covers[0])
+  day = match week {
+    some(books) => Afternoon.new(chosen, books.kit, working_week.start_of(books.today))
+    none => Afternoon.new(chosen)
+  }
+
+  App { job_number, day, week, page }
 }
 
-pub fn App.for_job(job_number: u32) -> App { App.new(job_number, layout.job_for(job_number)) }
+pub fn App.for_job(job_number: u32, take week: Week? = none) -> App {
+  App.new(job_number, layout.job_for(job_number), week)
+}
 
 pub fn App.act(edit self, action: Action, now: Duration) {
+  // The action that ends a job settles its pay, and no other touches the books.
+  claim if old @week is some(was) and @day.is_over() and not (old @day).is_over() {
+    @week is some(week) and week.purse == max(was.purse + working_week.pay_due(@day), 0)
+  } else {
+    identical(@week, old @week)
+  }
+
   report = @day.act(action)
   if report is :moved { @page.pencil = @day.probe.entry() }
-  if report is :dug(_) { @page.clear_mark() }
+  if report is :dug(_) {
+    @page.clear_mark()
+    if @day.is_over() and edit @week is some(week) { week.settle(@job_number, @day) }
+  }
+
   (@news, @news_time) = (:did(report), now)
 }
 

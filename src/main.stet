@@ -1,4 +1,4 @@
-// down-the-drain [JOB]
+// down-the-drain [--week] [JOB]
 //
 // Plays the game on the terminal until the user quits.
 import cli
@@ -8,10 +8,12 @@ import terminal
 import extra/term_ui as ui
 import ./app { App }
 import ./view
+import ./working_week { Week }
 
 // Drive a camera through buried pipes, and work out where to dig.
 data Options {
-  job: u32?,  // a number, which gives the same yard every time
+  job: u32?,   // a number, which gives the same yard every time
+  week: Bool,  // play five jobs from JOB on, Monday to Friday, for pay that buys kit
 }
 
 Options is cli.Cli { job as "JOB" }
@@ -38,7 +40,8 @@ fn run_on_screen(edit app: App) -> ui.Ending {
 
 fn main() -> u8 {
   options = cli.read<Options>("down-the-drain") catch e { return cli.report(e) }
-  var app = App.for_job(options.job else u32(Random.below(random_job_count)))
+  job_number = options.job else u32(Random.below(random_job_count))
+  var app = App.for_job(job_number, if options.week { Week.new() } else { none })
   ending = run_on_screen(edit app) catch e {
     return io.report(1, "down-the-drain: can't use the terminal: {e}")
   }

@@ -42,3 +42,12 @@ test "a job number has to be a number in range" {
   Env.arguments = [each("drain", "-1", "4294967296")]
   expect main() == 2
 }
+
+test "--week starts a week, at the given job or at a random one" {
+  run_as_written()
+  words = each("--week 3", "3 --week", "--week", "3")
+  Env.arguments = words.words().map(word => copy word)
+  Stdin.after(1s, "qy")
+  expect main() == 0 and Stdout.out.contains("Monday") == words.contains("--week")
+  if words.contains("3") { expect Stdout.out.contains("job 3") }
+}

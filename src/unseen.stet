@@ -5,10 +5,11 @@ import ./app { App }
 import ./grid { Direction, Spot }
 import ./job { Room }
 
-// She knows her sketch and kit, the time, what has just happened and where the camera has gone.
+// She knows her sketch, money and kit, the time, what has just happened and the camera's route.
 pub spec fn is_alike_to_her(a: App, b: App) -> Bool {
   (one, other) = (a.day.probe, b.day.probe)
   a.job_number == b.job_number
+    and identical(a.week, b.week)
     and identical(a.page, b.page)
     and a.news == b.news
     and a.news_time == b.news_time

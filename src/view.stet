@@ -14,6 +14,7 @@ import ./picture
 import ./sight
 import ./unseen
 import ./words
+import ./working_week { Week }
 import ./yard_map
 
 const screen_columns = 80
@@ -61,9 +62,10 @@ pub fn show(edit state: App, palette: ColorSupport) {
     }
   })
 
-  // The key for quitting is next to the pencil's, so a job in progress asks first.
+  // The key for quitting is next to the pencil's, so a job or a week in progress asks first.
   if is_letter_pressed('q') {
-    if state.day.is_over() { ui.quit() } else { state.dialog = :leaving }
+    is_over = if state.week is some(week) { week.is_over() } else { state.day.is_over() }
+    if is_over { ui.quit() } else { state.dialog = :leaving }
   }
 
   if state.dialog is :help { help_dialog(edit state) }
@@ -96,7 +98,13 @@ fn help_dialog(edit state: App) {
 
 fn leaving_dialog(edit state: App) {
   ui.dialog("leaving", "Pack up and leave?", () => {
-    ui.text("The job and your sketch will be lost.\nPress y to leave, or n to stay.")
+    stake = if state.week is none {
+      "The job and your sketch"
+    } else {
+      "Nothing is saved, so the week"
+    }
+
+    ui.text("{stake} will be lost.\nPress y to leave, or n to stay.")
     if is_letter_pressed('y') { ui.quit() }
     if is_letter_pressed('n') or ui.is_pressed(:escape) { state.dialog = none }
   })
@@ -175,15 +183,18 @@ fn is_letter_pressed(letter: Char) -> Bool {
 }
 
 fn screen(state: App, now: Duration, palette: ColorSupport) -> Frame {
-  var frame = Frame.new((screen_columns, screen_rows))
-  frame.put(0, 0, "DOWN THE DRAIN", strong)
-  frame.put(16, 0, "job {state.job_number}", muted)
+  var frame = titled_frame(state.job_number, state.week)
   frame.put_frame(0, 1, yard_map.draw(state.day, state.page, uncovered_metres(state, now)))
   put_clock(edit frame, state.day.elapsed, state.day.is_dark(), state.day.probe.kit)
   frame.put_frame(0, 19, message(state))
   if state.day.is_over() {
     frame.put_frame(monitor_column, 2, debrief.draw(state.day, state.page))
     frame.put(0, 17, "═ pipe  ─ sketch  ! fault  # disused  % roots", muted)
+    if state.week is some(week) {
+      frame.put(0, 18, words.pay_reasons(week.payslips[week.today].work), Style {})
+      frame.put(0, 19, words.pay_sum(week.payslips[week.today]), strong)
+    }
+
     put_keys(edit frame, 23, [("n", "next job"), ("q", "quit")])
     return frame
   }
@@ -222,6 +233,17 @@ pub proof fn gives_nothing_away(a: App, b: App, now: Duration, palette: ColorSup
   prove identical(lens_lag(a, now), lens_lag(b, now))
   prove identical(sight.look(a.day), sight.look(b.day))
   prove monitor.readings(a.day.probe) == monitor.readings(b.day.probe)
+}
+
+fn titled_frame(job_number: u32, week: Week?) -> Frame {
+  var frame = Frame.new((screen_columns, screen_rows))
+  frame.put(0, 0, "DOWN THE DRAIN", strong)
+  frame.put(16, 0, "job {job_number}", muted)
+  if week is some(books) {
+    frame.append("  {words.weekday_name(books.today)}  {words.pounds(books.purse)}", strong)
+  }
+
+  frame
 }
 
 fn put_clock(edit frame: Frame, elapsed: Duration, is_dark: Bool, kit: Kit) {

@@ -185,7 +185,7 @@ fn pencil_line(text: Str) -> Text {
 }
 
 // Joins the rows that the message is wrapped over.
-fn message_line(text: Str) -> Text { text.lines()[19..22].join(" ").trim() }
+fn message_line(text: Str) -> Text { text.lines()[20..22].join(" ").trim() }
 
 fn Player.tinted_squares(edit self, palette: ColorSupport = :true_color) -> List<grid.Spot> {
   shown = backgrounds(@frame_after("", palette), palette)
@@ -611,4 +611,62 @@ test "any keys can be played on any job" (number: u32, choices: List<u8>) {
       expect text.contains(" {player.state.day.probe.route.size - 1} m of 18")
     }
   }
+}
+
+fn Player.on_week(number: u32) -> Player {
+  Player { ..Player.new(), state: App.for_job(number, Week.new()) }
+}
+
+// These keys reach job 3's fault, and then fix it at 2:07.
+const to_fault = "b2{up}{right}{up}{up}{up}{up}{left}"
+const monday = "{to_fault}WDDDDDWx\r"
+
+// Returns the top line from the job's number to the clock, with single spaces.
+fn heading(text: Str) -> Text {
+  text.lines()[0].cut_text(" pm").0.words().list()[3..].join(" ")
+}
+
+// The recorder's line, which has the pay once the job is over.
+fn extra_line(text: Str) -> Text { text.lines()[19].trim() }
+
+test "a week starts on Monday with nothing, and the ending shows the pay, which is settled once" {
+  var player = Player.on_week(3)
+  expect heading(player.press("")) == "job 3 Monday £0 1:00"
+  for keys in [monday, "\rx\r1k"] {
+    text = player.press(keys)
+    expect heading(text) == "job 3 Monday £293 2:07" and text.contains("3 stars, 173 min left")
+    expect extra_line(text) == "Pay £120 + £173 = £293"
+    player.session.advance(5s)
+  }
+}
+
+test "a fix at five o'clock pays for two stars, and no minutes" {
+  var player = Player.on_week(3)
+  text = player.press("k".repeat(37) + "2wwdddddx\r")
+  expect heading(text) == "job 3 Monday £80 5:00" and text.count("★") == 2
+  expect extra_line(text) == "Pay £80 + £0 = £80"
+}
+
+test "misses take nothing from an empty purse, and the ending says so" {
+  var player = Player.on_week(3)
+  text = player.press("dx\r".repeat(5) + "2wwdddddx\r")
+  expect heading(text) == "job 3 Monday £0 5:40" and text.contains("1 star, 0 min left, 5 misses")
+  expect extra_line(text) == "Pay £40 + £0 − £125 = −£85, limited by the purse to £0"
+}
+
+test "quitting warns that the week will be lost, even when a job is over" {
+  var player = Player.on_week(3)
+  before = player.press(each<Text>("", monday))
+  expect player.press("q").contains("the week will be lost") and not player.session.has_quit()
+  expect player.press("n") == before
+  _ = player.press("qy")
+  expect player.session.has_quit()
+}
+
+test "outside a week, there's no day, purse, route or shop" {
+  var player = Player.on_job(3)
+  text = player.press(to_fault)
+  expect heading(text) == "job 3 1:22" and shows(text, ["11 of 22", "bathroom floods!   laundry"])
+  expect extra_line(text) == "" and not player.press("WDDDDDWx\r").contains("£")
+  expect heading(player.press("n")) == "job 4 1:00"
 }

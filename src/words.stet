@@ -6,6 +6,7 @@ import ./gear { Kit }
 import ./grid { Spot, Turn }
 import ./legs
 import ./sight { Landmark, Side, Sight, Square }
+import ./working_week { Payslip, Weekday, Work }
 
 const start_of_afternoon = 13h
 
@@ -36,6 +37,39 @@ fn in_minutes(time: Duration) -> Text { "{time.seconds() / 60} min" }
 pub fn time_of_day(elapsed: Duration) -> Text {
   minutes = (start_of_afternoon + elapsed).seconds() / 60
   "{minutes / 60 - 12}:{(minutes % 60).zero_pad(2)} pm"
+}
+
+pub table weekday_name(weekday: Weekday) -> Str {
+  0 => "Monday"
+  1 => "Tuesday"
+  2 => "Wednesday"
+  3 => "Thursday"
+  4 => "Friday"
+}
+
+pub fn pounds(amount: Int) -> Text {
+  if amount < 0 { "−£{-amount}" } else { "£{amount}" }
+}
+
+// Says what each term of `pay_sum` is for.
+pub fn pay_reasons(work: Work) -> Text {
+  var terms = List<Text>()
+  if work.stars > 0 {
+    terms.push("{work.stars.with_noun("star", "stars")}, {work.minutes_left} min left")
+  }
+
+  if work.misses > 0 { terms.push(work.misses.with_noun("miss", "misses")) }
+  terms.join(", ")
+}
+
+pub fn pay_sum(slip: Payslip) -> Text {
+  work = slip.work
+  var sum = "Pay {pounds(work.star_pay())}"
+  if work.stars > 0 { sum.add(" + {pounds(work.time_pay())}") }
+  if work.misses > 0 { sum.add(" − {pounds(work.miss_cost())}") }
+  sum.add(" = {pounds(work.total())}")
+  if slip.pay != work.total() { sum.add(", limited by the purse to {pounds(slip.pay)}") }
+  sum
 }
 
 pub table arrow(turn: Turn) -> Str {
