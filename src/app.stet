@@ -1,12 +1,15 @@
 // Everything that the screen shows. The rules are in the modules that this one holds together.
 import ./afternoon { Action, Afternoon, Report }
+import ./gear { Item, Kit }
 import ./job { Job }
 import ./layout
 import ./sketch { Sketch }
-import ./working_week { Week }
+import ./working_week { Sale, Week }
 
 // The last thing that happened, for the message line.
 pub type News = arrived | needs_mark | did(Report)
+
+pub type Scene = yard | shop(last_sale: (Item, Sale)?)
 
 pub type Dialog = help | leaving
 
@@ -14,6 +17,7 @@ pub type App {
   pub readonly job_number: u32,
   pub readonly day: Afternoon,
   pub readonly week: Week?,
+  pub readonly scene: Scene = :yard,
   pub readonly news: News = :arrived,
   pub readonly news_time: Duration = 0s,  // since the program started, for animations
   pub page: Sketch,
@@ -26,6 +30,10 @@ pub type App {
     some(week) =>
       week.is_paid() == @day.is_over() and (@day.is_over() or @day.probe.kit == week.kit)
     none => @day.probe.kit.is_empty()
+  }
+  // The shop is only open between two of a week's jobs.
+  claim if @scene is :shop(_) {
+    @week is some(week) and week.is_paid() and not week.is_over()
   }
 
 pub fn App.new(job_number: u32, take chosen: Job, take week: Week? = none) -> App {
@@ -40,6 +48,11 @@ pub fn App.new(job_number: u32, take chosen: Job, take week: Week? = none) -> Ap
 
 pub fn App.for_job(job_number: u32, take week: Week? = none) -> App {
   App.new(job_number, layout.job_for(job_number), week)
+}
+
+// This includes what she has just bought for tomorrow.
+pub fn App.kit(self) -> Kit {
+  if @week is some(week) { week.kit } else { [] }
 }
 
 pub fn App.act(edit self, action: Action, now: Duration) {
@@ -72,4 +85,37 @@ pub fn App.dig_at_mark(edit self, now: Duration) {
   }
 
   if @page.mark is some(spot) { @act(:dig(spot), now) } else { @news = :needs_mark }
+}
+
+// Goes on from a finished job to the next, or in a week to the shop.
+pub fn App.move_on(edit self) {
+  require @day.is_over()
+
+  match @week {
+    none => self = App.for_job(@job_number +% 1)
+    some(week) => if not week.is_over() { @scene = :shop(none) }
+  }
+}
+
+pub fn App.buy(edit self, item: Item) {
+  require @scene is :shop(_)
+
+  edit week = @week else panic("only a week has a shop")
+  sale = week.buy(item)
+  @scene = :shop((item, sale))
+}
+
+pub fn App.leave_shop(edit self) {
+  require @scene is :shop(_)
+
+  // The next job starts half an hour later than today's did, with the same money and kit.
+  claim @job_number == old @job_number +% 1 and @day.stage is :working
+  claim old @week is some(was)
+    and @week is some(week)
+    and (week.today, week.payslips, week.kit) == (was.today + 1, was.payslips, was.kit)
+    and @day.elapsed == 30m * week.today
+
+  var week = @week else panic("only a week has a shop")
+  week.start_next_day()
+  self = App.for_job(@job_number +% 1, week)
 }

@@ -4,6 +4,7 @@ import ./job { Room }
 
 pub const muted = Style { dim: true }
 pub const strong = Style { bold: true }
+pub const key = Style { color: :cyan, bold: true }
 pub const warning = Style { color: :numbered(209), bold: true }
 
 // Each tap's water carries a dye of its own.

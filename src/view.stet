@@ -5,12 +5,13 @@ import extra/tui { Frame, Key, Style }
 import ./afternoon
 import ./app { App }
 import ./debrief
-import ./gear { Kit }
+import ./gear { Item, Kit }
 import ./grid { Direction }
 import ./job { Room }
 import ./monitor
 import ./paint { muted, strong, warning }
 import ./picture
+import ./shop
 import ./sight
 import ./unseen
 import ./words
@@ -41,6 +42,13 @@ const pencil_help = [
   ("f", "flag"),
   ("x", "mark"),
   ("Enter", "dig at mark"),
+]
+
+const shop_help = [
+  ("1 2 3 4", "buy"),
+  ("Enter", "start the next day"),
+  ("?", "help"),
+  ("q", "quit"),
 ]
 
 // This runs again after every key or timer, so the state only changes inside a handler.
@@ -74,17 +82,27 @@ pub fn show(edit state: App, palette: ColorSupport) {
 
 fn game_keys(edit state: App, now: Duration) {
   if ui.is_pressed(:char('?')) { state.dialog = :help }
-  if state.day.is_over() {
-    if is_letter_pressed('n') { state = App.for_job(state.job_number +% 1) }
+  if state.scene is :shop(_) {
+    shop_keys(edit state)
+  } else if state.day.is_over() {
+    if is_letter_pressed('n') { state.move_on() }
   } else {
     work_keys(edit state, now)
     sketch_keys(edit state)
   }
 }
 
+fn shop_keys(edit state: App) {
+  for i, digit in ['1', '2', '3', '4'] {
+    if ui.is_pressed(:char(digit)) { state.buy(Item.all[i]) }
+  }
+
+  if ui.is_pressed(:enter) { state.leave_shop() }
+}
+
 fn help_dialog(edit state: App) {
   ui.dialog("help", "How to play", width: :fixed(78), () => {
-    ui.text(words.instructions(state.day.probe.kit))
+    ui.text(words.instructions(state.kit()))
     if ui.is_pressed(:escape, help: "back")
         or ui.is_pressed(:char('?'))
         or ui.is_pressed(:enter)
@@ -184,6 +202,12 @@ fn is_letter_pressed(letter: Char) -> Bool {
 
 fn screen(state: App, now: Duration, palette: ColorSupport) -> Frame {
   var frame = titled_frame(state.job_number, state.week)
+  if state.week is some(week) and state.scene is :shop(last_sale) {
+    shop.put(edit frame, week, last_sale)
+    put_keys(edit frame, 23, shop_help)
+    return frame
+  }
+
   frame.put_frame(0, 1, yard_map.draw(state.day, state.page, uncovered_metres(state, now)))
   put_clock(edit frame, state.day.elapsed, state.day.is_dark(), state.day.probe.kit)
   frame.put_frame(0, 19, message(state))
@@ -195,7 +219,8 @@ fn screen(state: App, now: Duration, palette: ColorSupport) -> Frame {
       frame.put(0, 19, words.pay_sum(week.payslips[week.today]), strong)
     }
 
-    put_keys(edit frame, 23, [("n", "next job"), ("q", "quit")])
+    next = if state.week is none { "next job" } else { "shop" }
+    put_keys(edit frame, 23, [("n", next), ("q", "quit")])
     return frame
   }
 
@@ -233,6 +258,15 @@ pub proof fn gives_nothing_away(a: App, b: App, now: Duration, palette: ColorSup
   prove identical(lens_lag(a, now), lens_lag(b, now))
   prove identical(sight.look(a.day), sight.look(b.day))
   prove monitor.readings(a.day.probe) == monitor.readings(b.day.probe)
+}
+
+// The shop shows the books and the number of the job just done, and nothing of any yard.
+pub proof fn shop_shows_no_yard(a: App, b: App, now: Duration, palette: ColorSupport) {
+  require a.scene is :shop(_), a.scene == b.scene
+  require a.job_number == b.job_number, identical(a.week, b.week)
+  claim if screen(a, now, palette) returns one and screen(b, now, palette) returns other {
+    identical(one, other)
+  }
 }
 
 fn titled_frame(job_number: u32, week: Week?) -> Frame {
@@ -309,7 +343,7 @@ fn pencil_position(state: App) -> Text {
 fn put_keys(edit frame: Frame, row: Int, keys: [(Str, Str)]) {
   frame.put(0, row, "", Style {})
   for (key, action) in keys {
-    frame.append(key, Style { color: :cyan, bold: true })
+    frame.append(key, paint.key)
     frame.append(" {action}  ", muted)
   }
 }

@@ -656,7 +656,7 @@ test "misses take nothing from an empty purse, and the ending says so" {
 
 test "quitting warns that the week will be lost, even when a job is over" {
   var player = Player.on_week(3)
-  before = player.press(each<Text>("", monday))
+  before = player.press(each<Text>("", monday, monday + "n"))
   expect player.press("q").contains("the week will be lost") and not player.session.has_quit()
   expect player.press("n") == before
   _ = player.press("qy")
@@ -669,4 +669,68 @@ test "outside a week, there's no day, purse, route or shop" {
   expect heading(text) == "job 3 1:22" and shows(text, ["11 of 22", "bathroom floods!   laundry"])
   expect extra_line(text) == "" and not player.press("WDDDDDWx\r").contains("£")
   expect heading(player.press("n")) == "job 4 1:00"
+}
+
+test "the shop sells an item once, if the purse can pay, and Enter starts a fresh day" {
+  var player = Player.on_week(3)
+  text = player.press(monday + "qnn")
+  expect shows(text, ["Purse     £293", "Tuesday, starting at 1:30 pm", "You own   no kit"])
+  expect shows(text, ["1  Root cutter  £60", "2  Recorder     £150"])
+  expect shows(text, ["3  Slick cable  £250", "4  Mini digger  £300"])
+  expect Item.all.all(item => text.contains(words.effect(item)))
+  expect shows(player.press("4n"), ["can't afford the mini digger", "Purse     £293", "no kit"])
+  expect shows(player.press("1"), ["You buy the root cutter", "Purse     £233", "£60   (owned)"])
+  expect shows(player.press("1"), ["already own the root cutter", "Purse     £233"])
+  expect shows(player.press("2"), ["You own   Root cutter, Recorder", "Purse     £83"])
+  expect heading(player.press("\r")) == "job 4 Tuesday £83 1:30"
+  expect player.state.page == App.for_job(4).page and player.state.day.tap is none
+  expect player.state.day.job == App.for_job(4).day.job
+}
+
+test "the cutter and the recorder work together" {
+  var player = Player.on_week(3)
+  expect extra_line(player.press(monday + "n112\r")) == ""
+  expect player.press(right + up).contains("SNAGGED") and not player.press(" ").contains("SNAGGED")
+  text = player.press(down + up)
+  expect shows(text, ["1:34 pm", "Here: cut roots"]) and not text.contains("SNAGGED")
+  further = player.press(up + left + up)
+  expect extra_line(further) == "Route south 2, left 2" and further.contains(" 4 m of 18")
+  expect extra_line(player.press(down + down)) == "Route south 2"
+  expect extra_line(player.press("21")) == ""
+  again = player.press(right + up)
+  expect again.contains("Here: cut roots") and not again.contains("SNAGGED")
+}
+
+const to_tuesdays_fault = "3{up}{right}{up.repeat(5)}{left}{up.repeat(3)}{right}{up}{left}"
+
+test "the slick cable saves time and drag, and so earns more" {
+  var player = Player.on_week(3), miser = Player.on_week(3)
+  text = player.press("{monday}n3\r{to_tuesdays_fault}")
+  expect shows(text, ["Here: a blockage", "1:50 pm", " 14 m of 18", " 18 of 22"])
+  expect extra_line(text) == ""
+  expect shows(miser.press("{monday}n\r{to_tuesdays_fault}"), ["1:56 pm", " 22 of 22"])
+  ending = player.press("wwwwwwddddddddx\r")
+  expect heading(ending) == "job 4 Tuesday £308 2:35" and player.state.day.elapsed == 95m + 30s
+  expect extra_line(ending) == "Pay £120 + £145 = £265"
+}
+
+test "the digger makes a hole in 20 minutes, as the help says, and a miss is paid for at the end" {
+  var player = Player.on_week(3)
+  expect heading(player.press("b2wwdddddx\r")) == "job 3 Monday £300 2:00"
+  expect player.press("n4?").contains("digs it (20 min)")
+  expect heading(player.press("?\r")) == "job 4 Tuesday £0 1:30"
+  expect player.press("?").contains("digs it (20 min)") and not player.press("").contains("45")
+  expect heading(player.press("?x\r")) == "job 4 Tuesday £0 1:50"
+  ending = player.press("3wwwwwwddddddddx\r")
+  expect heading(ending) == "job 4 Tuesday £215 2:20"
+  expect extra_line(ending) == "Pay £80 + £160 − £25 = £215"
+}
+
+test "below its top line, the shop is the same whichever job comes next" {
+  shops = [u32(3), 40].map(number => {
+    var player = Player { ..Player.new(), state: App.new(number, sample_job(), Week.new()) }
+    player.frame_after("wwaax\rn2", :true_color).runs()
+  })
+
+  expect shops[0][1..] == shops[1][1..]
 }

@@ -2,7 +2,7 @@
 import ./afternoon { Afternoon, Report, Soil }
 import ./app { News }
 import ./camera
-import ./gear { Kit }
+import ./gear { Item, Kit }
 import ./grid { Spot, Turn }
 import ./legs
 import ./sight { Landmark, Side, Sight, Square }
@@ -49,6 +49,20 @@ pub table weekday_name(weekday: Weekday) -> Str {
 
 pub fn pounds(amount: Int) -> Text {
   if amount < 0 { "−£{-amount}" } else { "£{amount}" }
+}
+
+pub fn effect(item: Item) -> Text {
+  match item {
+    :cutter => "One twist frees the camera, and cut roots never snag."
+    :recorder => "A line gives the camera's route, leg by leg, in metres."
+    :slick_cable =>
+      "A bend adds only {camera.drag_per_bend([item])} to drag, and no time to a push."
+    :digger => "A hole takes {in_minutes(afternoon.dig_time([item]))}."
+  }
+}
+
+pub fn kit_list(kit: Kit) -> Text {
+  if kit.is_empty() { "no kit" } else { kit.map(item => item.title).join(", ") }
 }
 
 // Says what each term of `pay_sum` is for.
