@@ -9,7 +9,7 @@ import ./working_week { Sale, Week }
 // The last thing that happened, for the message line.
 pub type News = arrived | needs_mark | did(Report)
 
-pub type Scene = yard | shop(last_sale: (Item, Sale)?)
+pub type Scene = yard | shop(last_sale: (Item, Sale)?) | sheet
 
 pub type Dialog = help | leaving
 
@@ -35,6 +35,7 @@ pub type App {
   claim if @scene is :shop(_) {
     @week is some(week) and week.is_paid() and not week.is_over()
   }
+  claim if @scene is :sheet { @week is some(week) and week.is_over() }
 
 pub fn App.new(job_number: u32, take chosen: Job, take week: Week? = none) -> App {
   page = Sketch.new(chosen.yard.covers[0])
@@ -87,13 +88,15 @@ pub fn App.dig_at_mark(edit self, now: Duration) {
   if @page.mark is some(spot) { @act(:dig(spot), now) } else { @news = :needs_mark }
 }
 
-// Goes on from a finished job to the next, or in a week to the shop.
+// Goes on from a finished job to the next, or in a week to the shop. After Friday comes the sheet,
+// and then a fresh week.
 pub fn App.move_on(edit self) {
   require @day.is_over()
 
   match @week {
     none => self = App.for_job(@job_number +% 1)
-    some(week) => if not week.is_over() { @scene = :shop(none) }
+    some(_) if @scene is :sheet => self = App.for_job(@job_number +% 1, Week.new())
+    some(week) => @scene = if week.is_over() { :sheet } else { :shop(none) }
   }
 }
 

@@ -11,6 +11,7 @@ import ./job { Room }
 import ./monitor
 import ./paint { muted, strong, warning }
 import ./picture
+import ./sheet
 import ./shop
 import ./sight
 import ./unseen
@@ -208,6 +209,12 @@ fn screen(state: App, now: Duration, palette: ColorSupport) -> Frame {
     return frame
   }
 
+  if state.week is some(week) and state.scene is :sheet {
+    sheet.put(edit frame, week)
+    put_keys(edit frame, 23, [("n", "new week"), ("q", "quit")])
+    return frame
+  }
+
   frame.put_frame(0, 1, yard_map.draw(state.day, state.page, uncovered_metres(state, now)))
   put_clock(edit frame, state.day.elapsed, state.day.is_dark(), state.day.probe.kit)
   frame.put_frame(0, 19, message(state))
@@ -219,7 +226,11 @@ fn screen(state: App, now: Duration, palette: ColorSupport) -> Frame {
       frame.put(0, 19, words.pay_sum(week.payslips[week.today]), strong)
     }
 
-    next = if state.week is none { "next job" } else { "shop" }
+    next = match state.week {
+      some(week) => if week.is_over() { "the week's sheet" } else { "shop" }
+      none => "next job"
+    }
+
     put_keys(edit frame, 23, [("n", next), ("q", "quit")])
     return frame
   }

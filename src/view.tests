@@ -734,3 +734,109 @@ test "below its top line, the shop is the same whichever job comes next" {
 
   expect shops[0][1..] == shops[1][1..]
 }
+
+// Returns the lines below the top one that aren't blank, with single spaces.
+fn body(text: Str) -> Text {
+  text.lines()[1..]
+    .filter(line => not line.is_blank())
+    .map(line => line.words().list().join(" "))
+    .join("\n")
+}
+
+test "lost days empty the purse but don't end the week, and the sheet sums it up" {
+  var player = Player.on_week(3)
+  _ = player.press(monday)
+  expect heading(player.press("n\r" + "dx\r".repeat(5))) == "job 4 Tuesday £168 5:15"
+  expect heading(player.press("n\r" + "dx\r".repeat(4))) == "job 5 Wednesday £68 5:00"
+  thursday = player.press("n\r" + "dx\r".repeat(4))
+  expect heading(thursday) == "job 6 Thursday £0 5:30"
+  expect extra_line(thursday) == "Pay £0 − £100 = −£100, limited by the purse to −£68"
+  expect heading(player.press("n\r")) == "job 7 Friday £0 3:00"
+  expect heading(player.press("2wwwddddx\r")) == "job 7 Friday £185 3:55"
+  expect body(player.press("n1\r")) == """
+    THE WEEK'S SHEET
+    Day Job Stars Pay
+    Monday 3 3 ★★★ £293
+    Tuesday 4 0 −£125
+    Wednesday 5 0 −£100
+    Thursday 6 0 −£68
+    Friday 7 3 ★★★ £185
+    Kit bought no kit
+    Purse £185
+    Total 6 stars
+    Rank Apprentice
+    n new week q quit
+    """
+  expect heading(player.press("n")) == "job 8 Monday £0 1:00"
+}
+
+// Digs straight down to the fault.
+fn Player.fix(edit self) -> Text {
+  @press(keys_between(@state.page.pencil, @state.day.job.yard.fault) + "x\r")
+}
+
+test "a week's jobs wrap to 0, all of the kit lasts to its sheet, and none is left after it" {
+  var player = Player.on_week(4294967293)
+  for purchase in ["4", "31", "2", ""] {
+    text = player.fix()
+    if purchase == "2" { expect heading(text) == "job 4294967295 Wednesday £295 2:20" }
+    _ = player.press("n{purchase}\r")
+  }
+
+  expect heading(player.fix()) == "job 1 Friday £615 3:20"
+  expect shows(body(player.press("n")), [
+    "Wednesday 4294967295 3 ★★★ £280\nThursday 0 3 ★★★ £250",
+    "Kit bought Mini digger, Slick cable, Root cutter, Recorder\nPurse £615",
+    "Total 15 stars\nRank Master",
+  ])
+  expect heading(player.press("n")) == "job 2 Monday £0 1:00"
+  expect player.state.kit().is_empty() and player.state.day.probe.kit.is_empty()
+}
+
+test "q asks first until Friday's job is over" {
+  var player = Player.on_week(3)
+  for _ in 0..4 {
+    _ = player.fix()
+    _ = player.press("n\r")
+  }
+
+  expect player.press("q").contains("the week will be lost")
+  _ = player.press("n")
+  expect player.fix().contains("n the week's sheet") and not player.session.has_quit()
+  _ = player.press(each("q", "nq"))
+  expect player.session.has_quit()
+}
+
+test "however a week goes, the purse is what the stars and clocks on the screen say it should be" (
+  number: u32,
+  days: [(u8, u8, u8, Item); 5],
+) {
+  set_time_limit(120s)
+  var player = Player.on_week(number), purse = 0, owned = Set<Item>()
+  for i, (tap_turns, pushes, misses, item) in days {
+    for _ in 0..tap_turns % 24 { player.state.act(:turn_tap(:kitchen), 0s) }
+    for _ in 0..pushes % 4 { player.state.act(:steer(:ahead), 0s) }
+
+    // No pipe runs along the yard's edge.
+    for y in 0..misses % 8 { player.state.act(:dig(at(0, 2 + y)), 0s) }
+    var pay = -25 * player.state.day.holes.size
+    player.state.act(:dig(player.state.day.job.yard.fault), 0s)
+    text = player.press("")
+    [_, _, _, shown, clock] = heading(text).words().list() else panic("not a week's top line")
+    [hour, minute] = clock.split(':').filter_map(part => part.to_int()) else panic("not a time")
+    if text.contains("FIXED") {
+      pay += 40 * text.count("★") + max(60 * (5 - hour) - minute, 0)
+    }
+
+    purse = max(purse + pay, 0)
+    expect shown == "£{purse}"
+    if i == 4 { break }
+    price = [60, 150, 250, 300][Int(item)]
+    if price <= purse and not owned.has(item) {
+      owned.add(item)
+      purse -= price
+    }
+
+    expect heading(player.press("n{Int(item) + 1}\r")).contains(" £{purse} ")
+  }
+}

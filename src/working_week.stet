@@ -108,3 +108,9 @@ pub fn Week.start_next_day(edit self) {
 
   @today += 1
 }
+
+pub fn Week.stars(self) -> Int { @payslips.sum(slip => slip.work.stars) }
+
+pub fn rank(stars: Int) -> Str {
+  if stars >= 14 { "Master" } else if stars >= 10 { "Journeyman" } else { "Apprentice" }
+}

@@ -54,3 +54,12 @@ test "the purse can be spent to the last pound" {
   week.settle(1, finished(start, 0))
   expect week.buy(:digger) == sale and week.purse == purse
 }
+
+test rank {
+  0  => "Apprentice"
+  9  => "Apprentice"
+  10 => "Journeyman"
+  13 => "Journeyman"
+  14 => "Master"
+  15 => "Master"
+}
