@@ -11,7 +11,9 @@ pub type News = arrived | needs_mark | did(Report)
 
 pub type Scene = yard | shop(last_sale: (Item, Sale)?) | sheet
 
-pub type Dialog = help | leaving
+pub type Topic = job | week
+
+pub type Dialog = help(Topic) | leaving
 
 pub type App {
   pub readonly job_number: u32,

@@ -3,7 +3,7 @@ import colors { ColorSupport }
 import extra/term_ui as ui
 import extra/tui { Frame, Key, Style }
 import ./afternoon
-import ./app { App }
+import ./app { App, Topic }
 import ./debrief
 import ./gear { Item, Kit }
 import ./grid { Direction }
@@ -77,12 +77,12 @@ pub fn show(edit state: App, palette: ColorSupport) {
     if is_over { ui.quit() } else { state.dialog = :leaving }
   }
 
-  if state.dialog is :help { help_dialog(edit state) }
+  if state.dialog is :help(topic) { help_dialog(edit state, topic) }
   if state.dialog is :leaving { leaving_dialog(edit state) }
 }
 
 fn game_keys(edit state: App, now: Duration) {
-  if ui.is_pressed(:char('?')) { state.dialog = :help }
+  if ui.is_pressed(:char('?')) { state.dialog = :help(:job) }
   if state.scene is :shop(_) {
     shop_keys(edit state)
   } else if state.day.is_over() {
@@ -101,9 +101,20 @@ fn shop_keys(edit state: App) {
   if ui.is_pressed(:enter) { state.leave_shop() }
 }
 
-fn help_dialog(edit state: App) {
-  ui.dialog("help", "How to play", width: :fixed(78), () => {
-    ui.text(words.instructions(state.kit()))
+fn help_dialog(edit state: App, topic: Topic) {
+  ui.dialog("help", "How to play, page {Int(topic) + 1} of 2", width: :fixed(78), () => {
+    (text, other) = match topic {
+      :job => (words.instructions(state.kit()), Topic.week)
+      :week => (words.week_instructions(), Topic.job)
+    }
+
+    ui.text(text)
+    if ui.is_pressed(:char(' '), help: "about the {other.name}")
+        or ui.is_pressed(:left)
+        or ui.is_pressed(:right) {
+      state.dialog = :help(other)
+    }
+
     if ui.is_pressed(:escape, help: "back")
         or ui.is_pressed(:char('?'))
         or ui.is_pressed(:enter)

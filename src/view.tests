@@ -575,15 +575,29 @@ test "the help fits the screen, and keys don't reach the game behind it" {
   expect not player.press("?").contains("How to play") and player.state.day.elapsed == 0s
 }
 
-test "the help says how to read a hole and the dye, and has room for all of its words" {
-  text = screen_after("?")
+// Returns the words inside the help's box, with single spaces.
+fn help_text(text: Str) -> Text {
   rows = text.lines()
     .filter(line => line.contains("│"))
     .map(line => { line.char_list()[2..78].map(char => "{char}").join("") })
-  shown = rows.join(" ").words().list().join(" ")
-  expect shown == words.instructions([]).words().list().join(" ") + " escape back"
+  rows.join(" ").words().list().join(" ")
+}
+
+test "the help says how to read a hole and the dye, and has room for all of its words" {
+  shown = help_text(screen_after("?"))
+  expect shown
+    == words.instructions([]).words().list().join(" ") + " space about the week escape back"
   expect shows(shown, ["within 2 m", "sodden", "tinted", "firm", "pencil on a hole"])
   expect shows(shown, ["below the fault or on another branch", "doesn't flood clears every pipe"])
+}
+
+test "the help's second page explains the week, and has room for all of its words" {
+  turn = each(" ", left, right)
+  shown = help_text(screen_after("?" + turn))
+  expect shown
+    == words.week_instructions().words().list().join(" ") + " space about the job escape back"
+  expect shows(shown, ["--week", "30 min later", "£40 a star", "£25", "Recorder £150", "from 14"])
+  expect screen_after("?" + turn + turn) == screen_after("?")
 }
 
 test "quitting asks first, unless the job is over" {

@@ -32,6 +32,26 @@ pub fn instructions(kit: Kit) -> Text {
   ].join("\n\n")
 }
 
+pub fn week_instructions() -> Text {
+  items =
+    Item.all.map(item => "{item.title.pad_end(12)}{pounds(item.price).pad_end(6)}{effect(item)}")
+  [
+    "WEEK  Start the game with --week to play five jobs in a row, Monday to Friday. Monday starts "
+      + "at 1:00, and each day {in_minutes(working_week.later_each_day)} later than the last. The "
+      + "light always goes at 5:00. Nothing is saved.",
+    "PAY  A fix pays {pounds(working_week.pay_per_star)} a star, and "
+      + "{pounds(working_week.pay_per_minute)} for each minute left until 5:00. Its stars are for "
+      + "the fix, for digging only once and for finishing before 5:00. Each miss costs "
+      + "{pounds(working_week.cost_per_miss)}, fixed or not, but a day takes no more than the "
+      + "purse holds. A lost job doesn't end the week.",
+    "SHOP  Between jobs, n opens the shop. 1 to 4 buy, and Enter starts the next day. Kit lasts "
+      + "the week, and all works together.\n{items.join("\n")}",
+    "SHEET  After Friday, n shows how the week went, and your rank: Master from "
+      + "{working_week.master_stars} stars, Journeyman from {working_week.journeyman_stars}, "
+      + "otherwise Apprentice.",
+  ].join("\n\n")
+}
+
 fn in_minutes(time: Duration) -> Text { "{time.seconds() / 60} min" }
 
 pub fn time_of_day(elapsed: Duration) -> Text {

@@ -10,6 +10,9 @@ pub const pay_per_star = 40
 pub const pay_per_minute = 1
 pub const cost_per_miss = 25
 
+pub const master_stars = 14
+pub const journeyman_stars = 10
+
 // Monday is 0.
 pub type Weekday = Int where 0 <= it < day_count
 
@@ -112,5 +115,11 @@ pub fn Week.start_next_day(edit self) {
 pub fn Week.stars(self) -> Int { @payslips.sum(slip => slip.work.stars) }
 
 pub fn rank(stars: Int) -> Str {
-  if stars >= 14 { "Master" } else if stars >= 10 { "Journeyman" } else { "Apprentice" }
+  if stars >= master_stars {
+    "Master"
+  } else if stars >= journeyman_stars {
+    "Journeyman"
+  } else {
+    "Apprentice"
+  }
 }
