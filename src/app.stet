@@ -40,6 +40,9 @@ pub type App {
   claim if @scene is :sheet { @week is some(week) and week.is_over() }
 
 pub fn App.new(job_number: u32, take chosen: Job, take week: Week? = none) -> App {
+  require week?.is_paid() != true
+  claim if week is none { result.week is none and result.day.elapsed == 0s }
+
   page = Sketch.new(chosen.yard.covers[0])
   day = match week {
     some(books) => Afternoon.new(chosen, books.kit, working_week.start_of(books.today))
@@ -94,6 +97,7 @@ pub fn App.dig_at_mark(edit self, now: Duration) {
 // and then a fresh week.
 pub fn App.move_on(edit self) {
   require @day.is_over()
+  claim (@week is none) == (old @week is none)
 
   match @week {
     none => self = App.for_job(@job_number +% 1)

@@ -5,12 +5,17 @@ import ./grid { Direction, Spot }
 pub data Leg { heading: Direction, metres: Size }
 
 pub fn of(route: [Spot]) -> List<Leg> {
+  require route.size >= 1
+
   // They add up to the route's length, and following them leads to its end.
   claim result.sum(leg => leg.metres) == camera.length_of(route)
-  claim if route.size > 0 { leads(result, route[0], route[route.size - 1]) }
+  claim leads(result, route[0], route[route.size - 1])
 
   var legs = List<Leg>()
   for i in 1..route.size {
+    invariant legs.sum(leg => leg.metres) == camera.length_of(route[..i])
+    invariant leads(legs, route[0], route[i - 1])
+
     heading = route[i - 1].direction_to(route[i]) else panic("a route's squares are neighbours")
     if legs.last()?.heading == heading {
       legs[legs.size - 1].metres += 1

@@ -78,6 +78,7 @@ pub fn Week.settle(edit self, job_number: u32, day: Afternoon) {
   require day.is_over(), not @is_paid()
   claim @purse == max(old @purse + pay_due(day), 0)
   claim @payslips[..@today] == old @payslips and @is_paid()
+  claim @payslips[@today].job_number == job_number and @payslips[@today].work.stars == day.stars()
   claim @today == old @today and @kit == old @kit
 
   // Losing a job never pays, and a fix with no miss always does.
