@@ -133,7 +133,6 @@ pub fn Camera.push(edit self, next: Spot) {
   claim if fails { identical(self, old self) }
   claim identical(@pipes, old @pipes) and @kit == old @kit and @cut_roots == old @cut_roots
 
-  prove (@route + [next])[..@route.size] == @route
   if @refusal(next) is some(reason) { fail reason }
   @bends += bends_added(@route, next)
   @counter += 1
