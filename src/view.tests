@@ -531,14 +531,29 @@ fn keys_toward_fault(yard: job.Yard, metres: Int) -> List<Text> {
   keys
 }
 
-test "on any job, from any cover, what she hasn't reached makes no difference to the screen" (
+// Returns the books on a Thursday morning, after three days that would pay for any kit.
+fn thursday_with(kit: [Item]) -> Week {
+  var week = Week.new(), day = afternoon.Afternoon.new(sample_job())
+  _ = day.act(:dig(day.job.yard.fault))
+  for _ in 0..3 {
+    week.settle(1, day)
+    week.start_next_day()
+  }
+
+  for item in kit { _ = week.buy(item) }
+  week
+}
+
+test "on any job, with any cover or kit, what she hasn't reached makes no difference to the screen" (
   number: u32,
+  kit: Kit?,
   metres: u8,
   choices: Choices,
 ) {
   set_time_limit(120s)
   var player = Player.new(), other = Player.new()
-  player.state = App.for_job(number)
+  week = kit.map(items => thursday_with(items))
+  player.state = App.for_job(number, week)
   yard = player.state.day.job.yard
   moves = [up, up, up, left, right, down, "   ", "1", "2", "3", "k", "b", "l", "wx\r", "dx\r", "?"]
   keys = keys_toward_fault(yard, metres % yard.way_in.size)
@@ -553,7 +568,7 @@ test "on any job, from any cover, what she hasn't reached makes no difference to
     seen.extend(in_view(day))
   }
 
-  other.state = App.new(number, twin_of(day, seen))
+  other.state = App.new(number, twin_of(day, seen), week)
   for i, frame in frames {
     expect other.frame_after(keys[i], :true_color).runs() == frame.runs()
   }
@@ -852,5 +867,38 @@ test "however a week goes, the purse is what the stars and clocks on the screen 
     }
 
     expect heading(player.press("n{Int(item) + 1}\r")).contains(" £{purse} ")
+  }
+}
+
+test "with all of the kit, the way in ends at the fault, and the recorder tells it as the debrief does" {
+  set_time_limit(120s)
+  var player = Player.new()
+  player.state = App.for_job(u32(each(0..10)), thursday_with(Item.all))
+  yard = player.state.day.job.yard
+  metres = yard.way_in.size - 1
+  text = player.press(keys_toward_fault(yard, metres).join(""))
+  expect shows(text, [" {metres} m of 18", "Here: a blockage"])
+  legs = extra_line(text).trim_prefix("Route ").split_text(", ").map(leg => copy leg)
+  expect legs.filter_map(leg => leg.cut(' ').1?.to_int()).sum() == metres
+  ending = player.press("x\r").replace("\u{a0}", " ")
+  expect ending.contains("FIXED") and legs.all(leg => ending.contains("{leg} m"))
+}
+
+test "any keys can be played at the end of any day of a week" (days: u8, choices: Choices) {
+  set_time_limit(120s)
+  var player = Player.on_week(3)
+  for _ in 0..days % 5 {
+    _ = player.fix()
+    _ = player.press("n\r")
+  }
+
+  _ = player.fix()
+  for choice in choices {
+    events = player.session.active_events()
+    player.session.send_event(events[choice % events.size])
+    text = player.press("")
+    if player.session.has_quit() { return }
+    week = player.state.week else panic("the week has gone")
+    if player.state.dialog is none { expect text.lines()[0].contains("day  £{week.purse}") }
   }
 }
