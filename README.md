@@ -5,8 +5,10 @@ seeing only as far as the next joint, and sketch what you find. Then mark a spot
 the cable counter and the bends that you remember, dig, and see the real pipes uncovered.
 
     stet build
-    tmp/main        # a job at random
-    tmp/main 3      # job 3, which is the same yard every time
+    tmp/main            # a job at random
+    tmp/main 3          # job 3, which is the same yard every time
+    tmp/main --week     # a working week, from a job at random
+    tmp/main --week 3   # a week of jobs 3 to 7
 
 It needs a terminal of at least 80 by 24, and looks best in full colour.
 
@@ -21,7 +23,7 @@ It needs a terminal of at least 80 by 24, and looks best in full colour.
 | w a s d | Move the pencil. With Shift, draw |
 | e, f | Erase a square, or flag it |
 | x, Enter | Mark the digging spot, and dig there |
-| ?, n, q | Show the help, take the next job when this one's over, or quit |
+| ?, n, q | Show the help (Space turns its page), go on when the job's over, or quit |
 
 Left and right are the camera's, and only the cover tells you which way is north. Start with the
 taps: one that spreads the puddle drains through the fault, so follow its dye. Often it shows at no
@@ -38,10 +40,33 @@ hides the tint.
 For a guided start on job 3, press `b 2 ↑ → ↑ ↑ ↑ ↑ ←` to reach the fault, `W D D D D D W` to
 sketch the route, and `x Enter` to dig.
 
+## A working week
+`--week` plays five jobs in a row. Monday starts at 1:00, and each day 30 minutes later than the
+last, but the light always goes at 5:00. The top line has the day and your purse, which starts at £0.
+
+You're paid as each job ends. A fix pays £40 a star, and £1 for each minute left on the clock. Its
+stars are for the fix, for digging only once and for finishing before 5:00. Each miss costs £25,
+fixed or not, but a day takes no more than the purse holds. A lost job doesn't end the week.
+
+Between jobs, `n` opens the shop, and Enter starts the next day. Kit lasts the week, and all works
+together.
+
+| Key | Item | Price | What it does |
+|-|-|-|-|
+| 1 | Root cutter | £60 | One twist frees the camera. Those "cut roots" never snag it again |
+| 2 | Recorder | £150 | A line gives the camera's route, as "Route north 1, right 5, left 1" |
+| 3 | Slick cable | £250 | A bend adds 1 to drag in place of 2, and no time to a push |
+| 4 | Mini digger | £300 | A hole takes 20 minutes in place of 45 |
+
+After Friday, `n` shows the week's sheet and your rank: Master from 14 stars, Journeyman from 10,
+otherwise Apprentice. Another `n` starts a fresh week. Nothing is saved, so quitting loses the week.
+
 ## What's proved
+These hold with any kit or none.
 - The camera's counter equals the length of its route back to the entry. That route follows joined
   pipes, visits no square twice and passes no blockage. A camera that isn't snagged can be pushed
-  exactly where the reel and the drag allow.
+  exactly where the reel and the drag allow. The recorder's legs add up to the route's length, and
+  following them leads to its end.
 - A tap wets every pipe on its way downhill, and runs nowhere else. Water stands just in the pipes
   that lead down to the first blockage that it meets, up to one level. Every pipe lower than that
   blockage is dry.
@@ -49,15 +74,23 @@ sketch the route, and `x Enter` to dig.
   against a blockage, it finds water just if that's the fault and the running tap floods.
 - In daylight, each action but aiming does its job. Each takes the time in NOTES.md, and one that's
   refused changes nothing. Roots snag the camera on every push into them, and hold it until it has
-  been twisted free. A tap floods the garden just if its water runs into the fault.
+  been twisted free. With the cutter that takes one twist, and those roots never snag it again, from
+  any cover. A tap floods the garden just if its water runs into the fault.
 - Any square of lawn can be dug once, and from 5:00 nothing else can be done. The hole goes where
   the mark is. Digging on the fault wins, and nothing else does. The job is lost just by a miss that
   ends at or after 5:00.
 - Until the job ends, the screen gives nothing away. Two games draw the same screen if they agree
-  on what the plumber may know: the surface, her sketch, the clock, the camera's route, what came
-  of her last action, the squares in the lamp's reach, the water at the camera, whether the tap
-  floods, and what each hole found, including sodden soil. src/unseen.stet says exactly what. They
-  also agree on whether the screen keeps redrawing.
+  on what the plumber may know: the surface, her sketch, the clock, her pay and kit, the camera's
+  route, the roots that she has cut, what came of her last action, the squares in the lamp's reach,
+  the water at the camera, whether the tap floods, and what each hole found, including sodden soil.
+  src/unseen.stet says exactly what. They also agree on whether the screen keeps redrawing.
+- The purse equals the week's pay so far, less the kit bought, and is never negative. A job is paid
+  for once, by the action that ends it, at the rates above. An item is sold just if you don't own it
+  and can afford it, and a refusal changes nothing.
+- Leaving the shop starts the next job, half an hour later than the last, with the same money and
+  kit. Outside a week, a job starts at 1:00 and has no kit or purse.
+- The shop's screen depends only on the week's pay and kit, the day, the last item that you asked
+  for and the number of the job just done.
 - The message, the tint and the pencil's line call a miss sodden just if the fault is within 2 m.
   While the job goes on, the pencil's line gives the soil of any hole that it's on, and of no other
   square. Only a sodden miss is tinted, and it stays so when the job ends, unless a cover, flag,
@@ -66,17 +99,18 @@ sketch the route, and `x Enter` to dig.
 
 The proofs stop at the keys and at the drawing. The monitor is proved to be given the right counter
 and drag, but not to draw them or the water well, and a blank screen would give nothing away either.
-A hole's words and tint are proved to be chosen rightly, but not to reach the screen. The dialogs
-are outside the proof about the screen. Apart from where the water goes, nothing is proved never to
-panic. The proofs share a few short definitions with the code, such as which pipes are joined, which
-way is left, distance along the grid and what counts as lawn. They also share the limits on the
-reel, the drag and how far water backs up. All of those are only tested.
+A hole's words and tint are proved to be chosen rightly, but not to reach the screen, and nor are
+the purse and the recorder's legs. The dialogs are outside the proof about the screen. Apart from
+where the water goes, nothing is proved never to panic. The proofs share a few short definitions
+with the code, such as which pipes are joined, which way is left, distance along the grid and what
+counts as lawn. They also share the kit's prices, and the limits on the reel, the drag and how far
+water backs up. All of those are only tested.
 
 ## What's checked at run time
 Each yard is checked before it's played, and another is made if it fails. The check is proved to
-pass a yard only if the camera can be driven from a cover to the fault, the fault is under the lawn
-and holds back a tap's water, and no other blockage does. After 1,000 failures the game would stop
-with a panic.
+pass a yard only if the camera can be driven from a cover to the fault with any kit or none, the
+fault is under the lawn and holds back a tap's water, and no other blockage does. After 1,000
+failures the game would stop with a panic.
 
 ## What's only tested
 - For each of the 10,000 jobs that can be picked at random, and only a sample of higher numbers:
@@ -84,19 +118,24 @@ with a panic.
   two taps flood, and that roots have a shrub.
 - That there's time. On each of those jobs, a scripted player who knows only what the screen shows
   digs once, by dead reckoning, and finds the fault. She finishes before 5:00 on all but at most one
-  job in 500. She never loses her way, so a person may well take longer.
+  job in 500. She never loses her way, so a person may well take longer. She starts at 1:00 with no
+  kit, so this says nothing of a week's shorter days.
 - The keys, aiming at a cover, the sketch, the stars and the dialogs.
+- The words of the recorder's line, the pay's sum, the shop and the sheet, and the rank. That below
+  its top line, the shop is the same whichever job comes next.
 - That the screen shows what it should: the counter, the gauges, the water and which way it runs,
   the map with its mark and flags, what the puddle did, each hole's soil, and whether a miss was
   under the puddle. No message or pencil's line is cut short, and the help fits.
 - That with 16 colours, 256 or full colour, nothing is written in the colour of its background, and
-  a sodden hole's tint differs from a firm hole, the puddle and the lawn.
+  a sodden hole's tint differs from a firm hole, the puddle and the lawn. With 16, shrubs aren't
+  green.
 
 ## The code
 | In src/ | What it has |
 |-|-|
-| grid, network, camera, water | The pipes, and what moves through them |
+| grid, network, camera, legs, water | The pipes, and what moves through them |
 | job, layout | What makes a yard fair, and how one is made up |
 | afternoon, sketch, sight, app | The game's state and rules |
-| view, yard_map, monitor, picture, debrief, words, paint | The screen and the keys |
+| gear, working_week | The kit, and a week's pay and purse |
+| view, yard_map, monitor, picture, debrief, shop, sheet, words, paint | The screen and the keys |
 | unseen | What the plumber may know, for the proof that the screen hides the rest |
