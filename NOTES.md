@@ -1,13 +1,18 @@
 # Notes
 
 ## Open questions
-None.
+- What should happen when the reel that I chose can't reach a job's fault from any cover? The yard
+  mustn't change (rule 13), and the fault must be in reach (rule 3), so for now that one job gets the
+  18 m reel, and says so. Of the 10,000 random jobs, that's 58% at 8 m, 28% at 10 m, 9% at 12 m, 1% at
+  14 m and none from 16 m. A reel that's only just long enough would stay nearer to my choice, but its
+  gauge would tell me exactly how far in the fault is.
 
 ## Rules that must always hold
 1. With any kit or none, the cable counter equals the length of the route back to the entry, and the
    recorder's legs add up to it.
 2. Water from a tap follows the downhill pipes, and backs up behind a blockage. None gets past one.
-3. With any kit or none, the fault is within cable reach of at least one entry, drag included.
+3. With any kit or none, and whichever reel I chose, the fault is within cable reach of at least one
+   entry, drag included.
 4. There's one fault. It's under the lawn, and no other blockage holds back a tap's water.
 5. Digging on the fault always wins, nothing else does, and the day never ends before I've dug.
 6. Until the job ends, the screen never shows a pipe that I haven't reached with the lamp or the spade.
@@ -18,16 +23,19 @@ None.
 9. The screen tells me nothing of the soil in a square that I haven't dug.
 10. The purse always equals the week's pay so far, less the kit bought, and is never negative.
 11. Without `--week`, every job keeps its yard, times and stars, and has no money or kit.
+12. The counter never passes the length of reel that the gauge shows.
+13. A job's number gives the same yard, whatever the reel.
+14. Without `--reel`, or with `--reel 18`, every job and week plays as it did before there was a choice.
 
 ## Other rules
-These are for a job with no kit. "The week" and "Kit" say what changes them.
+These are for a job with no kit. "The reel", "The week" and "Kit" say what changes them.
 - The afternoon runs from 1:00 to 5:00. A push takes 45 s, and 15 s more for each bend in the cable.
   A pull takes 30 s, a twist 2 min, a tap 5 min, a change of cover 10 min and a hole 45 min.
 - Only work moves the clock. Thinking, aiming, sketching and anything that's refused take no time.
 - A miss in daylight costs 45 min, and ends the job only if it finishes at or after 5:00.
 - From 5:00, the only thing left is to dig. A miss that ends at or after 5:00 loses the job.
 - A miss uncovers only its own square. The whole network is uncovered when the job ends.
-- The reel holds 18 m. Drag is 1 for each metre and 2 for each bend, and can't pass 22.
+- The full reel holds 18 m. Drag is 1 for each metre and 2 for each bend, and can't pass 22.
 - The drag gauge has a number, as "11 of 22", or "SNAGGED" in its place. It warns once there's no
   room for another bend.
 - The camera stops in a blockage's own square, so that's the square to dig.
@@ -60,6 +68,17 @@ These are for a job with no kit. "The week" and "Kit" say what changes them.
   only where the mark shares a cover or a hole with it.
 - The next job has the next number, and 0 follows the last, 4294967295. Nothing is saved.
 
+### The reel
+- `--reel` takes a whole number from 8 to 18. Anything else, or nothing, is refused before the game
+  starts, with status 2 and a message that gives the range.
+- The cable's gauge reads "7 m of 12", and is full when the whole reel is out. A push past the reel's
+  end is refused, and takes no time. Drag's limit, times, stars, pay and prices don't depend on it.
+- My choice lasts until I quit: through `n`, the shop and a fresh week.
+- A job has the reel that I chose if that can reach its fault from some cover, with that day's kit and
+  its drag. Otherwise it has the full reel, which the gauge shows and the opening message explains.
+  The next job goes back to my choice. The reel tells me nothing else of where the fault is.
+- The route in a job's ending is one that its reel could have taken.
+
 ### The week
 - `--week` plays five jobs in a row, from the given number or a random one, in their usual yards.
   Monday starts at 1:00, and each day 30 min later. The light always goes at 5:00, and the daylight
@@ -84,5 +103,5 @@ These are for a job with no kit. "The week" and "Kit" say what changes them.
 - Recorder, £150: a line gives the present route, as "Route north 1, right 5, left 1". It's blank
   when the cable is wound in, and goes when the job ends. If a route wouldn't fit in 80 columns, its
   turns are written L and R.
-- Slick cable, £250: a bend adds 1 to drag, and no time to a push. The limits stay 18 m and 22.
+- Slick cable, £250: a bend adds 1 to drag, and no time to a push. It changes neither limit.
 - Mini digger, £300: a hole takes 20 min.
