@@ -136,7 +136,7 @@ spec fn is_carried_out(
       report is :swivelled and now.route == was.route and now.snag == was.snag
     } else if was.snag == 0
         and was.tip().step(was.facing().turned(turn)) is some(next)
-        and is_within_reach(was.pipes, was.route + [next], was.kit) {
+        and is_within_reach(was.pipes, was.route + [next], was.kit, was.reel) {
       report == :pushed(turn)
         and now.route == was.route + [next]
         and now.snag == camera.grip_at(was, next)
@@ -207,7 +207,9 @@ pub fn Afternoon.act(edit self, action: Action) -> Report {
 
   // An action that comes to nothing costs nothing.
   claim if result is :stuck(_) | :refused(_) { identical(self, old self) }
-  claim identical(@job, old @job) and @probe.kit == old @probe.kit
+  claim identical(@job, old @job)
+    and @probe.kit == old @probe.kit
+    and @probe.reel == old @probe.reel
 
   if @is_over() { return :refused(:day_over) }
   if @is_dark() and action is not :dig(_) { return :refused(:too_dark) }

@@ -3,7 +3,10 @@ import ./gear { Kit }
 import ./grid { Direction, Spot }
 import ./network { Network }
 
-pub const reel_metres = 18
+// These are in metres of cable.
+pub const shortest_reel = 8
+pub const full_reel = 18
+pub type Reel = Int where shortest_reel <= it <= full_reel
 
 // Each metre of cable adds 1 to the drag. Past `max_drag` the cable buckles.
 pub const max_drag = 22
@@ -39,9 +42,9 @@ pub spec fn bends_in(route: [Spot]) -> Int {
   bends_in(route[..last]) + if turns { 1 } else { 0 }
 }
 
-pub spec fn is_within_reach(pipes: Network, route: [Spot], kit: Kit) -> Bool {
+pub spec fn is_within_reach(pipes: Network, route: [Spot], kit: Kit, reel: Reel) -> Bool {
   is_route(pipes, route)
-    and length_of(route) <= reel_metres
+    and length_of(route) <= reel
     and length_of(route) + drag_per_bend(kit) * bends_in(route) <= max_drag
 }
 
@@ -54,6 +57,7 @@ pub spec fn grip_at(probe: Camera, spot: Spot) -> Int {
 pub type Camera {
   pub readonly pipes: Network,
   pub readonly kit: Kit,
+  pub readonly reel: Reel,
   pub readonly route: List<Spot>,
   pub readonly cut_roots: List<Spot> = [],
   pub readonly counter: Size = 0,  // metres of cable paid out
@@ -61,22 +65,27 @@ pub type Camera {
   pub readonly snag: Size = 0,  // twists until the camera is free
   aim: Direction,               // the way that the camera faces while it's at the entry
 } where route.size >= 1
-  claim is_within_reach(@pipes, @route, @kit)
+  claim is_within_reach(@pipes, @route, @kit, @reel)
   // The counter always equals the length of the route back to the entry.
   claim @counter == length_of(@route)
   claim @bends == bends_in(@route)
 
-pub fn Camera.new(take pipes: Network, entry: Spot, take kit: Kit = []) -> Camera {
+pub fn Camera.new(
+  take pipes: Network,
+  entry: Spot,
+  take kit: Kit = [],
+  reel: Reel = full_reel,
+) -> Camera {
   claim result.route == [entry] and result.snag == 0 and identical(result.pipes, pipes)
-  claim result.kit == kit and result.cut_roots.is_empty()
+  claim result.kit == kit and result.reel == reel and result.cut_roots.is_empty()
 
   aim = pipes.openings(entry).first() else panic("an entry always opens onto a pipe")
-  Camera { pipes, kit, route: [entry], aim }
+  Camera { pipes, kit, reel, route: [entry], aim }
 }
 
 // Winds in the cable, and starts again from another entry.
 pub fn Camera.move_to(edit self, entry: Spot) {
-  self = Camera { ..Camera.new(@pipes, entry, @kit), cut_roots: @cut_roots }
+  self = Camera { ..Camera.new(@pipes, entry, @kit, @reel), cut_roots: @cut_roots }
 }
 
 pub fn Camera.entry(self) -> Spot { @route[0] }
@@ -112,7 +121,7 @@ fn Camera.refusal(self, next: Spot) -> Refusal? {
   if @snag > 0 { return :snagged }
   if @pipes.is_blocked(@tip()) { return :blocked }
   if not @pipes.joins(@tip(), next) or @route.get(@route.size - 2) == next { return :no_opening }
-  if @counter >= reel_metres { return :out_of_cable }
+  if @counter >= @reel { return :out_of_cable }
   if @drag() + 1 + drag_per_bend(@kit) * bends_added(@route, next) > max_drag {
     return :too_much_drag
   }
@@ -123,7 +132,8 @@ fn Camera.refusal(self, next: Spot) -> Refusal? {
 // Pays out a metre of cable, to move the camera to `next`. Roots there snag it.
 pub fn Camera.push(edit self, next: Spot) {
   // A free camera goes wherever the cable can reach.
-  claim succeeds == (old @snag == 0 and is_within_reach(old @pipes, old @route + [next], @kit))
+  claim succeeds
+    == (old @snag == 0 and is_within_reach(old @pipes, old @route + [next], @kit, @reel))
   claim if succeeds {
     @route == old @route + [next] and @counter == old @counter + 1
   }
@@ -132,6 +142,7 @@ pub fn Camera.push(edit self, next: Spot) {
   claim if succeeds { @snag == grip_at(old self, next) }
   claim if fails { identical(self, old self) }
   claim identical(@pipes, old @pipes) and @kit == old @kit and @cut_roots == old @cut_roots
+  claim @reel == old @reel
 
   if @refusal(next) is some(reason) { fail reason }
   @bends += bends_added(@route, next)
@@ -152,6 +163,7 @@ pub fn Camera.pull(edit self) {
 
   claim if fails { identical(self, old self) }
   claim identical(@pipes, old @pipes) and @kit == old @kit and @cut_roots == old @cut_roots
+  claim @reel == old @reel
 
   if @snag > 0 { fail Refusal.snagged }
   left = @tip()
@@ -178,13 +190,16 @@ pub proof fn can_steer(probe: Camera, next: Spot) {
 }
 
 // If the end of a route is within reach, so is every square before it.
-pub proof fn reaches_along_the_way(pipes: Network, route: [Spot], kit: Kit, size: Int) {
+pub proof fn reaches_along_the_way(pipes: Network, route: [Spot], kit: Kit, reel: Reel, size: Int) {
   require 1 <= size <= route.size
-  claim if is_within_reach(pipes, route, kit) { is_within_reach(pipes, route[..size], kit) }
+  claim if is_within_reach(pipes, route, kit, reel) {
+    is_within_reach(pipes, route[..size], kit, reel)
+  }
+
   decreases route.size
 
   if size < route.size {
-    reaches_along_the_way(pipes, route[..route.size - 1], kit, size)
+    reaches_along_the_way(pipes, route[..route.size - 1], kit, reel, size)
   }
 }
 

@@ -79,6 +79,17 @@ test "a straight pipe takes the whole reel" {
   expect probe.counter == 18
 }
 
+test "a shorter reel runs out sooner, from any entry and with any kit" {
+  reel = each(8..=18)
+  kit = each<Kit>([], gear.Item.all)
+  var probe = Camera.new(draw_network("S" + "<".repeat(23)), at(0, 0), kit, reel)
+  expect probe.go("e".repeat(19)) fails :out_of_cable
+  expect probe.counter == reel
+  probe.move_to(at(23, 0))
+  expect probe.go("w".repeat(19)) fails :out_of_cable
+  expect probe.counter == reel
+}
+
 test "a winding pipe stops the cable sooner" {
   var probe = Camera.new(draw_network("S<.....\n.^<....\n..^<...\n...^<..\n....^<."), at(0, 0))
   expect probe.go("esesesese") fails :too_much_drag

@@ -1,5 +1,5 @@
 // A job is a yard that has passed the checks that make it solvable.
-import ./camera { Camera, is_within_reach }
+import ./camera { Camera, full_reel, is_within_reach }
 import ./gear { Kit }
 import ./grid { Spot }
 import ./network { Network }
@@ -25,8 +25,8 @@ pub fn Yard.inlet(self, room: Room) -> Spot { @inlets[Int(room)] }
 pub fn Yard.floods(self, room: Room) -> Bool { water.held_at(@pipes, @inlet(room)) is not none }
 
 pub type Job { pub readonly yard: Yard }
-  // The fault is within cable reach of an entry, with any kit or none.
-  claim every kit: Kit { is_within_reach(@yard.pipes, @yard.way_in, kit) }
+  // The fault is within cable reach of an entry on the full reel, with any kit or none.
+  claim every kit: Kit { is_within_reach(@yard.pipes, @yard.way_in, kit, full_reel) }
   claim @yard.covers.has(@yard.way_in[0]) and @yard.way_in[@yard.way_in.size - 1] == @yard.fault
   // It's under the lawn, it holds back a tap's water, and no other blockage does.
   claim @yard.fault.is_lawn()
@@ -50,16 +50,17 @@ fn has_one_fault(yard: Yard) -> Bool {
     and yard.inlets.all(inlet => (water.held_at(yard.pipes, inlet) else yard.fault) == yard.fault)
 }
 
-// Takes the real camera along a route, with no kit. Returns none if it can't get to the end.
+// Takes the real camera along a route, with the full reel and no kit. Returns none if it can't
+// get to the end.
 pub fn drive(pipes: Network, route: [Spot]) -> Camera? {
-  claim (result is not none) == is_within_reach(pipes, route, [])
+  claim (result is not none) == is_within_reach(pipes, route, [], full_reel)
   claim if result is some(arrived) { arrived.route == route }
 
   var probe = Camera.new(pipes, try route.first())
   for i in 1..route.size {
     invariant probe.route == route[..i] and identical(probe.pipes, pipes) and probe.snag == 0
 
-    proof camera.reaches_along_the_way(pipes, route, [], i + 1)
+    proof camera.reaches_along_the_way(pipes, route, [], full_reel, i + 1)
     probe.push(route[i]) catch _ { return none }
     while probe.snag > 0 { probe.twist() }
   }

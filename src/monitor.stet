@@ -1,7 +1,7 @@
 // Draws the camera's monitor: its picture, its gauges and its captions.
 import colors { ColorSupport }
 import extra/tui { Frame, Style }
-import ./camera { Camera }
+import ./camera { Camera, Reel }
 import ./grid { Direction }
 import ./paint { muted, strong, warning }
 import ./picture
@@ -14,6 +14,7 @@ const gauge_width = 11
 // All that the monitor knows of the camera, which itself holds the whole network.
 pub data Readings {
   metres: Size,
+  reel: Reel,
   drag: Int,
   drag_per_bend: Int,
   is_snagged: Bool,
@@ -22,12 +23,16 @@ pub data Readings {
 
 pub fn readings(probe: Camera) -> Readings {
   claim result.metres == camera.length_of(probe.route)
+
+  // The counter never passes the length of reel that the gauge shows.
+  claim result.metres <= result.reel and result.reel == probe.reel
   claim result.drag
     == camera.length_of(probe.route)
       + camera.bends_in(probe.route) * if probe.kit.has(:slick_cable) { 1 } else { 2 }
 
   Readings {
     metres: probe.counter,
+    reel: probe.reel,
     drag: probe.drag(),
     drag_per_bend: camera.drag_per_bend(probe.kit),
     is_snagged: probe.snag > 0,
@@ -47,9 +52,9 @@ pub fn draw(cable: Readings, seen: Sight, motion: picture.Motion, palette: Color
 
 fn put_gauges(edit frame: Frame, row: Int, cable: Readings) {
   frame.put(0, row, "Cable ", muted)
-  frame.append(paint.gauge(cable.metres, camera.reel_metres, gauge_width), Style { color: :cyan })
+  frame.append(paint.gauge(cable.metres, cable.reel, gauge_width), Style { color: :cyan })
   frame.append(" {cable.metres} m", strong)
-  frame.append(" of {camera.reel_metres}", muted)
+  frame.append(" of {cable.reel}", muted)
 
   is_tight = cable.drag + 1 + cable.drag_per_bend > camera.max_drag
   frame.put(0, row + 1, "Drag  ", muted)

@@ -3,8 +3,8 @@ import ./grid { Spot }
 import ./helpers { at, draw_network }
 
 // Returns the two lines of gauges, once the camera has been pushed along a route.
-fn gauges(drawing: Str, route: [Spot]) -> List<Text> {
-  var probe = Camera.new(draw_network(drawing), route[0]), frame = Frame.new((width, 2))
+fn gauges(drawing: Str, route: [Spot], reel: Reel = 18) -> List<Text> {
+  var probe = Camera.new(draw_network(drawing), route[0], reel: reel), frame = Frame.new((width, 2))
   for spot in route[1..] { probe.push(spot) }
   put_gauges(edit frame, 0, readings(probe))
   frame.text().lines().map(line => copy line.trim_end())
@@ -16,6 +16,15 @@ test "in a straight pipe, the reel empties before the drag is at its limit" {
   expect gauges(pipe, route[..1]) == ["Cable ░░░░░░░░░░░ 0 m of 18", "Drag  ░░░░░░░░░░░ 0 of 22"]
   expect gauges(pipe, route[..9]) == ["Cable █████░░░░░░ 8 m of 18", "Drag  ████░░░░░░░ 8 of 22"]
   expect gauges(pipe, route) == ["Cable ███████████ 18 m of 18", "Drag  █████████░░ 18 of 22"]
+}
+
+test "the cable's gauge is scaled to the reel, and is full when all of it is out" {
+  route = List.filled_by(19, x => at(x, 0))
+  pipe = "S" + "<".repeat(23)
+  expect gauges(pipe, route[..8], 12)
+    == ["Cable ███████░░░░ 7 m of 12", "Drag  ████░░░░░░░ 7 of 22"]
+  reel = each(8..=18)
+  expect gauges(pipe, route[..=reel], reel)[0] == "Cable ███████████ {reel} m of {reel}"
 }
 
 test "bends fill the drag gauge, and not the cable's" {

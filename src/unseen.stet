@@ -5,7 +5,8 @@ import ./app { App }
 import ./grid { Direction, Spot }
 import ./job { Room }
 
-// She knows her sketch, money and kit, the time, what has just happened and the camera's route.
+// She knows her sketch, money, kit and reel, the time, what has just happened and the camera's
+// route.
 pub spec fn is_alike_to_her(a: App, b: App) -> Bool {
   (one, other) = (a.day.probe, b.day.probe)
   a.job_number == b.job_number
@@ -15,6 +16,7 @@ pub spec fn is_alike_to_her(a: App, b: App) -> Bool {
     and a.news_time == b.news_time
     and a.day.elapsed == b.day.elapsed
     and one.kit == other.kit
+    and one.reel == other.reel
     and one.route == other.route
     and (one.snag > 0) == (other.snag > 0)
     and is_alike_from_above(a.day, b.day)
