@@ -1,7 +1,7 @@
 // A job is a yard that has passed the checks that make it solvable.
-import ./camera { Camera, full_reel, is_within_reach }
+import ./camera { Camera, Reel, full_reel, is_within_reach }
 import ./gear { Kit }
-import ./grid { Spot }
+import ./grid { Direction, Spot }
 import ./network { Network }
 import ./water
 
@@ -66,4 +66,46 @@ pub fn drive(pipes: Network, route: [Spot]) -> Camera? {
   }
 
   probe
+}
+
+// The camera can take this route, and it leads from a cover to the fault.
+pub spec fn is_way_in(yard: Yard, route: [Spot], kit: Kit, reel: Reel) -> Bool {
+  is_within_reach(yard.pipes, route, kit, reel)
+    and yard.covers.has(route[0])
+    and route[route.size - 1] == yard.fault
+}
+
+// Returns the yard's own way in if this reel is long enough for it, or else one from another cover.
+// It's none if the fault is out of reach from all of them.
+pub fn Job.way_in(self, kit: Kit, reel: Reel) -> List<Spot>? {
+  claim match result {
+    some(way) => is_way_in(@yard, way, kit, reel)
+    none => every route: [Spot] { not is_way_in(@yard, route, kit, reel) }
+  }
+
+  claim if reel == 18 { result == @yard.way_in }
+
+  if @yard.way_in.size - 1 <= reel { return @yard.way_in }
+  for cover in @yard.covers {
+    probe = Camera.new(copy @yard.pipes, cover, copy kit, reel)
+    if way_onward(probe, @yard.fault) is some(way) { return way }
+  }
+
+  none
+}
+
+// Tries every branch ahead of the camera, and returns its whole route if it gets to `goal`.
+fn way_onward(probe: Camera, goal: Spot) -> List<Spot>? {
+  require probe.snag == 0
+
+  if probe.tip() == goal { return probe.route }
+  for direction in Direction.all {
+    next = probe.tip().step(direction) else continue
+    var further = copy probe
+    further.push(next) catch _ { continue }
+    while further.snag > 0 { further.twist() }
+    if way_onward(further, goal) is some(way) { return way }
+  }
+
+  none
 }

@@ -1,4 +1,5 @@
 import ./helpers { at, draw_network, sample_yard }
+import ./layout
 
 test "a fair yard is a job, and only the blocked room floods it" {
   yard = sample_yard()
@@ -41,4 +42,25 @@ test "a fault may be at the very end of the cable, but no further, and not under
   }
 
   expect (Job.of(yard) is not none) == (metres == 18 and y == 2)
+}
+
+// Returns the cover that the way in starts from, as the screen numbers it, and its length.
+fn cover_and_metres(number: u32, kit: Kit, reel: Reel) -> (Int, Int)? {
+  chosen = layout.job_for(number)
+  way = try chosen.way_in(kit, reel)
+  expect way.last() == chosen.yard.fault
+  ((try chosen.yard.covers.find(way[0])) + 1, way.size - 1)
+}
+
+test "a reel that's too short for the yard's own way in may reach from another cover, or from none" {
+  // Job 5's fault is 14 m from cover 2, and 13 m from cover 3.
+  expect cover_and_metres(5, [], each(14, 18)) == (2, 14)
+  expect cover_and_metres(5, [], 13) == (3, 13)
+  expect cover_and_metres(5, [], each(8, 12)) is none
+}
+
+test "a way in that's short enough can still have too much drag, without the slick cable" {
+  // Job 716's fault is 15 m from cover 2, and 13 m but five bends from cover 3.
+  expect cover_and_metres(716, [], 14) is none
+  expect cover_and_metres(716, [:slick_cable], 14) == (3, 13)
 }
