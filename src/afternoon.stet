@@ -1,8 +1,8 @@
 // One afternoon on one job: what the plumber can do, how long it takes and how the day ends.
-import ./camera { Camera, is_within_reach }
+import ./camera { Camera, Reel, full_reel, is_within_reach }
 import ./gear { Kit }
 import ./grid { Spot, Turn }
-import ./job { Cover, Job, Room }
+import ./job { Cover, Job, Room, is_way_in }
 import ./water { Water }
 
 pub const daylight = 4h
@@ -43,6 +43,7 @@ pub type Soil = sodden | firm
 pub type Afternoon {
   pub readonly job: Job,
   pub readonly probe: Camera,
+  pub readonly way_in: List<Spot>,  // a route to the fault, which the debrief tells
   pub readonly cover: Cover = 0,
   pub readonly tap: Room? = none,
   pub readonly holes: List<Spot> = [],
@@ -51,18 +52,39 @@ pub type Afternoon {
 }
   // The camera is in this job's pipes, and its cable comes up through the chosen cover.
   claim identical(@probe.pipes, @job.yard.pipes) and @probe.entry() == @job.yard.covers[@cover]
+  // The fault is within reach of a cover, with the kit and the reel that she has today.
+  claim is_way_in(@job.yard, @way_in, @probe.kit, @probe.reel)
   // Digging on the fault wins, and nothing else does.
   claim (@stage is :fixed) == @holes.has(@job.yard.fault)
   // Nobody loses in daylight, or without having dug.
   claim if @stage is :beaten { @elapsed >= 4h and not @holes.is_empty() }
 
-pub fn Afternoon.new(take chosen: Job, kit: Kit = [], start: Duration = 0s) -> Afternoon {
+// She gets the reel that she asked for just if it can reach the fault. Otherwise it's the full one,
+// since one that was only just long enough would tell her how far in the fault is.
+pub spec fn is_right_reel(day: Afternoon, asked: Reel) -> Bool {
+  can_reach = any route: [Spot] { is_way_in(day.job.yard, route, day.probe.kit, asked) }
+  day.probe.reel == if can_reach { asked } else { 18 }
+}
+
+pub fn Afternoon.new(
+  take chosen: Job,
+  kit: Kit = [],
+  start: Duration = 0s,
+  reel: Reel = full_reel,
+) -> Afternoon {
   claim identical(result.job, chosen) and result.stage is :working and result.elapsed == start
   claim result.holes.is_empty() and result.tap is none and result.probe.is_at_entry()
   claim result.probe.kit == kit and result.probe.cut_roots.is_empty()
+  claim is_right_reel(result, reel)
+  claim if reel == 18 { result.way_in == chosen.yard.way_in }
 
-  probe = Camera.new(chosen.yard.pipes, chosen.yard.covers[0], kit)
-  Afternoon { probe, job: chosen, elapsed: start }
+  (todays_reel, way_in) = match chosen.way_in(kit, reel) {
+    some(way) => (reel, way)
+    none => (full_reel, chosen.yard.way_in)
+  }
+
+  probe = Camera.new(chosen.yard.pipes, chosen.yard.covers[0], kit, todays_reel)
+  Afternoon { probe, way_in, job: chosen, elapsed: start }
 }
 
 pub fn Afternoon.is_over(self) -> Bool { @stage is not :working }

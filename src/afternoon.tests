@@ -152,3 +152,28 @@ test "cutting one lot of roots leaves the others whole" {
   _ = day.play([:steer(:ahead), :twist, :steer(:ahead)])
   expect day.play([:pull, :twist, :twist]) == [:stuck(:snagged), :twisted, :refused(:not_snagged)]
 }
+
+test "a job has the reel that she asked for if that can reach the fault, or else the full one" {
+  // Job 5's fault is 13 m from the nearest cover.
+  reel = each(8..=18)
+  expect Afternoon.new(layout.job_for(5), reel: reel).probe.reel
+    == if reel < 13 { 18 } else { reel }
+}
+
+test "whatever the job, reel and kit, the camera can be driven to the fault from some cover" (
+  number: u32,
+  reel: Reel,
+  kit: Kit,
+) {
+  set_time_limit(120s)
+  var morning = Afternoon.new(layout.job_for(number), kit, reel: reel)
+  for room in Room.all {
+    if not morning.is_flooding() { _ = morning.act(:turn_tap(room)) }
+  }
+
+  expect [0, 1, 2].any(cover => {
+    var day = copy morning
+    _ = day.act(:move_to(cover))
+    day.search() and day.probe.tip() == day.job.yard.fault
+  })
+}

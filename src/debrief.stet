@@ -16,7 +16,11 @@ pub fn draw(day: Afternoon, page: Sketch) -> Frame {
     frame.put(0, 0, "STILL FLOODING", paint.warning)
   }
 
-  paragraphs = [verdict(day), fault_story(day.job.yard), sketch_score(day.job.yard, page)]
+  paragraphs = [
+    verdict(day),
+    fault_story(day.job.yard, day.way_in),
+    sketch_score(day.job.yard, page),
+  ]
   paint.paragraph(edit frame, 2, paragraphs.join("\n\n"))
   frame
 }
@@ -31,10 +35,10 @@ fn verdict(day: Afternoon) -> Text {
   "{holes}, the nearest {miss} m out."
 }
 
-fn fault_story(yard: Yard) -> Text {
+fn fault_story(yard: Yard, way_in: [Spot]) -> Text {
   rooms = Room.all.filter(room => yard.floods(room)).map(room => room.name).join(" and ")
-  cover = yard.covers.find(yard.way_in[0]) else panic("the way in starts at a cover")
-  "The fault was in the {rooms} drain. From cover {cover + 1}: {directions(yard.way_in)}."
+  cover = yard.covers.find(way_in[0]) else panic("the way in starts at a cover")
+  "The fault was in the {rooms} drain. From cover {cover + 1}: {directions(way_in)}."
 }
 
 // Returns a route of at least a metre in words, such as "north 2 m, left 3 m".

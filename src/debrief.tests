@@ -2,7 +2,7 @@ import ./helpers { at, sample_job, sample_yard }
 import ./layout
 
 test "the way in is told as the camera would drive it" {
-  expect fault_story(sample_yard()).replace("\u{a0}", " ")
+  expect fault_story(sample_yard(), sample_yard().way_in).replace("\u{a0}", " ")
     == "The fault was in the kitchen drain. From cover 1: north 2 m, left 2 m."
 }
 
@@ -44,7 +44,14 @@ test "a lost job says how near the best hole was" {
 
 test "the way in names the cover that it starts from" {
   way_in: List<Spot> = [at(0, 2), at(0, 3), at(0, 4), at(1, 4), at(2, 4)]
-  expect fault_story(Yard { ..sample_yard(), way_in })
+  expect fault_story(sample_yard(), way_in)
     .replace("\u{a0}", " ")
     .ends_with("From cover 3: south 2 m, left 2 m.")
+}
+
+test "the way in is one that the day's reel could have taken" {
+  (reel, opening) = each((18, "cover 2:"), (14, "cover 2:"), (13, "cover 3:"), (12, "cover 2:"))
+  var day = Afternoon.new(layout.job_for(5), reel: reel)
+  _ = day.act(:dig(day.job.yard.fault))
+  expect draw(day, Sketch.new(at(0, 0))).text().words().list().join(" ").contains(opening)
 }

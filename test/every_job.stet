@@ -1,8 +1,10 @@
 // Takes every job that the game can pick at random, and a few others. Each has to keep the rules in
 // NOTES.md, and be fixed by a player who starts out knowing nothing.
 import cores
+import /src/afternoon { Afternoon }
+import /src/gear { Kit }
 import /src/grid { Spot }
-import /src/job { Room, Yard }
+import /src/job { Job, Room, Yard }
 import /src/layout
 import /src/network { Network }
 import ./plumber
@@ -25,6 +27,7 @@ fn main() -> u8 {
 fn try_job(number: u32) -> Outcome {
   chosen = layout.job_for(number)
   var problems = broken_rules(chosen.yard).map(rule => "job {number} breaks the rule that {rule}")
+  problems += wrong_reels(chosen).map(problem => "job {number} {problem}")
   var played = Site.new(chosen)
   plumber.work(edit played)
   if not played.is_fixed() { problems.push("the plumber didn't fix job {number}") }
@@ -56,6 +59,25 @@ fn broken_rules(yard: Yard) -> List<Text> {
   ]
 
   rules.filter_map(((holds, rule)) => if holds { none } else { rule })
+}
+
+// A job has the reel that was asked for just if that can reach the fault, and otherwise 18 m.
+fn wrong_reels(chosen: Job) -> List<Text> {
+  ways = chosen.yard.covers.map(cover => route_between(chosen.yard.pipes, cover, chosen.yard.fault))
+  cables: List<(Kit, Int)> = [([], 2), ([:slick_cable], 1)]
+  var problems = List<Text>()
+  for (kit, drag_per_bend) in cables {
+    slack_ways = ways.filter(way => way.size - 1 + drag_per_bend * bends(way) <= 22)
+    for asked in 8..=18 {
+      day = Afternoon.new(copy chosen, kit, reel: asked)
+      reel = if slack_ways.any(way => way.size - 1 <= asked) { asked } else { 18 }
+      if day.probe.reel != reel or not slack_ways.has(day.way_in) or day.way_in.size - 1 > reel {
+        problems.push("has the wrong reel or way in for {asked} m, with the kit {kit}")
+      }
+    }
+  }
+
+  problems
 }
 
 // The one way through the pipes, however long. This doesn't use the camera, as the generator does,
