@@ -1,5 +1,6 @@
 // Everything that the screen shows. The rules are in the modules that this one holds together.
 import ./afternoon { Action, Afternoon, Report }
+import ./camera { Reel, full_reel }
 import ./gear { Item, Kit }
 import ./job { Job }
 import ./layout
@@ -7,7 +8,7 @@ import ./sketch { Sketch }
 import ./working_week { Sale, Week }
 
 // The last thing that happened, for the message line.
-pub type News = arrived | needs_mark | did(Report)
+pub type News = arrived | arrived_without(Reel) | needs_mark | did(Report)
 
 pub type Scene = yard | shop(last_sale: (Item, Sale)?) | sheet
 
@@ -19,12 +20,15 @@ pub type App {
   pub readonly job_number: u32,
   pub readonly day: Afternoon,
   pub readonly week: Week?,
+  pub readonly chosen_reel: Reel,
   pub readonly scene: Scene = :yard,
-  pub readonly news: News = :arrived,
+  pub readonly news: News,
   pub readonly news_time: Duration = 0s,  // since the program started, for animations
   pub page: Sketch,
   pub dialog: Dialog? = none,
 }
+  // Every job has the reel that she chose, unless that can't reach its fault.
+  claim afternoon.is_right_reel(@day, @chosen_reel)
   // The news only tells of a hole that has really been dug.
   claim if @news is :did(:dug(spot)) { @day.holes.has(spot) }
   // In a week, a job has been paid for just if it's over. Outside one, there's no kit.
@@ -39,21 +43,28 @@ pub type App {
   }
   claim if @scene is :sheet { @week is some(week) and week.is_over() }
 
-pub fn App.new(job_number: u32, take chosen: Job, take week: Week? = none) -> App {
+pub fn App.new(
+  job_number: u32,
+  take chosen: Job,
+  take week: Week? = none,
+  reel: Reel = full_reel,
+) -> App {
   require week?.is_paid() != true
   claim if week is none { result.week is none and result.day.elapsed == 0s }
+  claim result.chosen_reel == reel and identical(result.day.job, chosen)
 
   page = Sketch.new(chosen.yard.covers[0])
   day = match week {
-    some(books) => Afternoon.new(chosen, books.kit, working_week.start_of(books.today))
-    none => Afternoon.new(chosen)
+    some(books) => Afternoon.new(chosen, books.kit, working_week.start_of(books.today), reel)
+    none => Afternoon.new(chosen, reel: reel)
   }
 
-  App { job_number, day, week, page }
+  news: News = if day.probe.reel == reel { :arrived } else { :arrived_without(reel) }
+  App { job_number, day, week, chosen_reel: reel, news, page }
 }
 
-pub fn App.for_job(job_number: u32, take week: Week? = none) -> App {
-  App.new(job_number, layout.job_for(job_number), week)
+pub fn App.for_job(job_number: u32, take week: Week? = none, reel: Reel = full_reel) -> App {
+  App.new(job_number, layout.job_for(job_number), week, reel)
 }
 
 // This includes what she has just bought for tomorrow.
@@ -97,11 +108,11 @@ pub fn App.dig_at_mark(edit self, now: Duration) {
 // and then a fresh week.
 pub fn App.move_on(edit self) {
   require @day.is_over()
-  claim (@week is none) == (old @week is none)
+  claim (@week is none) == (old @week is none) and @chosen_reel == old @chosen_reel
 
   match @week {
-    none => self = App.for_job(@job_number +% 1)
-    some(_) if @scene is :sheet => self = App.for_job(@job_number +% 1, Week.new())
+    none => self = App.for_job(@job_number +% 1, none, @chosen_reel)
+    some(_) if @scene is :sheet => self = App.for_job(@job_number +% 1, Week.new(), @chosen_reel)
     some(week) => @scene = if week.is_over() { :sheet } else { :shop(none) }
   }
 }
@@ -123,8 +134,9 @@ pub fn App.leave_shop(edit self) {
     and @week is some(week)
     and (week.today, week.payslips, week.kit) == (was.today + 1, was.payslips, was.kit)
     and @day.elapsed == 30m * week.today
+  claim @chosen_reel == old @chosen_reel
 
   var week = @week else panic("only a week has a shop")
   week.start_next_day()
-  self = App.for_job(@job_number +% 1, week)
+  self = App.for_job(@job_number +% 1, week, @chosen_reel)
 }

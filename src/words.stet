@@ -179,6 +179,9 @@ pub fn message(day: Afternoon, news: News) -> Text {
   match news {
     :arrived => "\"The garden floods whenever we run the water.\" Find the blockage by five "
       + "o'clock, and dig it up. The camera is down cover 1. Press ? for how to play."
+    :arrived_without(reel) => "Your {reel} m reel won't reach this fault, so today you have the "
+      + "{day.probe.reel} m one. Find the blockage by five o'clock, and dig it up. Press ? for how "
+      + "to play."
     :needs_mark => "Move the pencil to where you'd dig, and mark it with x first."
     :did(report) => report_text(day, report)
   }
