@@ -1,4 +1,4 @@
-// down-the-drain [--week] [JOB]
+// down-the-drain [--week] [--reel METRES] [JOB]
 //
 // Plays the game on the terminal until the user quits.
 import cli
@@ -7,16 +7,24 @@ import screen_io { ScreenIo }
 import terminal
 import extra/term_ui as ui
 import ./app { App }
+import ./camera { Reel, full_reel, shortest_reel }
 import ./view
 import ./working_week { Week }
 
 // Drive a camera through buried pipes, and work out where to dig.
 data Options {
-  job: u32?,   // a number, which gives the same yard every time
-  week: Bool,  // play five jobs from JOB on, Monday to Friday, for pay that buys kit
+  job: u32?,               // a number, which gives the same yard every time
+  week: Bool,              // play five jobs from JOB on, Monday to Friday, for pay that buys kit
+  reel: Reel = full_reel,  // use a shorter reel, on each job whose fault it can reach
 }
 
-Options is cli.Cli { job as "JOB" }
+Options is cli.Cli { job as "JOB", reel as "--reel METRES" }
+
+// cli only gives the range for a whole number that's outside it.
+fn with_reel_range(take problem: cli.Error) -> cli.Error {
+  if "{problem.name}" != "--reel" { return problem }
+  cli.invalid("down-the-drain", "--reel takes a whole number from {shortest_reel} to {full_reel}")
+}
 
 // A job that's picked at random has a number that's short enough to pass on.
 const random_job_count = 10_000
@@ -39,9 +47,9 @@ fn run_on_screen(edit app: App) -> ui.Ending {
 }
 
 fn main() -> u8 {
-  options = cli.read<Options>("down-the-drain") catch e { return cli.report(e) }
+  options = cli.read<Options>("down-the-drain") catch e { return cli.report(with_reel_range(e)) }
   job_number = options.job else u32(Random.below(random_job_count))
-  var app = App.for_job(job_number, if options.week { Week.new() } else { none })
+  var app = App.for_job(job_number, if options.week { Week.new() } else { none }, options.reel)
   ending = run_on_screen(edit app) catch e {
     return io.report(1, "down-the-drain: can't use the terminal: {e}")
   }
