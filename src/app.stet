@@ -64,6 +64,9 @@ pub fn App.new(
 }
 
 pub fn App.for_job(job_number: u32, take week: Week? = none, reel: Reel = full_reel) -> App {
+  // A job's number gives the same yard, whatever the reel.
+  claim identical(result.day.job, layout.job_for(job_number)) and result.chosen_reel == reel
+
   App.new(job_number, layout.job_for(job_number), week, reel)
 }
 

@@ -189,6 +189,15 @@ pub proof fn can_steer(probe: Camera, next: Spot) {
   }
 }
 
+// Each square of a route after the first takes a metre of cable.
+pub proof fn is_a_metre_a_square(pipes: Network, route: [Spot]) {
+  require is_route(pipes, route)
+  claim length_of(route) == route.size - 1
+  decreases route.size
+
+  if route.size > 1 { is_a_metre_a_square(pipes, route[..route.size - 1]) }
+}
+
 // If the end of a route is within reach, so is every square before it.
 pub proof fn reaches_along_the_way(pipes: Network, route: [Spot], kit: Kit, reel: Reel, size: Int) {
   require 1 <= size <= route.size

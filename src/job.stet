@@ -85,6 +85,7 @@ pub fn Job.way_in(self, kit: Kit, reel: Reel) -> List<Spot>? {
 
   claim if reel == 18 { result == @yard.way_in }
 
+  proof camera.is_a_metre_a_square(@yard.pipes, @yard.way_in)
   if @yard.way_in.size - 1 <= reel { return @yard.way_in }
   for cover in @yard.covers {
     probe = Camera.new(copy @yard.pipes, cover, copy kit, reel)
@@ -94,12 +95,40 @@ pub fn Job.way_in(self, kit: Kit, reel: Reel) -> List<Spot>? {
   none
 }
 
+// The camera could get to `goal` by this route, from where it is now.
+spec fn leads_on(probe: Camera, route: [Spot], goal: Spot) -> Bool {
+  is_within_reach(probe.pipes, route, probe.kit, probe.reel)
+    and route.size >= probe.route.size
+    and route[..probe.route.size] == probe.route
+    and route[route.size - 1] == goal
+}
+
 // Tries every branch ahead of the camera, and returns its whole route if it gets to `goal`.
 fn way_onward(probe: Camera, goal: Spot) -> List<Spot>? {
   require probe.snag == 0
+  claim match result {
+    some(way) => leads_on(probe, way, goal)
+    none => every route: [Spot] { not leads_on(probe, route, goal) }
+  }
 
   if probe.tip() == goal { return probe.route }
-  for direction in Direction.all {
+  prove every route: [Spot] {
+    if leads_on(probe, route, goal) {
+      is_within_reach(probe.pipes, probe.route + [route[probe.route.size]], probe.kit, probe.reel)
+    }
+  } by {
+    if leads_on(probe, route, goal) {
+      camera.reaches_along_the_way(probe.pipes, route, probe.kit, probe.reel, probe.route.size + 1)
+    }
+  }
+
+  for i, direction in Direction.all {
+    invariant every route: [Spot] {
+      if leads_on(probe, route, goal) {
+        every tried in Direction.all[..i] { probe.tip().step(tried) != route[probe.route.size] }
+      }
+    }
+
     next = probe.tip().step(direction) else continue
     var further = copy probe
     further.push(next) catch _ { continue }
