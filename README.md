@@ -5,10 +5,11 @@ seeing only as far as the next joint, and sketch what you find. Then mark a spot
 the cable counter and the bends that you remember, dig, and see the real pipes uncovered.
 
     stet build
-    tmp/main            # a job at random
-    tmp/main 3          # job 3, which is the same yard every time
-    tmp/main --week     # a working week, from a job at random
-    tmp/main --week 3   # a week of jobs 3 to 7
+    tmp/main              # a job at random
+    tmp/main 3            # job 3, which is the same yard every time
+    tmp/main --week       # a working week, from a job at random
+    tmp/main --week 3     # a week of jobs 3 to 7
+    tmp/main --reel 12 3  # job 3, with 12 m of cable in place of 18
 
 It needs a terminal of at least 80 by 24, and looks best in full colour.
 
@@ -40,6 +41,19 @@ hides the tint.
 For a guided start on job 3, press `b 2 ↑ → ↑ ↑ ↑ ↑ ←` to reach the fault, `W D D D D D W` to
 sketch the route, and `x Enter` to dig.
 
+## A shorter reel
+`--reel 12` plays with a 12 m reel, so that the choice of cover matters more. It takes a whole number
+from 8 to 18, with or without a job's number or `--week`, and lasts until you quit. The yards, drag's
+limit, times, stars, pay and prices stay the same.
+
+The fault is always within reach of some cover. So if your reel can't reach it from any, that one job
+has the full 18 m reel, and its opening message says so. With no kit, that's this share of the jobs
+that are picked at random:
+
+| Reel | 8 m | 9 m | 10 m | 11 m | 12 m | 13 m | 14 m | 15 m | 16 m or more |
+|-|-|-|-|-|-|-|-|-|-|
+| Jobs | 58% | 42% | 28% | 17% | 9% | 4% | 0.8% | 0.2% | none |
+
 ## A working week
 `--week` plays five jobs in a row. Monday starts at 1:00, and each day 30 minutes later than the
 last, but the light always goes at 5:00. The top line has the day and your purse, which starts at £0.
@@ -62,11 +76,15 @@ After Friday, `n` shows the week's sheet and your rank: Master from 14 stars, Jo
 otherwise Apprentice. Another `n` starts a fresh week. Nothing is saved, so quitting loses the week.
 
 ## What's proved
-These hold with any kit or none.
+These hold with any kit or none, and with any reel.
 - The camera's counter equals the length of its route back to the entry. That route follows joined
   pipes, visits no square twice and passes no blockage. A camera that isn't snagged can be pushed
   exactly where the reel and the drag allow. The recorder's legs add up to the route's length, and
   following them leads to its end.
+- The counter never passes the length of reel that the monitor is given.
+- On every job, the camera can be driven from some cover to the fault with that day's reel. That's
+  the reel you chose just if it can reach, and otherwise the full one. Your choice lasts through `n`,
+  the shop and a fresh week, and makes no difference to the yard that a job's number gives.
 - A tap wets every pipe on its way downhill, and runs nowhere else. Water stands just in the pipes
   that lead down to the first blockage that it meets, up to one level. Every pipe lower than that
   blockage is dry.
@@ -80,10 +98,11 @@ These hold with any kit or none.
   the mark is. Digging on the fault wins, and nothing else does. The job is lost just by a miss that
   ends at or after 5:00.
 - Until the job ends, the screen gives nothing away. Two games draw the same screen if they agree
-  on what the plumber may know: the surface, her sketch, the clock, her pay and kit, the camera's
-  route, the roots that she has cut, what came of her last action, the squares in the lamp's reach,
-  the water at the camera, whether the tap floods, and what each hole found, including sodden soil.
-  src/unseen.stet says exactly what. They also agree on whether the screen keeps redrawing.
+  on what the plumber may know: the surface, her sketch, the clock, her pay, kit and reel, the
+  camera's route, the roots that she has cut, what came of her last action, the squares in the lamp's
+  reach, the water at the camera, whether the tap floods, and what each hole found, including sodden
+  soil. src/unseen.stet says exactly what. They also agree on whether the screen keeps redrawing. The
+  day's reel does tell her one thing, which is whether the one that she chose can reach the fault.
 - The purse equals the week's pay so far, less the kit bought, and is never negative. A job is paid
   for once, by the action that ends it, at the rates above. An item is sold just if you don't own it
   and can afford it, and a refusal changes nothing.
@@ -97,20 +116,20 @@ These hold with any kit or none.
   mark or the pencil is on it.
 - The middle of the puddle is at least 4 m from the fault, along the grid.
 
-The proofs stop at the keys and at the drawing. The monitor is proved to be given the right counter
-and drag, but not to draw them or the water well, and a blank screen would give nothing away either.
-A hole's words and tint are proved to be chosen rightly, but not to reach the screen, and nor are
-the purse and the recorder's legs. The dialogs are outside the proof about the screen. Apart from
-where the water goes, nothing is proved never to panic. The proofs share a few short definitions
-with the code, such as which pipes are joined, which way is left, distance along the grid and what
-counts as lawn. They also share the kit's prices, and the limits on the reel, the drag and how far
-water backs up. All of those are only tested.
+The proofs stop at the keys and at the drawing. The monitor is proved to be given the right counter,
+reel and drag, but not to draw them or the water well, and a blank screen would give nothing away
+either. A hole's words and tint are proved to be chosen rightly, but not to reach the screen, and
+nor are the purse and the recorder's legs. The dialogs are outside the proof about the screen. Apart
+from where the water goes, nothing is proved never to panic. The proofs share a few short
+definitions with the code, such as which pipes are joined, which way is left, distance along the
+grid and what counts as lawn. They also share the kit's prices, the range of reels, and the limits
+on the drag and how far water backs up. All of those are only tested.
 
 ## What's checked at run time
 Each yard is checked before it's played, and another is made if it fails. The check is proved to
-pass a yard only if the camera can be driven from a cover to the fault with any kit or none, the
-fault is under the lawn and holds back a tap's water, and no other blockage does. After 1,000
-failures the game would stop with a panic.
+pass a yard only if the camera can be driven from a cover to the fault on the full reel, with any
+kit or none, the fault is under the lawn and holds back a tap's water, and no other blockage does.
+After 1,000 failures the game would stop with a panic.
 
 ## What's only tested
 - For each of the 10,000 jobs that can be picked at random, and only a sample of higher numbers:
@@ -119,7 +138,8 @@ failures the game would stop with a panic.
 - That there's time. On each of those jobs, a scripted player who knows only what the screen shows
   digs once, by dead reckoning, and finds the fault. She finishes before 5:00 on all but at most one
   job in 500. She never loses her way, so a person may well take longer. She starts at 1:00 with no
-  kit, so this says nothing of a week's shorter days.
+  kit and the full reel, so this says nothing of a week's shorter days or of a shorter reel.
+- Reading `--reel`, and that the ending tells a route which the day's reel could have taken.
 - The keys, aiming at a cover, the sketch, the stars and the dialogs.
 - The words of the recorder's line, the pay's sum, the shop and the sheet, and the rank. That below
   its top line, the shop is the same whichever job comes next.
