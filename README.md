@@ -77,53 +77,66 @@ otherwise Apprentice. Another `n` starts a fresh week. Nothing is saved, so quit
 
 ## What's proved
 These hold with any kit or none, and with any reel.
-- The camera's counter equals the length of its route back to the entry. That route follows joined
-  pipes, visits no square twice and passes no blockage. A camera that isn't snagged can be pushed
-  exactly where the reel and the drag allow. The recorder's legs add up to the route's length, and
-  following them leads to its end.
-- The counter never passes the length of reel that the monitor is given.
-- On every job, the camera can be driven from some cover to the fault with that day's reel. That's
-  the reel you chose just if it can reach, and otherwise the full one. Your choice lasts through `n`,
-  the shop and a fresh week, and makes no difference to the yard that a job's number gives.
-- A tap wets every pipe on its way downhill, and runs nowhere else. Water stands just in the pipes
-  that lead down to the first blockage that it meets, up to one level. Every pipe lower than that
-  blockage is dry.
+
+**The camera**
+- The counter equals the length of the route back to the entry, and never passes the day's reel.
+- The route follows joined pipes, visits no square twice and passes no blockage. A camera that isn't
+  snagged can be pushed exactly where the reel and the drag allow.
+- The recorder's legs add up to the route's length, and by the compass they lead to its end. Their
+  order, and their lefts and rights, are only tested.
+- The fault can be reached from some cover with the day's reel. That's the reel you chose if it can
+  reach, and otherwise the full one. This rests on a check of each yard, as the next section says.
+- Your choice of reel lasts through `n`, the shop and a fresh week. It doesn't change the yard that
+  a job's number gives.
+- Roots snag the camera on every push into them, and hold it until it has been twisted free. With
+  the cutter that takes one twist, and those roots never snag it again, from any cover.
+
+**The water**
+- A tap wets every pipe on its way downhill, and runs nowhere else. Its water backs up to one level
+  behind the first blockage that it meets, and stands nowhere else. Every lower pipe is dry.
+- A tap floods the garden just if its water runs into the fault. The middle of the puddle is at
+  least 4 m from the fault, along the grid.
 - The camera sees no water that isn't there, and only a blockage can hide any from its lamp. Hard
   against a blockage, it finds water just if that's the fault and the running tap floods.
-- In daylight, each action but aiming does its job. Each takes the time in NOTES.md, and one that's
-  refused changes nothing. Roots snag the camera on every push into them, and hold it until it has
-  been twisted free. With the cutter that takes one twist, and those roots never snag it again, from
-  any cover. A tap floods the garden just if its water runs into the fault.
-- Any square of lawn can be dug once, and from 5:00 nothing else can be done. The hole goes where
+
+**Time and digging**
+- Before 5:00, pushing, pulling, twisting, changing covers and turning a tap each do what they
+  should. All work takes the time in NOTES.md, and work that's refused changes nothing.
+- Any square of lawn can be dug once, and from 5:00 no other work can be done. The hole goes where
   the mark is. Digging on the fault wins, and nothing else does. The job is lost just by a miss that
   ends at or after 5:00.
-- Until the job ends, the screen gives nothing away. Two games draw the same screen if they agree
-  on what the plumber may know: the surface, her sketch, the clock, her pay, kit and reel, the
-  camera's route, the roots that she has cut, what came of her last action, the squares in the lamp's
-  reach, the water at the camera, whether the tap floods, and what each hole found, including sodden
-  soil. src/unseen.stet says exactly what. They also agree on whether the screen keeps redrawing. The
-  day's reel does tell her one thing, which is whether the one that she chose can reach the fault.
-- The purse equals the week's pay so far, less the kit bought, and is never negative. A job is paid
-  for once, by the action that ends it, at the rates above. An item is sold just if you don't own it
-  and can afford it, and a refusal changes nothing.
-- Leaving the shop starts the next job, half an hour later than the last, with the same money and
-  kit. Outside a week, a job starts at 1:00 and has no kit or purse.
-- The shop's screen depends only on the week's pay and kit, the day, the last item that you asked
-  for and the number of the job just done.
 - The message, the tint and the pencil's line call a miss sodden just if the fault is within 2 m.
   While the job goes on, the pencil's line gives the soil of any hole that it's on, and of no other
-  square. Only a sodden miss is tinted, and it stays so when the job ends, unless a cover, flag,
-  mark or the pencil is on it.
-- The middle of the puddle is at least 4 m from the fault, along the grid.
+  square. A sodden miss is tinted even after the job ends, unless a cover, flag, mark or the pencil
+  is on it.
 
-The proofs stop at the keys and at the drawing. The monitor is proved to be given the right counter,
-reel and drag, but not to draw them or the water well, and a blank screen would give nothing away
-either. A hole's words and tint are proved to be chosen rightly, but not to reach the screen, and
-nor are the purse and the recorder's legs. The dialogs are outside the proof about the screen. Apart
-from where the water goes, nothing is proved never to panic. The proofs share a few short
-definitions with the code, such as which pipes are joined, which way is left, distance along the
-grid and what counts as lawn. They also share the kit's prices, the range of reels, and the limits
-on the drag and how far water backs up. All of those are only tested.
+**The week**
+- The purse equals the week's pay so far, less the kit bought, and is never negative. A job is paid
+  for once, as it ends, at the rates above. An item is sold just if you don't own it and can afford
+  it, and a refusal changes nothing.
+- Leaving the shop starts the next day, half an hour later than the last, with the same money and
+  kit. Outside a week, a job starts at 1:00 and has no kit or purse.
+
+**No spoilers**
+- Until the job ends, the screen, and whether it's moving, depend only on what you may know.
+  src/unseen.stet has the exact list:
+  - the job's number, the clock, your pay and kit, and what came of your last action
+  - the day's reel, which does tell you whether the one that you chose can reach the fault
+  - the surface, your sketch, whether the tap floods, and what each hole found, including its soil
+  - the camera's route, the water around it, what its lamp reaches, and the roots that you've cut.
+- The shop's screen depends only on the week's pay and kit, the day, the last item that you asked
+  for and the number of the job just done.
+
+**Where the proofs stop**
+- Reading the keys isn't proved, and nor is drawing. So it's only tested that the counter, reel,
+  drag, water, purse, recorder's legs and each hole's words and tint reach the screen.
+- A yard can be worked out from its job's number, which both proofs about spoilers count as known.
+  So they wouldn't catch a screen that did that. They also leave out the dialogs.
+- It's only tested that `n` and the shop go on to the yard of the next job's number.
+- Apart from where the water goes, nothing is proved never to crash.
+- The proofs take a few things from the code, so these are only tested: which pipes are joined,
+  which way is left, distance along the grid, what counts as lawn, the kit's prices, the range of
+  reels, drag's limit and how far water backs up.
 
 ## What's checked at run time
 Each yard is checked before it's played, and another is made if it fails. The check is proved to
