@@ -1,5 +1,33 @@
 # Reviews
 
+## 2027-01-07, a second look, at the week, the kit and the screen
+**No bug found.** The review below compared only the gauges and water, with no kit.
+
+### What I tried
+- The built game against a new model: 28,855 keys over 80 weeks, with all 16 sets of kit, reels of 8
+  to 18 m and 69 lost jobs. These agreed after every key: each square of the map with its sketch,
+  flags, mark and holes, the lamp's captions, the gauges, the recorder, the pencil's line and the
+  message. So did every ending's pipes, route, sketch score and pay, and every shop and sheet.
+- The longest route that the recorder can show on any random job. It's on job 6289 with the slick
+  cable, and just fits, in 80 columns.
+- 24 of the camera's pictures, by eye, against their captions: bends, junctions, covers, roots, a
+  blockage, a downpipe and running water.
+- Ctrl-Z and `fg` in a week, the keypad's Enter, both codes for the arrows, Esc, Tab, control and
+  function keys, Cyrillic, the mouse, and 300 keys at 100 a second.
+- A `TERM` of dumb, vt100, linux or nothing, and starting with no terminal.
+- Two minutes of rippling water, and then a terminal that stops reading for 20 s. Memory stayed
+  under 4 MB. With the tap off, the game wrote nothing and used no processor time.
+
+### For the owner to decide
+These are in addition to the four below.
+1. **A wrong flag looks like a real find at the ending.** On job 3, `d d d w w w w f f f f f` puts a
+   `#` on bare lawn, and `2 w d d d d d w x Enter` fixes the job. The `#` stays beside cover 2, above
+   a legend that says "# disused". Only its background differs from a real one, and without colour
+   nothing does.
+2. **Rippling water writes about 200 KB a second** in full colour, even while no key is pressed. I
+   measured that at job 3's fault, after `b 2 ↑ → ↑ ↑ ↑ ↑ ←`. It's no trouble locally, but could lag
+   over a slow link, which I didn't try.
+
 ## 2027-01-07, after the shorter reel
 **No bug found.**
 
