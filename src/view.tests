@@ -999,3 +999,59 @@ test "whatever the reel, the yard is the same, and the counter stays within the 
     expect counter.to_int() is some(out) and length.to_int() is some(whole) and out <= whole
   }
 }
+
+// Returns the map's rows, without the monitor beside them.
+fn map_rows(text: Str) -> List<Text> {
+  text.lines()[1..=grid.rows].map(line => {
+    line.pad_end(yard_map.width).char_list()[..yard_map.width].map(char => "{char}").join("")
+  })
+}
+
+// Returns the two characters that the map has for a square.
+fn square_at(text: Str, spot: grid.Spot) -> Text {
+  map_rows(text)[spot.y].char_list()[spot.x * 2..][..2].map(char => "{char}").join("")
+}
+
+// Returns the screen once the trenches have stopped spreading.
+fn Player.uncover_all(edit self, palette: ColorSupport = :no_color) -> Text {
+  @session.advance(5s)
+  @frame_after("", palette).text()
+}
+
+// On job 3, this square is bare lawn.
+const west_of_cover_2 = at(5, 5)
+
+test "a wrong flag goes as the job is fixed, and leaves only the real blockages" {
+  palette = each<ColorSupport>(:no_color, :true_color)
+  var player = Player.on_job(3)
+  expect square_at(player.frame_after("dddwwwwfffff", palette).text(), west_of_cover_2) == "# "
+  ending = player.frame_after("2wdddddwx\r", palette).text()
+  expect shows(ending, ["FIXED", "1:55 pm"]) and square_at(ending, west_of_cover_2) == "· "
+  text = player.uncover_all(palette)
+  expect square_at(text, west_of_cover_2) == "· " and map_rows(text).join("").count("#") == 2
+  south_east = map_rows(text)[grid.rows / 2..]
+    .map(row => row.char_list()[grid.columns..].count(char => char == '#'))
+  expect south_east.sum() == 2
+}
+
+test "at the ending, a sketched line shows where a flag was, and is still scored" {
+  var player = Player.on_job(3)
+  expect shows(player.press("dddwwwwaDfffff2wdddddwx\r"), ["FIXED", "1:55 pm"])
+  text = player.uncover_all()
+  expect square_at(text, west_of_cover_2) == "╴ "
+  expect shows(text, ["Of the 1 m that you sketched,", "0 m is really there."])
+}
+
+test "a flag on the wall isn't a second downpipe when the job is lost" {
+  var player = Player.on_job(3)
+  expect map_rows(player.press("ddd" + "w".repeat(8) + "f"))[1].count("K") == 1
+  expect shows(player.press("2" + "k".repeat(46) + "x\r"), ["STILL FLOODING", "5:45 pm"])
+  wall = map_rows(player.uncover_all())[1]
+  expect wall.char_list().filter(char => char is 'A'..='Z') == ['L', 'B', 'K']
+}
+
+test "after a miss, the job goes on and a flag still shows beside the hole" {
+  var player = Player.on_job(3)
+  text = player.press("dddwwwwfffffx\r")
+  expect shows(text, ["1:45 pm", "Pencil "]) and square_at(text, west_of_cover_2) == "(#"
+}
