@@ -1055,3 +1055,40 @@ test "after a miss, the job goes on and a flag still shows beside the hole" {
   text = player.press("dddwwwwfffffx\r")
   expect shows(text, ["1:45 pm", "Pencil "]) and square_at(text, west_of_cover_2) == "(#"
 }
+
+// Each is a square, how often f is pressed there, and perhaps a metre of line from it.
+type Jottings = List<(grid.Spot, u8, Direction?)> where it.size <= 20
+
+test "however a job ends, from that moment the screen is as if she had flagged nothing" (
+  number: u32,
+  jottings: Jottings,
+  is_lost: Bool,
+) {
+  set_time_limit(120s)
+  var flagged = App.for_job(number), plain = App.for_job(number)
+  yard = flagged.day.job.yard
+  miss = at(0, 2)  // No pipe runs along the yard's edge.
+  for (spot, presses, line) in jottings {
+    (flagged.page.pencil, plain.page.pencil) = (spot, spot)
+    for _ in 0..presses % 6 { flagged.page.next_flag() }
+    direction = line else continue
+    flagged.page.draw(direction)
+    plain.page.draw(direction)
+  }
+
+  for spot in yard.covers[..] + yard.inlets[..] + yard.way_in + [miss] {
+    flagged.page.pencil = spot
+    flagged.page.next_flag()
+  }
+
+  delay: List<afternoon.Action> = List.filled(if is_lost { 48 } else { 0 }, :turn_tap(:kitchen))
+  for action in delay + [:dig(miss), :dig(yard.fault)] {
+    flagged.act(action, 0s)
+    plain.act(action, 0s)
+  }
+
+  expect flagged.day.stage == if is_lost { :beaten } else { :fixed }
+  for now in [0s, 300ms, 5s] {
+    expect screen(flagged, now, :true_color).runs() == screen(plain, now, :true_color).runs()
+  }
+}

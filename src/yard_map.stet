@@ -3,7 +3,7 @@
 import extra/tui { Color, Frame, Run, Style }
 import ./afternoon { Afternoon }
 import ./grid { Direction, Spot }
-import ./job { Room }
+import ./job { Room, Yard }
 import ./paint
 import ./sketch { Flag, Sketch }
 import ./unseen
@@ -11,8 +11,8 @@ import ./unseen
 pub const width = grid.columns * 2
 
 // These are indexed by a bit for each Direction.
-const pencil_lines = " ╵╶└╷│┌├╴┘─┴┐┤┬┼"
-const pipe_lines = " ║═╚║║╔╠═╝═╩╗╣╦╬"
+const pencil_lines: List<Text> = " ╵╶└╷│┌├╴┘─┴┐┤┬┼".chars.map(glyph => "{glyph}")
+const pipe_lines: List<Text> = " ║═╚║║╔╠═╝═╩╗╣╦╬".chars.map(glyph => "{glyph}")
 
 const chalk: Color = :numbered(231)
 const clay: Color = :numbered(216)
@@ -47,6 +47,29 @@ pub proof fn hides_the_pipes(a: Afternoon, b: Afternoon, page: Sketch, uncovered
   }
 }
 
+// From the moment that the job ends, all that the map takes from her sketch is its lines.
+pub proof fn ends_without_flags(day: Afternoon, a: Sketch, b: Sketch, uncovered_metres: Int) {
+  require day.is_over(), every spot: Spot { a.lines_from(spot) == b.lines_from(spot) }
+  claim identical(draw(day, a, uncovered_metres), draw(day, b, uncovered_metres))
+
+  prove every spot: Spot {
+    tile_at(day, a, spot, uncovered_metres) == tile_at(day, b, spot, uncovered_metres)
+  }
+}
+
+// If this is the sign of a find, that find is really in the square.
+spec fn is_truthful(text: Str, yard: Yard, spot: Spot) -> Bool {
+  obstacle = yard.pipes.pipes.get(spot)?.obstacle
+  match text {
+    "#" => obstacle is some(:blockage) and spot != yard.fault
+    "%" => obstacle is some(:roots(_))
+    "K" => spot == yard.inlet(:kitchen)
+    "B" => spot == yard.inlet(:bathroom)
+    "L" => spot == yard.inlet(:laundry)
+    else => true
+  }
+}
+
 fn lay_out(tiles: [Tile]) -> Frame {
   var frame = Frame.new((width, grid.rows))
   for tile in tiles {
@@ -72,6 +95,11 @@ fn tile_at(day: Afternoon, page: Sketch, spot: Spot, uncovered_metres: Int) -> T
         not (is_near_miss and is_bare)
       }
     }
+  }
+
+  // Once the job has ended, nothing passes for a find that isn't one.
+  claim if day.is_over() {
+    every run in [result.mark, result.east] { is_truthful(run.text, day.job.yard, spot) }
   }
 
   (ground, ground_east) = ground_at(day, spot)
@@ -131,6 +159,8 @@ fn sign(text: Str, spot: Spot, color: Color, background: Color) -> (Cell, Cell) 
 }
 
 fn ground_at(day: Afternoon, spot: Spot) -> (Cell, Cell) {
+  claim every cell in [result.0, result.1] { cell.text is not "#" | "%" | "K" | "B" | "L" }
+
   if spot.y == 0 {
     return sign(" T H E   H O U S E", spot, :numbered(223), :numbered(95))
   }
@@ -149,9 +179,7 @@ fn ground_at(day: Afternoon, spot: Spot) -> (Cell, Cell) {
   pair("·", " ", :numbered(114), grass)
 }
 
-fn line_glyph(glyphs: Str, ways: [Direction]) -> Text {
-  "{glyphs.char_list()[ways.sum(way => 1 << Int(way))]}"
-}
+fn line_glyph(glyphs: [Text], ways: [Direction]) -> Text { glyphs[ways.sum(way => 1 << Int(way))] }
 
 fn sketched(page: Sketch, spot: Spot) -> (Cell, Cell)? {
   ways = page.lines_from(spot)
@@ -179,6 +207,8 @@ fn cover_at(day: Afternoon, spot: Spot) -> Cell? {
 
 // Labels an uncovered pipe, in the same signs as the sketch uses.
 fn find_at(day: Afternoon, spot: Spot) -> Cell? {
+  claim if result is some(find) { is_truthful(find.text, day.job.yard, spot) }
+
   yard = day.job.yard
   if spot == yard.fault { return Cell { text: "!", color: chalk, background: alarm } }
   flag = match (try yard.pipes.pipes.get(spot)).obstacle {
