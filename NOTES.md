@@ -26,6 +26,8 @@
 12. The counter never passes the length of reel that the gauge shows.
 13. A job's number gives the same yard, whatever the reel.
 14. Without `--reel`, or with `--reel 18`, every job and week plays as it did before there was a choice.
+15. Once a job has ended, every `#`, `%`, `K`, `B` or `L` that marks a square of the map is a real
+    find in that square.
 
 ## Other rules
 These are for a job with no kit. "The reel", "The week" and "Kit" say what changes them.
@@ -64,8 +66,10 @@ These are for a job with no kit. "The reel", "The week" and "Kit" say what chang
 - No message, and no pencil's line, is ever cut short.
 - A fix earns a star, with another for digging only once, and another for finishing before 5:00.
 - Changing covers moves the pencil to the new cover.
-- The digging mark always shows, even on a cover or a hole, and digging uses it up. A flag is hidden
-  only where the mark shares a cover or a hole with it.
+- The digging mark always shows, even on a cover or a hole, and digging uses it up. While the job
+  goes on, a flag is hidden only where the mark shares a cover or a hole with it.
+- From the moment that a job ends, fixed or lost, the map shows none of my flags. Each square shows
+  what it would without one: the real pipe or find, a hole, my sketched line or the ground.
 - The next job has the next number, and 0 follows the last, 4294967295. Nothing is saved.
 
 ### The reel

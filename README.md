@@ -107,8 +107,10 @@ These hold with any kit or none, and with any reel.
   ends at or after 5:00.
 - The message, the tint and the pencil's line call a miss sodden just if the fault is within 2 m.
   While the job goes on, the pencil's line gives the soil of any hole that it's on, and of no other
-  square. A sodden miss is tinted even after the job ends, unless a cover, flag, mark or the pencil
-  is on it.
+  square. A sodden miss is tinted unless a cover, flag, mark or the pencil is on it. Once the job
+  has ended, only a cover hides the tint.
+- From the moment that a job ends, your flags make no difference to the map, and every `#`, `%`, `K`,
+  `B` or `L` that marks a square is a real find in that square.
 
 **The week**
 - The purse equals the week's pay so far, less the kit bought, and is never negative. A job is paid
@@ -129,7 +131,8 @@ These hold with any kit or none, and with any reel.
 
 **Where the proofs stop**
 - Reading the keys isn't proved, and nor is drawing. So it's only tested that the counter, reel,
-  drag, water, purse, recorder's legs and each hole's words and tint reach the screen.
+  drag, water, purse, recorder's legs, each hole's words and tint, and the ending's finds reach the
+  screen.
 - A yard can be worked out from its job's number, which both proofs about spoilers count as known.
   So they wouldn't catch a screen that did that. They also leave out the dialogs.
 - It's only tested that `n` and the shop go on to the yard of the next job's number.

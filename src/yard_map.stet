@@ -85,9 +85,7 @@ fn tile_at(day: Afternoon, page: Sketch, spot: Spot, uncovered_metres: Int) -> T
   claim {
     is_near_miss = day.holes.has(spot) and 1 <= spot.distance(day.job.yard.fault) <= 2
     is_bare = not day.job.yard.covers.has(spot)
-      and not page.flags.has(spot)
-      and page.mark != spot
-      and (page.pencil != spot or day.is_over())
+      and (day.is_over() or not (page.flags.has(spot) or page.mark == spot or page.pencil == spot))
     every run in [result.mark, result.east] {
       if run.style.background == sodden_earth {
         is_near_miss
@@ -118,7 +116,7 @@ fn tile_at(day: Afternoon, page: Sketch, spot: Spot, uncovered_metres: Int) -> T
     signs.push(find_at(day, spot) else line)
   }
 
-  if not (is_open and day.is_over()) { signs.append(jottings_at(page, spot)) }
+  if not day.is_over() { signs.append(jottings_at(page, spot)) }
   (mark, east) = (signs.get(0) else line, signs.get(1) else line_east)
   var style = style_of(mark, ground)
   if spot == page.pencil and not day.is_over() {
