@@ -1092,3 +1092,23 @@ test "however a job ends, from that moment the screen is as if she had flagged n
     expect screen(flagged, now, :true_color).runs() == screen(plain, now, :true_color).runs()
   }
 }
+
+// Returns what a terminal sends for these keys, with Shift held for each arrow.
+fn shifted(keys: Str) -> Text { keys.replace("\x1b[", "\x1b[1;2") }
+
+test "with Shift still down from drawing, the arrows push and pull, and leave the pencil alone" {
+  var player = Player.on_job(3)
+  text = player.press("b2W" + shifted(up + right + up.repeat(4) + left))
+  expect shows(text, ["1:22 pm", "Here: a blockage", " 7 m of 18", " 11 of 22"])
+  expect pencil_line(text) == "Pencil 1 m north of cover 2" and player.state.page.lines().size == 1
+  expect shows(player.press(shifted(down)), [" 6 m of 18", " 8 of 22"])
+}
+
+test "with Shift, an arrow aims and is refused as usual, and doesn't reach behind the help" {
+  var player = Player.on_job(3)
+  expect player.press(shifted(right)).contains("The camera points south.")
+  expect shows(player.press(shifted(down)), ["The cable is all wound in.", "1:00 pm"])
+  _ = player.press("?" + shifted(up))
+  player.session.send_event(:key(:escape, :plain))
+  expect shows(player.press(""), [" 0 m of 18", "1:00 pm"]) and player.state.dialog is none
+}
