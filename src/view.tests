@@ -1112,3 +1112,56 @@ test "with Shift, an arrow aims and is refused as usual, and doesn't reach behin
   player.session.send_event(:key(:escape, :plain))
   expect shows(player.press(""), [" 0 m of 18", "1:00 pm"]) and player.state.dialog is none
 }
+
+test "on any job, with any kit or reel, the game goes the same with Shift on every arrow" (
+  number: u32,
+  kit: Kit?,
+  reel: Reel,
+  metres: u8,
+  choices: Choices,
+) {
+  set_time_limit(120s)
+  week = kit.map(items => thursday_with(items))
+  var player = Player.with_reel(reel, number, week), other = Player.with_reel(reel, number, week)
+  yard = player.state.day.job.yard
+  moves = [up, up, left, right, down, " ", "2", "b", "W", "D", "dx\r", "?", "q", "n"]
+  keys = keys_toward_fault(yard, metres % yard.way_in.size)
+    + choices.map(choice => copy moves[choice % moves.size])
+  for key in keys {
+    expect other.frame_after(shifted(key), :true_color).runs()
+      == player.frame_after(key, :true_color).runs()
+    expect other.state == player.state
+  }
+}
+
+test "on every screen, Shift changes nothing that an arrow does, and with Ctrl or Alt it's dead" {
+  set_time_limit(120s)
+  metre_in = "2{up}"
+  (keys, is_working) = each<(Text, Bool)>(
+    ("", true),
+    (metre_in, true),
+    (metre_in + "k".repeat(48), true),
+    (metre_in + "?", false),
+    (metre_in + "q", false),
+    (monday, false),
+    (monday + "n", false),
+    (monday + "n?", false),
+  )
+  var player = Player.on_week(3)
+  _ = player.press(keys)
+  before = player.state
+  for arrow in [Key.up, :down, :left, :right] {
+    states = tui.Mods.all.map(mods => {
+      player.state = before
+      player.session.send_event(:key(arrow, mods))
+      _ = player.press("")
+      copy player.state
+    })
+
+    (plain, with_shift, with_others) = (states[0], states[1], states[2..])
+    expect with_shift == plain and with_others.all(state => state == before)
+    if not is_working {
+      expect with_shift.day == before.day and with_shift.news == before.news
+    }
+  }
+}
