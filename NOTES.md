@@ -28,6 +28,7 @@
 14. Without `--reel`, or with `--reel 18`, every job and week plays as it did before there was a choice.
 15. Once a job has ended, every `#`, `%`, `K`, `B` or `L` that marks a square of the map is a real
     find in that square.
+16. While I'm working on a job, an arrow does the same with Shift as without.
 
 ## Other rules
 These are for a job with no kit. "The reel", "The week" and "Kit" say what changes them.
@@ -65,6 +66,7 @@ These are for a job with no kit. "The reel", "The week" and "Kit" say what chang
   whatever else is on that square.
 - No message, and no pencil's line, is ever cut short.
 - A fix earns a star, with another for digging only once, and another for finishing before 5:00.
+- In the help, ← and → turn the page, with Shift or without. With Ctrl or Alt, an arrow does nothing.
 - Changing covers moves the pencil to the new cover.
 - The digging mark always shows, even on a cover or a hole, and digging uses it up. While the job
   goes on, a flag is hidden only where the mark shares a cover or a hole with it.

@@ -26,6 +26,8 @@ It needs a terminal of at least 80 by 24, and looks best in full colour.
 | x, Enter | Mark the digging spot, and dig there |
 | ?, n, q | Show the help (Space turns its page), go on when the job's over, or quit |
 
+The arrows do the same with Shift down, so you can hold it to draw each metre as you push.
+
 Left and right are the camera's, and only the cover tells you which way is north. Start with the
 taps: one that spreads the puddle drains through the fault, so follow its dye. Often it shows at no
 cover, and that's a clue too: where there's no dye, you're below the fault or on another branch. A
@@ -156,7 +158,8 @@ After 1,000 failures the game would stop with a panic.
   job in 500. She never loses her way, so a person may well take longer. She starts at 1:00 with no
   kit and the full reel, so this says nothing of a week's shorter days or of a shorter reel.
 - Reading `--reel`, and that the ending tells a route which the day's reel could have taken.
-- The keys, aiming at a cover, the sketch, the stars and the dialogs.
+- The keys, aiming at a cover, the sketch, the stars and the dialogs. That an arrow does the same
+  with Shift as without.
 - The words of the recorder's line, the pay's sum, the shop and the sheet, and the rank. That below
   its top line, the shop is the same whichever job comes next.
 - That the screen shows what it should: the counter, the gauges, the water and which way it runs,

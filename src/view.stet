@@ -110,8 +110,8 @@ fn help_dialog(edit state: App, topic: Topic) {
 
     ui.text(text)
     if ui.is_pressed(:char(' '), help: "about the {other.name}")
-        or ui.is_pressed(:left)
-        or ui.is_pressed(:right) {
+        or is_arrow_pressed(:left)
+        or is_arrow_pressed(:right) {
       state.dialog = :help(other)
     }
 
@@ -173,10 +173,10 @@ table tap_key(room: Room) -> Char {
 }
 
 fn work_keys(edit state: App, now: Duration) {
-  if ui.is_pressed(:up) { state.act(:steer(:ahead), now) }
-  if ui.is_pressed(:left) { state.act(:steer(:left), now) }
-  if ui.is_pressed(:right) { state.act(:steer(:right), now) }
-  if ui.is_pressed(:down) { state.act(:pull, now) }
+  if is_arrow_pressed(:up) { state.act(:steer(:ahead), now) }
+  if is_arrow_pressed(:left) { state.act(:steer(:left), now) }
+  if is_arrow_pressed(:right) { state.act(:steer(:right), now) }
+  if is_arrow_pressed(:down) { state.act(:pull, now) }
   if ui.is_pressed(:char(' ')) { state.act(:twist, now) }
   if ui.is_pressed(:enter) { state.dig_at_mark(now) }
   for cover, digit in ['1', '2', '3'] {
@@ -210,6 +210,11 @@ fn sketch_keys(edit state: App) {
 // Takes either case, since Shift is often still down from drawing.
 fn is_letter_pressed(letter: Char) -> Bool {
   ui.is_pressed(:char(letter)) or ui.is_pressed(:char(letter.upper_ascii()))
+}
+
+// Allows for Shift too, which a terminal sends with an arrow as a modifier.
+fn is_arrow_pressed(arrow: Key) -> Bool {
+  ui.is_pressed(arrow) or ui.is_pressed(arrow, mods: :shift)
 }
 
 fn screen(state: App, now: Duration, palette: ColorSupport) -> Frame {
