@@ -1165,3 +1165,16 @@ test "on every screen, Shift changes nothing that an arrow does, and with Ctrl o
     }
   }
 }
+
+test "the cable's bar isn't full with a metre left" {
+  var player = Player.with_reel(12, 3)
+  expect player.press(eight_metres_in + up + up + left).contains("Cable ██████████░ 11 m of 12")
+  expect player.press(up).contains("Cable ███████████ 12 m of 12")
+}
+
+test "drag's bar isn't full while there's room for another push" {
+  var player = Player.on_job(0)
+  text = player.press("3" + [up, left, up, up, left, up.repeat(5), right, up, right].join(""))
+  expect shows(text, ["Drag  ██████████░ 21 of 22", "Cable ████████░░░ 13 m of 18"])
+  expect shows(player.press(up), ["Drag  ███████████ 22 of 22", "1:27 pm"])
+}
