@@ -42,3 +42,27 @@ test "the drag gauge warns once there's no room for another bend" {
   put_gauges(edit frame, 0, Readings { ..cable, metres: 12, drag })
   expect frame.runs()[1].any(run => run.style == warning) == (drag == limit)
 }
+
+// The bar is full just at its limit, and empty just at 0. In between, it has the fewest cells that
+// cover the reading, but never the last one.
+fn expect_fair_bar(line: Str, reading: Int, limit: Int) {
+  (filled, empty) = (line.count("█"), line.count("░"))
+  expect line.contains(" {"█".repeat(filled)}{"░".repeat(empty)} ") and filled + empty == 11
+  expect (empty == 0) == (reading == limit) and (filled == 0) == (reading == 0)
+  expect (filled - 1) * limit < reading * 11 and (reading * 11 <= filled * limit or filled == 10)
+}
+
+test "at every reading on every reel, each bar is full just at its limit and empty just at 0" {
+  reel = each(8..=18)
+  cable = readings(Camera.new(draw_network("S<"), at(0, 0), reel: reel))
+  is_snagged = each(false, true)
+  for metres in 0..=reel {
+    for drag in metres..=22 {
+      var frame = Frame.new((width, 2))
+      put_gauges(edit frame, 0, Readings { ..cable, metres, drag, is_snagged })
+      text = frame.text()
+      expect_fair_bar(text.lines()[0], metres, reel)
+      expect_fair_bar(text.lines()[1], drag, 22)
+    }
+  }
+}
