@@ -25,10 +25,12 @@
 11. Without `--week`, every job keeps its yard, times and stars, and has no money or kit.
 12. The counter never passes the length of reel that the gauge shows.
 13. A job's number gives the same yard, whatever the reel.
-14. Without `--reel`, or with `--reel 18`, every job and week plays as it did before there was a choice.
+14. Without `--reel`, or with `--reel 18`, every job and week plays as it did before there was a choice,
+    apart from rules 15 to 17, which hold on every reel.
 15. Once a job has ended, every `#`, `%`, `K`, `B` or `L` that marks a square of the map is a real
     find in that square.
 16. While I'm working on a job, an arrow does the same with Shift as without.
+17. The cable's bar, and drag's, is full just at its limit and empty just at 0.
 
 ## Other rules
 These are for a job with no kit. "The reel", "The week" and "Kit" say what changes them.
@@ -41,6 +43,8 @@ These are for a job with no kit. "The reel", "The week" and "Kit" say what chang
 - The full reel holds 18 m. Drag is 1 for each metre and 2 for each bend, and can't pass 22.
 - The drag gauge has a number, as "11 of 22", or "SNAGGED" in its place. It warns once there's no
   room for another bend.
+- Each bar rounds up to a whole cell. Short of their limits, the cable's and drag's leave their last
+  cell empty, but the daylight's doesn't.
 - The camera stops in a blockage's own square, so that's the square to dig.
 - The lamp reaches the next joint or landmark, but no more than 3 m, or 1 m under water.
 - From a wet pipe, I can see whether its water reaches a blockage in the lamp.

@@ -84,6 +84,8 @@ These hold with any kit or none, and with any reel.
 - The counter equals the length of the route back to the entry, and never passes the day's reel.
 - The route follows joined pipes, visits no square twice and passes no blockage. A camera that isn't
   snagged can be pushed exactly where the reel and the drag allow.
+- The cable's bar, and drag's, has all of its cells filled just at its limit, and none just at 0.
+  Drawing those cells is only tested, at every reading on every reel.
 - The recorder's legs add up to the route's length, and by the compass they lead to its end. Their
   order, and their lefts and rights, are only tested.
 - The fault can be reached from some cover with the day's reel. That's the reel you chose if it can

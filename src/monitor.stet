@@ -52,19 +52,32 @@ pub fn draw(cable: Readings, seen: Sight, motion: picture.Motion, palette: Color
 
 fn put_gauges(edit frame: Frame, row: Int, cable: Readings) {
   frame.put(0, row, "Cable ", muted)
-  frame.append(paint.gauge(cable.metres, cable.reel, gauge_width), Style { color: :cyan })
+  frame.append(paint.bar(filled_cells(cable.metres, cable.reel), gauge_width), Style {
+    color: :cyan,
+  })
+
   frame.append(" {cable.metres} m", strong)
   frame.append(" of {cable.reel}", muted)
 
   is_tight = cable.drag + 1 + cable.drag_per_bend > camera.max_drag
   frame.put(0, row + 1, "Drag  ", muted)
   frame.append(
-    paint.gauge(cable.drag, camera.max_drag, gauge_width),
+    paint.bar(filled_cells(cable.drag, camera.max_drag), gauge_width),
     if is_tight { warning } else { Style { color: :yellow } },
   )
   if cable.is_snagged { return frame.append(" SNAGGED", warning) }
   frame.append(" {cable.drag}", strong)
   frame.append(" of {camera.max_drag}", muted)
+}
+
+// Rounds up, but keeps the last cell for the limit, since a full bar tells her to stop pushing.
+fn filled_cells(reading: Int, limit: Int) -> Int {
+  require 0 <= reading <= limit, limit > 0
+  claim 0 <= result <= gauge_width
+  claim (result == gauge_width) == (reading == limit) and (result == 0) == (reading == 0)
+
+  if reading == limit { return gauge_width }
+  min((reading * gauge_width).ceil_div(limit), gauge_width - 1)
 }
 
 fn put_captions(edit frame: Frame, row: Int, heading: Direction?, seen: Sight) {

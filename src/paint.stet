@@ -19,10 +19,12 @@ pub fn dye_color(room: Room) -> Color {
   :rgb(red, green, blue)
 }
 
+// Rounds up, so it's only empty at 0, but may be full short of `total`.
 pub fn gauge(filled: Int, total: Int, width: Int) -> Text {
-  cells = (filled * width).ceil_div(total)
-  "█".repeat(cells) + "░".repeat(width - cells)
+  bar((filled * width).ceil_div(total), width)
 }
+
+pub fn bar(cells: Int, width: Int) -> Text { "█".repeat(cells) + "░".repeat(width - cells) }
 
 // Wraps the text to the width of the frame, starting at `row`.
 pub fn paragraph(edit frame: Frame, row: Int, text: Str, style: Style = Style {}) {
