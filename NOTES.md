@@ -1,11 +1,7 @@
 # Notes
 
 ## Open questions
-- What should happen when the reel that I chose can't reach a job's fault from any cover? The yard
-  mustn't change (rule 13), and the fault must be in reach (rule 3), so for now that one job gets the
-  18 m reel, and says so. Of the 10,000 random jobs, that's 58% at 8 m, 28% at 10 m, 9% at 12 m, 1% at
-  14 m and none from 16 m. A reel that's only just long enough would stay nearer to my choice, but its
-  gauge would tell me exactly how far in the fault is.
+None.
 
 ## Rules that must always hold
 1. With any kit or none, the cable counter equals the length of the route back to the entry, and the
@@ -54,6 +50,7 @@ These are for a job with no kit. "The reel", "The week" and "Kit" say what chang
 - With 16 colours, a shrub is neither green nor the colour of the lawn's dots.
 - "floods!" comes straight after the name of the running tap.
 - One tap runs at a time, and its water settles at once. It backs up 4 m behind the fault.
+- While water ripples in the picture, the game keeps writing to the terminal, and that needs no limit.
 - One or two of the three taps flood. The puddle's middle is at least 4 m from the fault, along the
   grid, and is no other guide to it. It reaches 1 m from there, or 2 m in a flood, so its edge can
   be 2 m from the fault.
@@ -86,13 +83,14 @@ These are for a job with no kit. "The reel", "The week" and "Kit" say what chang
 - My choice lasts until I quit: through `n`, the shop and a fresh week.
 - A job has the reel that I chose if that can reach its fault from some cover, with that day's kit and
   its drag. Otherwise it has the full reel, which the gauge shows and the opening message explains.
-  The next job goes back to my choice. The reel tells me nothing else of where the fault is.
+  One that's only just long enough would tell me how far in the fault is. The next job goes back to
+  my choice. The reel tells me nothing else of where the fault is.
 - The route in a job's ending is one that its reel could have taken.
 
 ### The week
 - `--week` plays five jobs in a row, from the given number or a random one, in their usual yards.
   Monday starts at 1:00, and each day 30 min later. The light always goes at 5:00, and the daylight
-  gauge keeps its scale, so it starts part empty after Monday.
+  gauge keeps its scale, so it starts part empty after Monday. Friday is meant to be hard without kit.
 - Pay is settled once, as a job ends. A fix pays £40 a star, and £1 for each minute from the time on
   the clock until 5:00, so 2:35 and 30 s leaves 145. Each miss costs £25. A lost job has no stars.
 - A day's pay can be negative, but takes no more than the purse holds. The ending shows the whole sum

@@ -1,4 +1,6 @@
 # Reviews
+The owner has settled all six points that the two reviews of 2027-01-07 left open. The flags, arrows
+and bars are fixed, and NOTES.md has the answers on the reel, Friday and the ripples.
 
 ## 2027-01-07, a second look, at the week, the kit and the screen
 **No bug found.** The review below compared only the gauges and water, with no kit.
