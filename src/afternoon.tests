@@ -1,4 +1,4 @@
-import ./helpers { at, sample_job }
+import ./helpers { at, job_of, sample_job }
 import ./layout
 
 fn Afternoon.play(edit self, actions: [Action]) -> List<Report> {
@@ -148,7 +148,7 @@ test "with the cutter, one twist frees the camera, and those roots never snag it
 test "cutting one lot of roots leaves the others whole" {
   var yard = helpers.sample_yard()
   yard.pipes.obstruct(at(4, 4), :roots(3))
-  var day = Afternoon.new(Job.of(yard) else panic("the yard is unfair"), [:cutter])
+  var day = Afternoon.new(job_of(yard), [:cutter])
   _ = day.play([:steer(:ahead), :twist, :steer(:ahead)])
   expect day.play([:pull, :twist, :twist]) == [:stuck(:snagged), :twisted, :refused(:not_snagged)]
 }

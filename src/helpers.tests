@@ -84,9 +84,9 @@ pub fn sample_yard() -> Yard {
   }
 }
 
-pub fn sample_job() -> Job {
-  Job.of(sample_yard()) else panic("the sample yard is unfair")
-}
+pub fn job_of(take yard: Yard) -> Job { Job.of(yard) else panic("the test's yard is unfair") }
+
+pub fn sample_job() -> Job { job_of(sample_yard()) }
 
 // Two colours look the same on a terminal if this is the same for both.
 pub fn as_shown(color: Color, palette: ColorSupport) -> Text {

@@ -1,5 +1,5 @@
 import ./afternoon { Action }
-import ./helpers { at, sample_job, sample_yard }
+import ./helpers { at, job_of, sample_job, sample_yard }
 
 const to_junction: List<Action> = [:steer(:ahead), :twist, :twist, :steer(:ahead)]
 
@@ -51,7 +51,7 @@ test "water that runs past a blocked branch isn't shown in it" {
   _ = yard.way_in.pop()
   yard.fault = at(3, 4)
   yard.pipes.obstruct(yard.fault, :blockage)
-  var day = Afternoon.new(job.Job.of(yard) else panic("the yard is unfair"))
+  var day = Afternoon.new(job_of(yard))
   for action in to_junction + [:turn_tap(:bathroom), :steer(:left)] { _ = day.act(action) }
   expect look(day).squares == [Square { ways: [], landmark: :blockage, water: :dry }]
 }

@@ -2,6 +2,7 @@
 // from the rules in NOTES.md, and uses neither the sight nor the proofs' definitions.
 import ./afternoon { Afternoon }
 import ./grid { Direction, Spot }
+import ./helpers { job_of }
 import ./job { Job, Yard }
 import ./water
 
@@ -43,7 +44,7 @@ pub fn twin_of(original: Afternoon, seen: Set<Spot>) -> Job {
     if is_hidden and Job.of(moved) is some(fair) { return fair }
   }
 
-  Job.of(twin) else panic("the twin is unfair")
+  job_of(twin)
 }
 
 // The water and the sodden soil are meant to give the fault away.

@@ -1,6 +1,6 @@
 // A Session runs the view with no terminal.
 import ./camera { Reel }
-import ./helpers { as_shown, at, backgrounds, sample_job }
+import ./helpers { as_shown, at, backgrounds, job_of, sample_job }
 import ./twin { in_view, twin_of }
 
 const up = "\x1b[A"
@@ -131,7 +131,7 @@ test "the word floods! sits beside the running tap" {
   )
   var yard = helpers.sample_yard(), player = Player.new()
   yard.inlets.swap(0, Int(room))
-  player.state = App.new(1, job.Job.of(yard) else panic("the yard is unfair"))
+  player.state = App.new(1, job_of(yard))
   expect player.press("{tap_key(room)}").lines()[18].trim_end() == line
 }
 
@@ -143,7 +143,7 @@ test "whichever tap ran before, the message says what the puddle on the map did"
   // The second yard's bathroom drains through the fault too.
   var yard = helpers.sample_yard(), player = Player.new()
   yard.inlets[1] = each(at(4, 1), at(0, 3))
-  player.state = App.new(1, job.Job.of(yard) else panic("the yard is unfair"))
+  player.state = App.new(1, job_of(yard))
   (first, second) = (each("", "k", "b", "l"), each("k", "b", "l"))
   if first == second { return }
   was = player.press(first).count("~")
@@ -305,7 +305,7 @@ test "the longest pencil's line isn't cut short" {
   for x in 9..=23 { yard.pipes.lay(at(x, 6), at(x - 1, 6)) }
   for y in 7..=14 { yard.pipes.lay(at(23, y), at(23, y - 1)) }
   yard.covers[1] = at(23, 14)
-  player.state = App.new(1, job.Job.of(yard) else panic("the yard is unfair"))
+  player.state = App.new(1, job_of(yard))
   text = player.press("2" + keys_between(at(23, 14), at(1, 3)) + "x\r")
   expect pencil_line(text) == "Pencil 11 m north, 22 m west of cover 2 (sodden)"
 }
@@ -327,7 +327,7 @@ test "the longest messages aren't cut short, even as the light goes" {
   )
   var player = Player.new()
   yard = job.Yard { ..helpers.sample_yard(), puddle: at(7, 8) }
-  player.state = App.new(1, job.Job.of(yard) else panic("the yard is unfair"))
+  player.state = App.new(1, job_of(yard))
   expect message_line(player.press(keys)).contains(part)
   expect_whole_message(player.state)
 }
@@ -499,7 +499,7 @@ fn twin_job() -> job.Job {
   pipes.obstruct(at(4, 5), :roots(1))
   way_in: List<grid.Spot> = [at(4, 6), at(4, 5), at(4, 4), at(4, 3), at(3, 3)]
   yard = job.Yard { ..helpers.sample_yard(), pipes, fault: at(3, 3), way_in }
-  job.Job.of(yard) else panic("the twin is unfair")
+  job_of(yard)
 }
 
 // Each key draws the whole screen, so a long list would be slow.

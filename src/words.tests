@@ -1,6 +1,6 @@
 import ./grid
-import ./helpers { at, backgrounds, sample_job, sample_yard }
-import ./job { Job, Room, Yard }
+import ./helpers { at, backgrounds, job_of, sample_job, sample_yard }
+import ./job { Room, Yard }
 import ./sketch { Sketch }
 import ./yard_map
 
@@ -14,7 +14,7 @@ test "wherever the hole, a miss says how far the fault is, and whether the map h
 
   // The fault is at (2, 4), so the flood comes within 2 m of it. A shrub stands in the puddle.
   yard = Yard { ..sample_yard(), puddle: at(2, 8), shrubs: [at(3, 8)] }
-  var before = Afternoon.new(Job.of(yard) else panic("the yard is unfair"))
+  var before = Afternoon.new(job_of(yard))
   for room in each<List<Room>>([], [:kitchen], [:kitchen, :laundry]) {
     _ = before.act(:turn_tap(room))
   }

@@ -1,6 +1,6 @@
 import colors { ColorSupport }
 import ./grid { Turn }
-import ./helpers { as_shown, at, backgrounds, sample_job }
+import ./helpers { as_shown, at, backgrounds, job_of, sample_job }
 import ./layout
 
 test "driving the camera to the fault changes nothing on the map" {
@@ -70,7 +70,7 @@ test "with 16 colours, the lawn's dots still show, to count metres by" {
 test "with 16 colours, a shrub is neither of the lawn's greens, and shows in the puddle too" {
   spot = each(at(10, 10), at(11, 10), at(15, 10))
   yard = job.Yard { ..helpers.sample_yard(), shrubs: [spot] }
-  day = Afternoon.new(job.Job.of(yard) else panic("the yard is unfair"))
+  day = Afternoon.new(job_of(yard))
   (shrub, _) = ground_at(day, spot)
   (dot, _) = ground_at(day, at(0, 14))
   other = each<Color?>(dot.color, dot.background, shrub.background) else panic("it has no colour")
@@ -90,7 +90,7 @@ fn crowded_job() -> job.Job {
   yard.pipes.obstruct(at(3, 4), :roots(1))
   yard.pipes.lay(at(3, 5), at(3, 4))
   yard.pipes.obstruct(at(3, 5), :blockage)
-  job.Job.of(yard) else panic("the crowded yard is unfair")
+  job_of(yard)
 }
 
 test "whatever it finds, a miss has a colour of its own just if it's within 2 m, to the very end" {
