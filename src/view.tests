@@ -10,8 +10,9 @@ const left = "\x1b[D"
 
 type Player { state: App, session: ui.Session }
 
-fn Player.new(size: (Int, Int) = (80, 24)) -> Player {
-  Player { state: App.new(1, sample_job()), session: ui.Session.new(size) }
+// With no state given, she starts the sample job.
+fn Player.new(take state: App = App.new(1, sample_job()), size: (Int, Int) = (80, 24)) -> Player {
+  Player { state, session: ui.Session.new(size) }
 }
 
 // Returns the text on the screen after these keys are typed.
@@ -60,7 +61,7 @@ test "e rubs out what's under the pencil" {
 }
 
 test "a small terminal is asked to grow, and the game waits" {
-  var player = Player.new(each((79, 24), (80, 23), (20, 5)))
+  var player = Player.new(size: each((79, 24), (80, 23), (20, 5)))
   expect player.press(up).contains("enlarge")
   expect player.state.day.elapsed == 0s
   _ = player.press("qy")
@@ -129,9 +130,9 @@ test "the word floods! sits beside the running tap" {
     (:bathroom, "Taps  kitchen   bathroom floods!   laundry"),
     (:laundry, "Taps  kitchen   bathroom   laundry floods!"),
   )
-  var yard = helpers.sample_yard(), player = Player.new()
+  var yard = helpers.sample_yard()
   yard.inlets.swap(0, Int(room))
-  player.state = App.new(1, job_of(yard))
+  var player = Player.new(App.new(1, job_of(yard)))
   expect player.press("{tap_key(room)}").lines()[18].trim_end() == line
 }
 
@@ -141,9 +142,9 @@ test "going from a tap that floods to one that doesn't shrinks the puddle" {
 
 test "whichever tap ran before, the message says what the puddle on the map did" {
   // The second yard's bathroom drains through the fault too.
-  var yard = helpers.sample_yard(), player = Player.new()
+  var yard = helpers.sample_yard()
   yard.inlets[1] = each(at(4, 1), at(0, 3))
-  player.state = App.new(1, job_of(yard))
+  var player = Player.new(App.new(1, job_of(yard)))
   (first, second) = (each("", "k", "b", "l"), each("k", "b", "l"))
   if first == second { return }
   was = player.press(first).count("~")
@@ -178,8 +179,6 @@ test "digging needs a mark, and a miss uncovers only its own square" {
   expect shows(text, ["2:30 pm", "Nothing but earth. The soil is sodden"])
 }
 
-fn Player.on_job(number: u32) -> Player { Player { ..Player.new(), state: App.for_job(number) } }
-
 // The monitor shares this row.
 fn pencil_line(text: Str) -> Text {
   text.lines()[17].char_list().first_items(monitor_column).map(char => "{char}").join("").trim()
@@ -195,7 +194,7 @@ fn Player.tinted_squares(edit self, palette: ColorSupport = :true_color) -> List
 }
 
 test "a hole's clue outlasts a second Enter, and the next action" {
-  var player = Player.on_job(3)
+  var player = Player.new(App.for_job(3))
   text = player.press("2ddddwwx\r\rk")
   expect text.contains("2:00 pm")
   expect pencil_line(text) == "Pencil 2 m north, 4 m east of cover 2 (sodden)"
@@ -204,7 +203,7 @@ test "a hole's clue outlasts a second Enter, and the next action" {
 }
 
 test "of two holes that show a pipe, only the one within 2 m is sodden, even under a flag and mark" {
-  var player = Player.on_job(3)
+  var player = Player.new(App.for_job(3))
   text = player.press("2ddddwx\rax\r")
   expect text.contains("2:40 pm") and pencil_line(text).ends_with(" (firm)")
   expect message_line(text)
@@ -221,12 +220,12 @@ test "without colour, the pencil reads a hole under a cover" {
     (40, "2x\r", "Pencil on cover 2 (sodden)"),
     (3, "x\r", "Pencil on cover 1 (firm)"),
   )
-  var player = Player.on_job(number)
+  var player = Player.new(App.for_job(number))
   expect pencil_line(player.press(keys)) == line
 }
 
 test "a sodden hole is still tinted when all of the pipes are uncovered" {
-  var player = Player.on_job(3)
+  var player = Player.new(App.for_job(3))
   _ = player.press("2ddddwx\rdwx\r")
   player.session.advance(5s)
   text = player.press("")
@@ -235,14 +234,14 @@ test "a sodden hole is still tinted when all of the pipes are uncovered" {
 }
 
 test "a hole in the puddle isn't called dry" {
-  var player = Player.on_job(3)
+  var player = Player.new(App.for_job(3))
   expect message_line(player.press("3dddddddwwx\r"))
     == "Nothing but earth. Under the puddle, the soil is firm: the fault is more than 2 m away."
 }
 
 test "a hole at the flood's edge is only under the puddle while the tap runs" {
   (tap, opening) = each(("b", "Under the puddle, the"), ("", "The"))
-  var player = Player.on_job(3)
+  var player = Player.new(App.for_job(3))
   text = player.press(tap + "3dddddwx\r")
   expect message_line(text)
     == "Nothing but earth. {opening} soil is firm: the fault is more than 2 m away."
@@ -251,7 +250,7 @@ test "a hole at the flood's edge is only under the puddle while the tap runs" {
 
 test "a hole in the flood that's 2 m from the fault is sodden, and stands out from the puddle" {
   palette = each<ColorSupport>(:ansi16, :ansi256, :true_color)
-  var player = Player.on_job(7)
+  var player = Player.new(App.for_job(7))
   expect message_line(player.press("b2wwwddx\r"))
     == "Nothing but earth. The soil is sodden: the fault is within 2 m."
   expect player.press("w").contains("~~()") and player.tinted_squares(palette) == [at(9, 9)]
@@ -267,7 +266,7 @@ test "whatever she does next, the pencil reads each hole's soil for free, and no
   choices: Choices,
 ) {
   set_time_limit(120s)
-  var player = Player.on_job(number)
+  var player = Player.new(App.for_job(number))
   fault = player.state.day.job.yard.fault
   nearby = grid.all_spots().filter(spot => spot.distance(fault) <= 6)
   holes = nearby.filter(spot => {
@@ -301,11 +300,11 @@ fn keys_between(from: grid.Spot, to: grid.Spot) -> Text {
 }
 
 test "the longest pencil's line isn't cut short" {
-  var yard = helpers.sample_yard(), player = Player.new()
+  var yard = helpers.sample_yard()
   for x in 9..=23 { yard.pipes.lay(at(x, 6), at(x - 1, 6)) }
   for y in 7..=14 { yard.pipes.lay(at(23, y), at(23, y - 1)) }
   yard.covers[1] = at(23, 14)
-  player.state = App.new(1, job_of(yard))
+  var player = Player.new(App.new(1, job_of(yard)))
   text = player.press("2" + keys_between(at(23, 14), at(1, 3)) + "x\r")
   expect pencil_line(text) == "Pencil 11 m north, 22 m west of cover 2 (sodden)"
 }
@@ -325,9 +324,8 @@ test "the longest messages aren't cut short, even as the light goes" {
     ("l".repeat(47) + "b", "stays as it was. It's five"),
     ("k".repeat(46) + up + "  " + up + left + (up + down).repeat(2) + down, "before. It's five"),
   )
-  var player = Player.new()
   yard = job.Yard { ..helpers.sample_yard(), puddle: at(7, 8) }
-  player.state = App.new(1, job_of(yard))
+  var player = Player.new(App.new(1, job_of(yard)))
   expect message_line(player.press(keys)).contains(part)
   expect_whole_message(player.state)
 }
@@ -448,8 +446,7 @@ test "digging on the fault uncovers all of the pipes, and then there's a next jo
 
 test "on any colour terminal, nothing is written in the colour of its background" {
   palette = each<ColorSupport>(:ansi16, :ansi256, :true_color)
-  var player = Player.new()
-  player.state = App.for_job(3)
+  var player = Player.new(App.for_job(3))
 
   // These run a tap, draw each flag, dig up earth, and then mark and dig the fault.
   for keys in ["bDfDffDfffDffffDfffff", "sx\r", "2WDDDDDWx", "\r"] {
@@ -466,8 +463,7 @@ test "on any colour terminal, nothing is written in the colour of its background
 }
 
 test "job 0 follows the last one" {
-  var player = Player.new()
-  player.state = App.new(4294967295, sample_job())
+  var player = Player.new(App.new(4294967295, sample_job()))
   _ = player.press("wwaax\r")
   expect player.press("n").contains("job 0 ")
   expect player.state.day.job.yard.covers == App.for_job(0).day.job.yard.covers
@@ -507,8 +503,7 @@ type Choices = List<u8> where it.size <= 20
 
 test "pipes that are out of the lamp's sight leave no trace on the screen" (choices: Choices) {
   set_time_limit(120s)
-  var player = Player.new(), twin = Player.new()
-  twin.state = App.new(1, twin_job())
+  var player = Player.new(), twin = Player.new(App.new(1, twin_job()))
   keys = "wasdWASDefxkbl".char_list()
   typed = choices.map(choice => "{keys[choice % keys.size]}").join("")
   expect player.press(typed) == twin.press(typed)
@@ -552,9 +547,8 @@ test "on any job, with any cover or kit, what she hasn't reached makes no differ
   choices: Choices,
 ) {
   set_time_limit(120s)
-  var player = Player.new(), other = Player.new()
   week = kit.map(items => thursday_with(items))
-  player.state = App.for_job(number, week)
+  var player = Player.new(App.for_job(number, week))
   yard = player.state.day.job.yard
   moves = [up, up, up, left, right, down, "   ", "1", "2", "3", "k", "b", "l", "wx\r", "dx\r", "?"]
   keys = keys_toward_fault(yard, metres % yard.way_in.size)
@@ -569,7 +563,7 @@ test "on any job, with any cover or kit, what she hasn't reached makes no differ
     seen.extend(in_view(day))
   }
 
-  other.state = App.new(number, twin_of(day, seen), week)
+  var other = Player.new(App.new(number, twin_of(day, seen), week))
   for i, frame in frames {
     expect other.frame_after(keys[i], :true_color).runs() == frame.runs()
   }
@@ -577,8 +571,7 @@ test "on any job, with any cover or kit, what she hasn't reached makes no differ
 
 test "the keys that lead along the way in end at the fault" {
   set_time_limit(120s)
-  var player = Player.new()
-  player.state = App.for_job(u32(each(0..30)))
+  var player = Player.new(App.for_job(u32(each(0..30))))
   yard = player.state.day.job.yard
   text = player.press(keys_toward_fault(yard, yard.way_in.size - 1).join(""))
   expect shows(text, [" {yard.way_in.size - 1} m of 18", "Here: a blockage"])
@@ -629,8 +622,7 @@ test "quitting asks first, unless the job is over" {
 
 test "any keys can be played on any job" (number: u32, choices: List<u8>) {
   set_time_limit(120s)
-  var player = Player.new()
-  player.state = App.for_job(number)
+  var player = Player.new(App.for_job(number))
   _ = player.press("")
   for choice in choices.first_items(40) {
     events = player.session.active_events()
@@ -641,10 +633,6 @@ test "any keys can be played on any job" (number: u32, choices: List<u8>) {
       expect text.contains(" {player.state.day.probe.route.size - 1} m of 18")
     }
   }
-}
-
-fn Player.on_week(number: u32) -> Player {
-  Player { ..Player.new(), state: App.for_job(number, Week.new()) }
 }
 
 // These keys reach job 3's fault, and then fix it at 2:07.
@@ -660,7 +648,7 @@ fn heading(text: Str) -> Text {
 fn extra_line(text: Str) -> Text { text.lines()[19].trim() }
 
 test "a week starts on Monday with nothing, and the ending shows the pay, which is settled once" {
-  var player = Player.on_week(3)
+  var player = Player.new(App.for_job(3, Week.new()))
   expect heading(player.press("")) == "job 3 Monday £0 1:00"
   for keys in [monday, "\rx\r1k"] {
     text = player.press(keys)
@@ -671,21 +659,21 @@ test "a week starts on Monday with nothing, and the ending shows the pay, which 
 }
 
 test "a fix at five o'clock pays for two stars, and no minutes" {
-  var player = Player.on_week(3)
+  var player = Player.new(App.for_job(3, Week.new()))
   text = player.press("k".repeat(37) + "2wwdddddx\r")
   expect heading(text) == "job 3 Monday £80 5:00" and text.count("★") == 2
   expect extra_line(text) == "Pay £80 + £0 = £80"
 }
 
 test "misses take nothing from an empty purse, and the ending says so" {
-  var player = Player.on_week(3)
+  var player = Player.new(App.for_job(3, Week.new()))
   text = player.press("dx\r".repeat(5) + "2wwdddddx\r")
   expect heading(text) == "job 3 Monday £0 5:40" and text.contains("1 star, 0 min left, 5 misses")
   expect extra_line(text) == "Pay £40 + £0 − £125 = −£85, limited by the purse to £0"
 }
 
 test "quitting warns that the week will be lost, even when a job is over" {
-  var player = Player.on_week(3)
+  var player = Player.new(App.for_job(3, Week.new()))
   before = player.press(each<Text>("", monday, monday + "n"))
   expect player.press("q").contains("the week will be lost") and not player.session.has_quit()
   expect player.press("n") == before
@@ -694,7 +682,7 @@ test "quitting warns that the week will be lost, even when a job is over" {
 }
 
 test "outside a week, there's no day, purse, route or shop" {
-  var player = Player.on_job(3)
+  var player = Player.new(App.for_job(3))
   text = player.press(to_fault)
   expect heading(text) == "job 3 1:22" and shows(text, ["11 of 22", "bathroom floods!   laundry"])
   expect extra_line(text) == "" and not player.press("WDDDDDWx\r").contains("£")
@@ -702,7 +690,7 @@ test "outside a week, there's no day, purse, route or shop" {
 }
 
 test "the shop sells an item once, if the purse can pay, and Enter starts a fresh day" {
-  var player = Player.on_week(3)
+  var player = Player.new(App.for_job(3, Week.new()))
   text = player.press(monday + "qnn")
   expect shows(text, ["Purse     £293", "Tuesday, starting at 1:30 pm", "You own   no kit"])
   expect shows(text, ["1  Root cutter  £60", "2  Recorder     £150"])
@@ -718,7 +706,7 @@ test "the shop sells an item once, if the purse can pay, and Enter starts a fres
 }
 
 test "the cutter and the recorder work together" {
-  var player = Player.on_week(3)
+  var player = Player.new(App.for_job(3, Week.new()))
   expect extra_line(player.press(monday + "n112\r")) == ""
   expect player.press(right + up).contains("SNAGGED") and not player.press(" ").contains("SNAGGED")
   text = player.press(down + up)
@@ -734,7 +722,8 @@ test "the cutter and the recorder work together" {
 const to_tuesdays_fault = "3{up}{right}{up.repeat(5)}{left}{up.repeat(3)}{right}{up}{left}"
 
 test "the slick cable saves time and drag, and so earns more" {
-  var player = Player.on_week(3), miser = Player.on_week(3)
+  var player = Player.new(App.for_job(3, Week.new()))
+  var miser = Player.new(App.for_job(3, Week.new()))
   text = player.press("{monday}n3\r{to_tuesdays_fault}")
   expect shows(text, ["Here: a blockage", "1:50 pm", " 14 m of 18", " 18 of 22"])
   expect extra_line(text) == ""
@@ -745,7 +734,7 @@ test "the slick cable saves time and drag, and so earns more" {
 }
 
 test "the digger makes a hole in 20 minutes, as the help says, and a miss is paid for at the end" {
-  var player = Player.on_week(3)
+  var player = Player.new(App.for_job(3, Week.new()))
   expect heading(player.press("b2wwdddddx\r")) == "job 3 Monday £300 2:00"
   expect player.press("n4?").contains("digs it (20 min)")
   expect heading(player.press("?\r")) == "job 4 Tuesday £0 1:30"
@@ -758,7 +747,7 @@ test "the digger makes a hole in 20 minutes, as the help says, and a miss is pai
 
 test "below its top line, the shop is the same whichever job comes next" {
   shops = [u32(3), 40].map(number => {
-    var player = Player { ..Player.new(), state: App.new(number, sample_job(), Week.new()) }
+    var player = Player.new(App.new(number, sample_job(), Week.new()))
     player.frame_after("wwaax\rn2", :true_color).runs()
   })
 
@@ -774,7 +763,7 @@ fn body(text: Str) -> Text {
 }
 
 test "lost days empty the purse but don't end the week, and the sheet sums it up" {
-  var player = Player.on_week(3)
+  var player = Player.new(App.for_job(3, Week.new()))
   _ = player.press(monday)
   expect heading(player.press("n\r" + "dx\r".repeat(5))) == "job 4 Tuesday £168 5:15"
   expect heading(player.press("n\r" + "dx\r".repeat(4))) == "job 5 Wednesday £68 5:00"
@@ -806,7 +795,7 @@ fn Player.fix(edit self) -> Text {
 }
 
 test "a week's jobs wrap to 0, all of the kit lasts to its sheet, and none is left after it" {
-  var player = Player.on_week(4294967293)
+  var player = Player.new(App.for_job(4294967293, Week.new()))
   for purchase in ["4", "31", "2", ""] {
     text = player.fix()
     if purchase == "2" { expect heading(text) == "job 4294967295 Wednesday £295 2:20" }
@@ -824,7 +813,7 @@ test "a week's jobs wrap to 0, all of the kit lasts to its sheet, and none is le
 }
 
 test "q asks first until Friday's job is over" {
-  var player = Player.on_week(3)
+  var player = Player.new(App.for_job(3, Week.new()))
   for _ in 0..4 {
     _ = player.fix()
     _ = player.press("n\r")
@@ -842,7 +831,7 @@ test "however a week goes, the purse is what the stars and clocks on the screen 
   days: [(u8, u8, u8, Item); 5],
 ) {
   set_time_limit(120s)
-  var player = Player.on_week(number), purse = 0, owned = Set<Item>()
+  var player = Player.new(App.for_job(number, Week.new())), purse = 0, owned = Set<Item>()
   for i, (tap_turns, pushes, misses, item) in days {
     for _ in 0..tap_turns % 24 { player.state.act(:turn_tap(:kitchen), 0s) }
     for _ in 0..pushes % 4 { player.state.act(:steer(:ahead), 0s) }
@@ -873,8 +862,7 @@ test "however a week goes, the purse is what the stars and clocks on the screen 
 
 test "with all of the kit, the way in ends at the fault, and the recorder tells it as the debrief does" {
   set_time_limit(120s)
-  var player = Player.new()
-  player.state = App.for_job(u32(each(0..10)), thursday_with(Item.all))
+  var player = Player.new(App.for_job(u32(each(0..10)), thursday_with(Item.all)))
   yard = player.state.day.job.yard
   metres = yard.way_in.size - 1
   text = player.press(keys_toward_fault(yard, metres).join(""))
@@ -887,7 +875,7 @@ test "with all of the kit, the way in ends at the fault, and the recorder tells 
 
 test "any keys can be played at the end of any day of a week" (days: u8, choices: Choices) {
   set_time_limit(120s)
-  var player = Player.on_week(3)
+  var player = Player.new(App.for_job(3, Week.new()))
   for _ in 0..days % 5 {
     _ = player.fix()
     _ = player.press("n\r")
@@ -904,12 +892,8 @@ test "any keys can be played at the end of any day of a week" (days: u8, choices
   }
 }
 
-fn Player.with_reel(reel: Reel, number: u32, week: Week? = none) -> Player {
-  Player { ..Player.new(), state: App.for_job(number, week, reel) }
-}
-
 test "a shorter reel that reaches the fault changes no time or star" {
-  var player = Player.with_reel(10, 3)
+  var player = Player.new(App.for_job(3, reel: 10))
   expect shows(player.press(""), [" 0 m of 10", "The garden floods"])
   expect shows(player.press(to_fault), ["1:22 pm", "Here: a blockage", " 7 m of 10", " 11 of 22"])
   text = player.press("WDDDDDWx\r")
@@ -919,7 +903,7 @@ test "a shorter reel that reaches the fault changes no time or star" {
 const eight_metres_in = "3{right}{up}{left}{up}{left}{up}{up}{up}{right}"
 
 test "a push past the reel's end is refused, and changes nothing" {
-  var player = Player.with_reel(8, 3)
+  var player = Player.new(App.for_job(3, reel: 8))
   at_end = ["1:19 pm", "Cable ███████████ 8 m of 8", " 14 of 22"]
   expect shows(player.press(eight_metres_in), at_end)
   before = player.state.day
@@ -929,20 +913,20 @@ test "a push past the reel's end is refused, and changes nothing" {
 }
 
 test "the full reel goes on where the short one stops" {
-  var player = each(Player.with_reel(18, 3), Player.on_job(3))
+  var player = Player.new(each(App.for_job(3, reel: 18), App.for_job(3)))
   expect player.press(eight_metres_in).contains(" 8 m of 18")
   expect shows(player.press(up), [" 9 m of 18", "1:20 pm"])
 }
 
 test "the reel lasts to the next job" {
-  var player = Player.with_reel(10, 6)
+  var player = Player.new(App.for_job(6, reel: 10))
   expect shows(player.press("wwwx\r"), ["FIXED", "1:45 pm"])
   text = player.press("n")
   expect heading(text) == "job 7 1:00" and text.contains(" 0 m of 10")
 }
 
 test "the reel lasts through the shop, and the slick cable goes no further than its end" {
-  var player = Player.with_reel(10, 22, Week.new())
+  var player = Player.new(App.for_job(22, Week.new(), 10))
   expect extra_line(player.press("ddddddddssx\r")).ends_with("= £315")
   expect heading(player.press("n3\r")) == "job 23 Tuesday £65 1:30"
   text = player.press("2" + [right, up, left, up, up, right, up, left, up, up, left].join(""))
@@ -952,7 +936,7 @@ test "the reel lasts through the shop, and the slick cable goes no further than 
 
 test "a job that the reel can't reach has the full one and says so, and the next goes back" {
   // Job 2's fault is 12 m from the nearest cover.
-  var player = Player.with_reel(11, 2)
+  var player = Player.new(App.for_job(2, reel: 11))
   text = player.press("")
   expect text.contains(" 0 m of 18") and message_line(text).starts_with("Your 11 m reel won't")
   expect_whole_message(player.state)
@@ -963,7 +947,7 @@ test "a job that the reel can't reach has the full one and says so, and the next
 }
 
 test "the choice of reel outlasts the days that need the full one, and the week" {
-  var player = Player.with_reel(10, 1, Week.new())
+  var player = Player.new(App.for_job(1, Week.new(), 10))
   for metres in [10, 18, 10, 18, 18] {
     expect player.press("").contains(" 0 m of {metres}")
     _ = player.fix()
@@ -976,7 +960,7 @@ test "the choice of reel outlasts the days that need the full one, and the week"
 
 test "kit that's bought in the shop counts toward whether the reel reaches tomorrow's fault" {
   (purchase, metres) = each(("3", 14), ("", 18))
-  var player = Player.with_reel(14, 715, Week.new())
+  var player = Player.new(App.for_job(715, Week.new(), 14))
   _ = player.fix()
   expect player.press("n{purchase}\r").contains(" 0 m of {metres}")
 }
@@ -987,7 +971,7 @@ test "whatever the reel, the yard is the same, and the counter stays within the 
   choices: Choices,
 ) {
   set_time_limit(120s)
-  var player = Player.with_reel(reel, number)
+  var player = Player.new(App.for_job(number, reel: reel))
   yard = player.state.day.job.yard
   expect yard == App.for_job(number).day.job.yard
   moves = [up, up, up, left, right, down, "   "]
@@ -1023,7 +1007,7 @@ const west_of_cover_2 = at(5, 5)
 
 test "a wrong flag goes as the job is fixed, and leaves only the real blockages" {
   palette = each<ColorSupport>(:no_color, :true_color)
-  var player = Player.on_job(3)
+  var player = Player.new(App.for_job(3))
   expect square_at(player.frame_after("dddwwwwfffff", palette).text(), west_of_cover_2) == "# "
   ending = player.frame_after("2wdddddwx\r", palette).text()
   expect shows(ending, ["FIXED", "1:55 pm"]) and square_at(ending, west_of_cover_2) == "· "
@@ -1035,7 +1019,7 @@ test "a wrong flag goes as the job is fixed, and leaves only the real blockages"
 }
 
 test "at the ending, a sketched line shows where a flag was, and is still scored" {
-  var player = Player.on_job(3)
+  var player = Player.new(App.for_job(3))
   expect shows(player.press("dddwwwwaDfffff2wdddddwx\r"), ["FIXED", "1:55 pm"])
   text = player.uncover_all()
   expect square_at(text, west_of_cover_2) == "╴ "
@@ -1043,7 +1027,7 @@ test "at the ending, a sketched line shows where a flag was, and is still scored
 }
 
 test "a flag on the wall isn't a second downpipe when the job is lost" {
-  var player = Player.on_job(3)
+  var player = Player.new(App.for_job(3))
   expect map_rows(player.press("ddd" + "w".repeat(8) + "f"))[1].count("K") == 1
   expect shows(player.press("2" + "k".repeat(46) + "x\r"), ["STILL FLOODING", "5:45 pm"])
   wall = map_rows(player.uncover_all())[1]
@@ -1051,7 +1035,7 @@ test "a flag on the wall isn't a second downpipe when the job is lost" {
 }
 
 test "after a miss, the job goes on and a flag still shows beside the hole" {
-  var player = Player.on_job(3)
+  var player = Player.new(App.for_job(3))
   text = player.press("dddwwwwfffffx\r")
   expect shows(text, ["1:45 pm", "Pencil "]) and square_at(text, west_of_cover_2) == "(#"
 }
@@ -1097,7 +1081,7 @@ test "however a job ends, from that moment the screen is as if she had flagged n
 fn shifted(keys: Str) -> Text { keys.replace("\x1b[", "\x1b[1;2") }
 
 test "with Shift still down from drawing, the arrows push and pull, and leave the pencil alone" {
-  var player = Player.on_job(3)
+  var player = Player.new(App.for_job(3))
   text = player.press("b2W" + shifted(up + right + up.repeat(4) + left))
   expect shows(text, ["1:22 pm", "Here: a blockage", " 7 m of 18", " 11 of 22"])
   expect pencil_line(text) == "Pencil 1 m north of cover 2" and player.state.page.lines().size == 1
@@ -1105,7 +1089,7 @@ test "with Shift still down from drawing, the arrows push and pull, and leave th
 }
 
 test "with Shift, an arrow aims and is refused as usual, and doesn't reach behind the help" {
-  var player = Player.on_job(3)
+  var player = Player.new(App.for_job(3))
   expect player.press(shifted(right)).contains("The camera points south.")
   expect shows(player.press(shifted(down)), ["The cable is all wound in.", "1:00 pm"])
   _ = player.press("?" + shifted(up))
@@ -1122,7 +1106,8 @@ test "on any job, with any kit or reel, the game goes the same with Shift on eve
 ) {
   set_time_limit(120s)
   week = kit.map(items => thursday_with(items))
-  var player = Player.with_reel(reel, number, week), other = Player.with_reel(reel, number, week)
+  var player = Player.new(App.for_job(number, week, reel))
+  var other = Player.new(App.for_job(number, week, reel))
   yard = player.state.day.job.yard
   moves = [up, up, left, right, down, " ", "2", "b", "W", "D", "dx\r", "?", "q", "n"]
   keys = keys_toward_fault(yard, metres % yard.way_in.size)
@@ -1147,7 +1132,7 @@ test "on every screen, Shift changes nothing that an arrow does, and with Ctrl o
     (monday + "n", false),
     (monday + "n?", false),
   )
-  var player = Player.on_week(3)
+  var player = Player.new(App.for_job(3, Week.new()))
   _ = player.press(keys)
   before = player.state
   for arrow in [Key.up, :down, :left, :right] {
@@ -1167,13 +1152,13 @@ test "on every screen, Shift changes nothing that an arrow does, and with Ctrl o
 }
 
 test "the cable's bar isn't full with a metre left" {
-  var player = Player.with_reel(12, 3)
+  var player = Player.new(App.for_job(3, reel: 12))
   expect player.press(eight_metres_in + up + up + left).contains("Cable ██████████░ 11 m of 12")
   expect player.press(up).contains("Cable ███████████ 12 m of 12")
 }
 
 test "drag's bar isn't full while there's room for another push" {
-  var player = Player.on_job(0)
+  var player = Player.new(App.for_job(0))
   text = player.press("3" + [up, left, up, up, left, up.repeat(5), right, up, right].join(""))
   expect shows(text, ["Drag  ██████████░ 21 of 22", "Cable ████████░░░ 13 m of 18"])
   expect shows(player.press(up), ["Drag  ███████████ 22 of 22", "1:27 pm"])
