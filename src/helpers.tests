@@ -99,3 +99,12 @@ pub fn backgrounds(frame: Frame, palette: ColorSupport) -> List<List<Text>> {
     List.filled(run.text.char_count(), as_shown(run.style.background, palette))
   }))
 }
+
+// Returns the rows of a rectangle of text, with spaces where a line stops short of its right edge.
+pub fn rectangle(text: Str, corner: (Int, Int), size: (Int, Int)) -> List<Text> {
+  (left, top) = corner
+  (width, height) = size
+  text.lines()[top..top + height].map(line => {
+    line.pad_end(left + width).char_list()[left..left + width].map(char => "{char}").join("")
+  })
+}

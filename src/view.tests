@@ -1,6 +1,6 @@
 // A Session runs the view with no terminal.
 import ./camera { Reel }
-import ./helpers { as_shown, at, backgrounds, job_of, sample_job }
+import ./helpers { as_shown, at, backgrounds, job_of, rectangle, sample_job }
 import ./twin { in_view, twin_of }
 
 const up = "\x1b[A"
@@ -29,9 +29,7 @@ fn screen_after(keys: Str) -> Text {
 }
 
 // Returns the top left of the lawn.
-fn lawn(text: Str) -> Text {
-  text.lines()[3..10].map(line => line.char_list()[..17].map(char => "{char}").join("")).join("\n")
-}
+fn lawn(text: Str) -> Text { rectangle(text, corner: (0, 3), size: (17, 7)).join("\n") }
 
 test "the yard shows the covers, the sketch and the mark, but no pipes" {
   text = screen_after("WWfAAxwwE")
@@ -179,10 +177,8 @@ test "digging needs a mark, and a miss uncovers only its own square" {
   expect shows(text, ["2:30 pm", "Nothing but earth. The soil is sodden"])
 }
 
-// The monitor shares this row.
-fn pencil_line(text: Str) -> Text {
-  text.lines()[17].char_list().first_items(monitor_column).map(char => "{char}").join("").trim()
-}
+// The monitor has the rest of this row.
+fn pencil_line(text: Str) -> Text { rectangle(text, corner: (0, 17), size: (50, 1))[0].trim() }
 
 // Joins the rows that the message is wrapped over.
 fn message_line(text: Str) -> Text { text.lines()[20..22].join(" ").trim() }
@@ -586,10 +582,9 @@ test "the help fits the screen, and keys don't reach the game behind it" {
 
 // Returns the words inside the help's box, with single spaces.
 fn help_text(text: Str) -> Text {
-  rows = text.lines()
-    .filter(line => line.contains("│"))
-    .map(line => { line.char_list()[2..78].map(char => "{char}").join("") })
-  rows.join(" ").words().list().join(" ")
+  top = text.lines().find_where(line => line.contains("│")) else panic("the help isn't open")
+  height = text.lines().count(line => line.contains("│"))
+  rectangle(text, corner: (2, top), size: (76, height)).join(" ").words().list().join(" ")
 }
 
 test "the help says how to read a hole and the dye, and has room for all of its words" {
@@ -644,8 +639,10 @@ fn heading(text: Str) -> Text {
   text.lines()[0].cut_text(" pm").0.words().list()[3..].join(" ")
 }
 
-// The recorder's line, which has the pay once the job is over.
-fn extra_line(text: Str) -> Text { text.lines()[19].trim() }
+fn recorder_line(text: Str) -> Text { text.lines()[19].trim() }
+
+// At the ending, the pay's sum takes the recorder's place.
+fn pay_line(text: Str) -> Text { text.lines()[19].trim() }
 
 test "a week starts on Monday with nothing, and the ending shows the pay, which is settled once" {
   var player = Player.new(App.for_job(3, Week.new()))
@@ -653,7 +650,7 @@ test "a week starts on Monday with nothing, and the ending shows the pay, which 
   for keys in [monday, "\rx\r1k"] {
     text = player.press(keys)
     expect heading(text) == "job 3 Monday £293 2:07" and text.contains("3 stars, 173 min left")
-    expect extra_line(text) == "Pay £120 + £173 = £293"
+    expect pay_line(text) == "Pay £120 + £173 = £293"
     player.session.advance(5s)
   }
 }
@@ -662,14 +659,14 @@ test "a fix at five o'clock pays for two stars, and no minutes" {
   var player = Player.new(App.for_job(3, Week.new()))
   text = player.press("k".repeat(37) + "2wwdddddx\r")
   expect heading(text) == "job 3 Monday £80 5:00" and text.count("★") == 2
-  expect extra_line(text) == "Pay £80 + £0 = £80"
+  expect pay_line(text) == "Pay £80 + £0 = £80"
 }
 
 test "misses take nothing from an empty purse, and the ending says so" {
   var player = Player.new(App.for_job(3, Week.new()))
   text = player.press("dx\r".repeat(5) + "2wwdddddx\r")
   expect heading(text) == "job 3 Monday £0 5:40" and text.contains("1 star, 0 min left, 5 misses")
-  expect extra_line(text) == "Pay £40 + £0 − £125 = −£85, limited by the purse to £0"
+  expect pay_line(text) == "Pay £40 + £0 − £125 = −£85, limited by the purse to £0"
 }
 
 test "quitting warns that the week will be lost, even when a job is over" {
@@ -685,7 +682,7 @@ test "outside a week, there's no day, purse, route or shop" {
   var player = Player.new(App.for_job(3))
   text = player.press(to_fault)
   expect heading(text) == "job 3 1:22" and shows(text, ["11 of 22", "bathroom floods!   laundry"])
-  expect extra_line(text) == "" and not player.press("WDDDDDWx\r").contains("£")
+  expect recorder_line(text) == "" and not player.press("WDDDDDWx\r").contains("£")
   expect heading(player.press("n")) == "job 4 1:00"
 }
 
@@ -707,14 +704,14 @@ test "the shop sells an item once, if the purse can pay, and Enter starts a fres
 
 test "the cutter and the recorder work together" {
   var player = Player.new(App.for_job(3, Week.new()))
-  expect extra_line(player.press(monday + "n112\r")) == ""
+  expect recorder_line(player.press(monday + "n112\r")) == ""
   expect player.press(right + up).contains("SNAGGED") and not player.press(" ").contains("SNAGGED")
   text = player.press(down + up)
   expect shows(text, ["1:34 pm", "Here: cut roots"]) and not text.contains("SNAGGED")
   further = player.press(up + left + up)
-  expect extra_line(further) == "Route south 2, left 2" and further.contains(" 4 m of 18")
-  expect extra_line(player.press(down + down)) == "Route south 2"
-  expect extra_line(player.press("21")) == ""
+  expect recorder_line(further) == "Route south 2, left 2" and further.contains(" 4 m of 18")
+  expect recorder_line(player.press(down + down)) == "Route south 2"
+  expect recorder_line(player.press("21")) == ""
   again = player.press(right + up)
   expect again.contains("Here: cut roots") and not again.contains("SNAGGED")
 }
@@ -726,11 +723,11 @@ test "the slick cable saves time and drag, and so earns more" {
   var miser = Player.new(App.for_job(3, Week.new()))
   text = player.press("{monday}n3\r{to_tuesdays_fault}")
   expect shows(text, ["Here: a blockage", "1:50 pm", " 14 m of 18", " 18 of 22"])
-  expect extra_line(text) == ""
+  expect recorder_line(text) == ""
   expect shows(miser.press("{monday}n\r{to_tuesdays_fault}"), ["1:56 pm", " 22 of 22"])
   ending = player.press("wwwwwwddddddddx\r")
   expect heading(ending) == "job 4 Tuesday £308 2:35" and player.state.day.elapsed == 95m + 30s
-  expect extra_line(ending) == "Pay £120 + £145 = £265"
+  expect pay_line(ending) == "Pay £120 + £145 = £265"
 }
 
 test "the digger makes a hole in 20 minutes, as the help says, and a miss is paid for at the end" {
@@ -742,7 +739,7 @@ test "the digger makes a hole in 20 minutes, as the help says, and a miss is pai
   expect heading(player.press("?x\r")) == "job 4 Tuesday £0 1:50"
   ending = player.press("3wwwwwwddddddddx\r")
   expect heading(ending) == "job 4 Tuesday £215 2:20"
-  expect extra_line(ending) == "Pay £80 + £160 − £25 = £215"
+  expect pay_line(ending) == "Pay £80 + £160 − £25 = £215"
 }
 
 test "below its top line, the shop is the same whichever job comes next" {
@@ -769,7 +766,7 @@ test "lost days empty the purse but don't end the week, and the sheet sums it up
   expect heading(player.press("n\r" + "dx\r".repeat(4))) == "job 5 Wednesday £68 5:00"
   thursday = player.press("n\r" + "dx\r".repeat(4))
   expect heading(thursday) == "job 6 Thursday £0 5:30"
-  expect extra_line(thursday) == "Pay £0 − £100 = −£100, limited by the purse to −£68"
+  expect pay_line(thursday) == "Pay £0 − £100 = −£100, limited by the purse to −£68"
   expect heading(player.press("n\r")) == "job 7 Friday £0 3:00"
   expect heading(player.press("2wwwddddx\r")) == "job 7 Friday £185 3:55"
   expect body(player.press("n1\r")) == """
@@ -867,7 +864,7 @@ test "with all of the kit, the way in ends at the fault, and the recorder tells 
   metres = yard.way_in.size - 1
   text = player.press(keys_toward_fault(yard, metres).join(""))
   expect shows(text, [" {metres} m of 18", "Here: a blockage"])
-  legs = extra_line(text).trim_prefix("Route ").split_text(", ").map(leg => copy leg)
+  legs = recorder_line(text).trim_prefix("Route ").split_text(", ").map(leg => copy leg)
   expect legs.filter_map(leg => leg.cut(' ').1?.to_int()).sum() == metres
   ending = player.press("x\r").replace("\u{a0}", " ")
   expect ending.contains("FIXED") and legs.all(leg => ending.contains("{leg} m"))
@@ -927,7 +924,7 @@ test "the reel lasts to the next job" {
 
 test "the reel lasts through the shop, and the slick cable goes no further than its end" {
   var player = Player.new(App.for_job(22, Week.new(), 10))
-  expect extra_line(player.press("ddddddddssx\r")).ends_with("= £315")
+  expect pay_line(player.press("ddddddddssx\r")).ends_with("= £315")
   expect heading(player.press("n3\r")) == "job 23 Tuesday £65 1:30"
   text = player.press("2" + [right, up, left, up, up, right, up, left, up, up, left].join(""))
   expect shows(text, ["1:47 pm", " 10 m of 10", " 14 of 22"])
@@ -985,15 +982,11 @@ test "whatever the reel, the yard is the same, and the counter stays within the 
 }
 
 // Returns the map's rows, without the monitor beside them.
-fn map_rows(text: Str) -> List<Text> {
-  text.lines()[1..=grid.rows].map(line => {
-    line.pad_end(yard_map.width).char_list()[..yard_map.width].map(char => "{char}").join("")
-  })
-}
+fn map_rows(text: Str) -> List<Text> { rectangle(text, corner: (0, 1), size: (48, 16)) }
 
 // Returns the two characters that the map has for a square.
 fn square_at(text: Str, spot: grid.Spot) -> Text {
-  map_rows(text)[spot.y].char_list()[spot.x * 2..][..2].map(char => "{char}").join("")
+  rectangle(text, corner: (spot.x * 2, 1 + spot.y), size: (2, 1))[0]
 }
 
 // Returns the screen once the trenches have stopped spreading.

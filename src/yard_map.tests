@@ -1,6 +1,6 @@
 import colors { ColorSupport }
 import ./grid { Turn }
-import ./helpers { as_shown, at, backgrounds, job_of, sample_job }
+import ./helpers { as_shown, at, backgrounds, job_of, rectangle, sample_job }
 import ./layout
 
 test "driving the camera to the fault changes nothing on the map" {
@@ -52,7 +52,7 @@ test "a mark or a flag shows in its own square, whatever else is there" {
     page.pencil = spot
     if is_marked { page.toggle_mark() }
     if is_flagged { page.next_flag() }
-    square = draw(day, page, 0).text().lines()[spot.y].pad_end(width).char_list()[spot.x * 2..][..2]
+    square = rectangle(draw(day, page, 0).text(), corner: (spot.x * 2, spot.y), size: (2, 1))[0]
     if is_marked { expect square.has('X') }
 
     // A square has room for two signs.
