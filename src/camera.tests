@@ -72,16 +72,9 @@ test "roots hold the camera until it's twisted free, and only on the way in" {
   expect probe.snag == 0
 }
 
-test "a straight pipe takes the whole reel" {
-  var probe =
-    Camera.new(draw_network("S" + "<".repeat(23)), at(0, 0), each<Kit>([], [:slick_cable]))
-  expect probe.go("e".repeat(19)) fails :out_of_cable
-  expect probe.counter == 18
-}
-
-test "a shorter reel runs out sooner, from any entry and with any kit" {
+test "a straight pipe takes the whole of any reel, from any entry and with any kit" {
   reel = each(8..=18)
-  kit = each<Kit>([], gear.Item.all)
+  kit = each<Kit>([], [:slick_cable], gear.Item.all)
   var probe = Camera.new(draw_network("S" + "<".repeat(23)), at(0, 0), kit, reel)
   expect probe.go("e".repeat(19)) fails :out_of_cable
   expect probe.counter == reel

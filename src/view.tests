@@ -497,6 +497,7 @@ fn twin_job() -> job.Job {
 // Each key draws the whole screen, so a long list would be slow.
 type Choices = List<u8> where it.size <= 20
 
+// The twins from `twin_of` don't cover this: they lack no pipe, and nobody sketches on them.
 test "pipes that are out of the lamp's sight leave no trace on the screen" (choices: Choices) {
   set_time_limit(120s)
   var player = Player.new(), twin = Player.new(App.new(1, twin_job()))
