@@ -1,35 +1,14 @@
-// A Session runs the view with no terminal.
 import ./camera { Reel }
-import ./helpers { as_shown, at, backgrounds, job_of, rectangle, sample_job }
+import ./helpers { as_shown, at, backgrounds, job_of, sample_job }
 import ./twin { in_view, twin_of }
-
-const up = "\x1b[A"
-const down = "\x1b[B"
-const right = "\x1b[C"
-const left = "\x1b[D"
-
-type Player { state: App, session: ui.Session }
-
-// With no state given, she starts the sample job.
-fn Player.new(take state: App = App.new(1, sample_job()), size: (Int, Int) = (80, 24)) -> Player {
-  Player { state, session: ui.Session.new(size) }
+import ./play/player { Player, screen_after, thursday_with }
+import ./play/reading {
+  body, heading, help_text, lawn, map_rows, message_line, pay_line, pencil_line, recorder_line,
+  shows, square_at,
 }
-
-// Returns the text on the screen after these keys are typed.
-fn Player.press(edit self, keys: Str) -> Text { @frame_after(keys, :no_color).text() }
-
-fn Player.frame_after(edit self, keys: Str, palette: ColorSupport) -> Frame {
-  @session.send_keys(keys)
-  @session.render((edit provider) => with ui.View = edit provider { show(edit @state, palette) })
+import ./play/typing {
+  Choices, down, keys_between, keys_toward_fault, left, monday, right, to_fault, up,
 }
-
-fn screen_after(keys: Str) -> Text {
-  var player = Player.new()
-  player.press(keys)
-}
-
-// Returns the top left of the lawn.
-fn lawn(text: Str) -> Text { rectangle(text, corner: (0, 3), size: (17, 7)).join("\n") }
 
 test "the yard shows the covers, the sketch and the mark, but no pipes" {
   text = screen_after("WWfAAxwwE")
@@ -65,8 +44,6 @@ test "a small terminal is asked to grow, and the game waits" {
   _ = player.press("qy")
   expect player.session.has_quit()
 }
-
-fn shows(text: Str, parts: [Str]) -> Bool { parts.all(part => text.contains(part)) }
 
 test "the arrows drive the camera, and the counter and captions follow" {
   var player = Player.new()
@@ -177,12 +154,6 @@ test "digging needs a mark, and a miss uncovers only its own square" {
   expect shows(text, ["2:30 pm", "Nothing but earth. The soil is sodden"])
 }
 
-// The monitor has the rest of this row.
-fn pencil_line(text: Str) -> Text { rectangle(text, corner: (0, 17), size: (50, 1))[0].trim() }
-
-// Joins the rows that the message is wrapped over.
-fn message_line(text: Str) -> Text { text.lines()[20..22].join(" ").trim() }
-
 fn Player.tinted_squares(edit self, palette: ColorSupport = :true_color) -> List<grid.Spot> {
   shown = backgrounds(@frame_after("", palette), palette)
   tint = as_shown(yard_map.sodden_earth, palette)
@@ -286,13 +257,6 @@ test "whatever she does next, the pencil reads each hole's soil for free, and no
   }
 
   expect player.state.day.elapsed == elapsed
-}
-
-// Returns the keys that move the pencil from one square to another.
-fn keys_between(from: grid.Spot, to: grid.Spot) -> Text {
-  across = if to.x > from.x { "d" } else { "a" }
-  along = if to.y > from.y { "s" } else { "w" }
-  across.repeat((to.x - from.x).abs()) + along.repeat((to.y - from.y).abs())
 }
 
 test "the longest pencil's line isn't cut short" {
@@ -494,9 +458,6 @@ fn twin_job() -> job.Job {
   job_of(yard)
 }
 
-// Each key draws the whole screen, so a long list would be slow.
-type Choices = List<u8> where it.size <= 20
-
 // The twins from `twin_of` don't cover this: they lack no pipe, and nobody sketches on them.
 test "pipes that are out of the lamp's sight leave no trace on the screen" (choices: Choices) {
   set_time_limit(120s)
@@ -504,37 +465,6 @@ test "pipes that are out of the lamp's sight leave no trace on the screen" (choi
   keys = "wasdWASDefxkbl".char_list()
   typed = choices.map(choice => "{keys[choice % keys.size]}").join("")
   expect player.press(typed) == twin.press(typed)
-}
-
-// Returns the keys that drive the camera this far along the way in, and leave the pencil over it.
-fn keys_toward_fault(yard: job.Yard, metres: Int) -> List<Text> {
-  route = yard.way_in
-  ways =
-    List.filled_by(route.size - 1, i => route[i].direction_to(route[i + 1]) else panic("a gap"))
-  cover = yard.covers.find(route[0]) else panic("no cover")
-  swivels = yard.pipes.openings(route[0]).find(ways[0]) else panic("no opening")
-  var keys: List<Text> = ["{cover + 1}", right.repeat(swivels)]
-  for i, way in ways[..metres] {
-    turn = ways[max(i - 1, 0)].turn_to(way) else panic("it doubles back")
-    keys.push([left, up, right][Int(turn)])
-    if yard.pipes.pipes[route[i + 1]].obstacle is :roots(grip) { keys.push(" ".repeat(grip)) }
-    keys.push(["w", "d", "s", "a"][Int(way)])
-  }
-
-  keys
-}
-
-// Returns the books on a Thursday morning, after three days that would pay for any kit.
-fn thursday_with(kit: [Item]) -> Week {
-  var week = Week.new(), day = afternoon.Afternoon.new(sample_job())
-  _ = day.act(:dig(day.job.yard.fault))
-  for _ in 0..3 {
-    week.settle(1, day)
-    week.start_next_day()
-  }
-
-  for item in kit { _ = week.buy(item) }
-  week
 }
 
 test "on any job, with any cover or kit, what she hasn't reached makes no difference to the screen" (
@@ -581,13 +511,6 @@ test "the help fits the screen, and keys don't reach the game behind it" {
   expect not player.press("?").contains("How to play") and player.state.day.elapsed == 0s
 }
 
-// Returns the words inside the help's box, with single spaces.
-fn help_text(text: Str) -> Text {
-  top = text.lines().find_where(line => line.contains("│")) else panic("the help isn't open")
-  height = text.lines().count(line => line.contains("│"))
-  rectangle(text, corner: (2, top), size: (76, height)).join(" ").words().list().join(" ")
-}
-
 test "the help says how to read a hole and the dye, and has room for all of its words" {
   shown = help_text(screen_after("?"))
   expect shown
@@ -630,20 +553,6 @@ test "any keys can be played on any job" (number: u32, choices: List<u8>) {
     }
   }
 }
-
-// These keys reach job 3's fault, and then fix it at 2:07.
-const to_fault = "b2{up}{right}{up}{up}{up}{up}{left}"
-const monday = "{to_fault}WDDDDDWx\r"
-
-// Returns the top line from the job's number to the clock, with single spaces.
-fn heading(text: Str) -> Text {
-  text.lines()[0].cut_text(" pm").0.words().list()[3..].join(" ")
-}
-
-fn recorder_line(text: Str) -> Text { text.lines()[19].trim() }
-
-// At the ending, the pay's sum takes the recorder's place.
-fn pay_line(text: Str) -> Text { text.lines()[19].trim() }
 
 test "a week starts on Monday with nothing, and the ending shows the pay, which is settled once" {
   var player = Player.new(App.for_job(3, Week.new()))
@@ -752,14 +661,6 @@ test "below its top line, the shop is the same whichever job comes next" {
   expect shops[0][1..] == shops[1][1..]
 }
 
-// Returns the lines below the top one that aren't blank, with single spaces.
-fn body(text: Str) -> Text {
-  text.lines()[1..]
-    .filter(line => not line.is_blank())
-    .map(line => line.words().list().join(" "))
-    .join("\n")
-}
-
 test "lost days empty the purse but don't end the week, and the sheet sums it up" {
   var player = Player.new(App.for_job(3, Week.new()))
   _ = player.press(monday)
@@ -785,11 +686,6 @@ test "lost days empty the purse but don't end the week, and the sheet sums it up
     n new week q quit
     """
   expect heading(player.press("n")) == "job 8 Monday £0 1:00"
-}
-
-// Digs straight down to the fault.
-fn Player.fix(edit self) -> Text {
-  @press(keys_between(@state.page.pencil, @state.day.job.yard.fault) + "x\r")
 }
 
 test "a week's jobs wrap to 0, all of the kit lasts to its sheet, and none is left after it" {
@@ -980,20 +876,6 @@ test "whatever the reel, the yard is the same, and the counter stays within the 
     [_, counter, "m", "of", length, ..] = gauge.words().list() else panic("not a gauge")
     expect counter.to_int() is some(out) and length.to_int() is some(whole) and out <= whole
   }
-}
-
-// Returns the map's rows, without the monitor beside them.
-fn map_rows(text: Str) -> List<Text> { rectangle(text, corner: (0, 1), size: (48, 16)) }
-
-// Returns the two characters that the map has for a square.
-fn square_at(text: Str, spot: grid.Spot) -> Text {
-  rectangle(text, corner: (spot.x * 2, 1 + spot.y), size: (2, 1))[0]
-}
-
-// Returns the screen once the trenches have stopped spreading.
-fn Player.uncover_all(edit self, palette: ColorSupport = :no_color) -> Text {
-  @session.advance(5s)
-  @frame_after("", palette).text()
 }
 
 // On job 3, this square is bare lawn.
