@@ -7,34 +7,8 @@ import ./play/reading {
   shows, square_at,
 }
 import ./play/typing {
-  Choices, down, keys_between, keys_toward_fault, left, monday, right, to_fault, up,
-}
-
-test "the yard shows the covers, the sketch and the mark, but no pipes" {
-  text = screen_after("WWfAAxwwE")
-  expect lawn(text) == """
-    3 · · · · · · · ·
-    · · · · · · · · ·
-    · · X───K · · · 2
-    · · · · │ · · · ·
-    · · · · 1 · · · ·
-    · · · · · · · · ·
-    · · · · · · · · ·
-    """
-  expect text.contains("Pencil 4 m north, 2 m west of cover 1")
-}
-
-test "each pencil key goes its own way, and draws only with Shift" {
-  (key, way) = each(("w", "north"), ("a", "west"), ("s", "south"), ("d", "east"))
-  has_shift = each(false, true)
-  var player = Player.new()
-  text = player.press(if has_shift { key.upper_ascii() } else { key })
-  expect text.contains("Pencil 1 m {way} of cover 1")
-  expect player.state.page.lines().size == if has_shift { 1 } else { 0 }
-}
-
-test "e rubs out what's under the pencil" {
-  expect lawn(screen_after("Dfxe")) == lawn(screen_after(""))
+  Choices, down, eight_metres_in, keys_between, keys_toward_fault, left, monday, right, to_fault,
+  up,
 }
 
 test "a small terminal is asked to grow, and the game waits" {
@@ -43,100 +17,6 @@ test "a small terminal is asked to grow, and the game waits" {
   expect player.state.day.elapsed == 0s
   _ = player.press("qy")
   expect player.session.has_quit()
-}
-
-test "the arrows drive the camera, and the counter and captions follow" {
-  var player = Player.new()
-  expect shows(player.press(""), [
-    "1:00 pm",
-    " 0 m of 18",
-    "cover 1, facing north",
-    "In 1 m: roots",
-  ])
-  expect shows(player.press(up + up), [" 1 m of 18", "SNAGGED", "Twist it free"])
-  expect shows(player.press("  " + up), ["1:05 pm", " 2 m of 18", "Here: a junction ← ↑"])
-  expect shows(player.press(right), [" 2 m of 18", "no opening"])
-  expect shows(player.press(left), [" 3 m of 18", "turns left at 2 m", "In 1 m: a blockage"])
-  expect shows(player.press(down), [" 2 m of 18", "backs out of a left turn"])
-}
-
-test "the gauges and the clock follow the work" {
-  text = screen_after(up + "  " + up + left + up)
-  expect shows(text, ["Cable ███░░░░░░░░ 4 m of 18", "Drag  ███░░░░░░░░", "1:07 pm █████████████ "])
-  expect screen_after("k".repeat(24)).contains("3:00 pm ███████░░░░░░ daylight")
-}
-
-test "drag has a number, except while the camera is snagged" {
-  snagged = screen_after(up + " ")
-  expect snagged.contains("SNAGGED") and not snagged.contains("of 22")
-  expect screen_after(up + "  ").contains(" 1 of 22")
-}
-
-test "only at a cover does the monitor say which way the camera faces" {
-  expect screen_after(right).contains("facing east")
-  expect not screen_after(right + up).contains("east")
-}
-
-test "the monitor says how far off the next landmark is" {
-  expect screen_after("2").contains("In 3 m: a downpipe")
-  expect screen_after(right + right).contains("In 3 m: the street sewer")
-  expect screen_after("k3" + left).contains("No joint within 1 m")
-}
-
-test "taps show in the pipes and on the lawn" {
-  expect shows(screen_after("l"), ["Flows from right to behind", "stays as it was"])
-  expect shows(screen_after("k"), ["No water here", "floods!", "The puddle spreads"])
-  expect screen_after("k").count("~") > screen_after("l").count("~")
-  expect screen_after("k" + up + "  " + up + left + up).contains("Water gurgles behind it!")
-  expect shows(screen_after("k3"), ["Under backed-up water", "Pencil on cover 3"])
-}
-
-test "each tap's key runs that tap, and lights up just its name" {
-  (key, room) = each(("k", "kitchen"), ("b", "bathroom"), ("l", "laundry"))
-  var player = Player.new()
-  frame = player.frame_after(key, :true_color)
-  expect frame.text().contains("You run the {room} tap")
-  expect frame.runs()[18].filter(run => run.style.reverse).map(run => run.text) == [" {room} "]
-}
-
-test "the word floods! sits beside the running tap" {
-  (room, line) = each<(Room, Text)>(
-    (:kitchen, "Taps  kitchen floods!   bathroom   laundry"),
-    (:bathroom, "Taps  kitchen   bathroom floods!   laundry"),
-    (:laundry, "Taps  kitchen   bathroom   laundry floods!"),
-  )
-  var yard = helpers.sample_yard()
-  yard.inlets.swap(0, Int(room))
-  var player = Player.new(App.new(1, job_of(yard)))
-  expect player.press("{tap_key(room)}").lines()[18].trim_end() == line
-}
-
-test "going from a tap that floods to one that doesn't shrinks the puddle" {
-  expect screen_after("kl").contains("The puddle shrinks")
-}
-
-test "whichever tap ran before, the message says what the puddle on the map did" {
-  // The second yard's bathroom drains through the fault too.
-  var yard = helpers.sample_yard()
-  yard.inlets[1] = each(at(4, 1), at(0, 3))
-  var player = Player.new(App.new(1, job_of(yard)))
-  (first, second) = (each("", "k", "b", "l"), each("k", "b", "l"))
-  if first == second { return }
-  was = player.press(first).count("~")
-  text = player.press(second)
-  expect text.contains("puddle spreads") == (text.count("~") > was)
-  expect text.contains("puddle shrinks") == (text.count("~") < was)
-  expect text.contains("puddle stays") == (text.count("~") == was)
-}
-
-test "the pencil follows the camera to a new cover, but stays put if the camera does" {
-  expect shows(screen_after("d2"), ["Pencil on cover 2", "Here: cover 2"])
-  expect screen_after(each("d1", "d" + up + "2")).contains("Pencil 1 m east of cover 1")
-}
-
-test "a mark or a flag on a cover shows beside its number" {
-  (key, square) = each(("x", "1X"), ("f", "1K"))
-  expect lawn(screen_after(key)).contains(square)
 }
 
 test "digging needs a mark, and a miss uncovers only its own square" {
@@ -257,16 +137,6 @@ test "whatever she does next, the pencil reads each hole's soil for free, and no
   }
 
   expect player.state.day.elapsed == elapsed
-}
-
-test "the longest pencil's line isn't cut short" {
-  var yard = helpers.sample_yard()
-  for x in 9..=23 { yard.pipes.lay(at(x, 6), at(x - 1, 6)) }
-  for y in 7..=14 { yard.pipes.lay(at(23, y), at(23, y - 1)) }
-  yard.covers[1] = at(23, 14)
-  var player = Player.new(App.new(1, job_of(yard)))
-  text = player.press("2" + keys_between(at(23, 14), at(1, 3)) + "x\r")
-  expect pencil_line(text) == "Pencil 11 m north, 22 m west of cover 2 (sodden)"
 }
 
 fn expect_whole_message(state: App) {
@@ -494,15 +364,6 @@ test "on any job, with any cover or kit, what she hasn't reached makes no differ
   for i, frame in frames {
     expect other.frame_after(keys[i], :true_color).runs() == frame.runs()
   }
-}
-
-test "the keys that lead along the way in end at the fault" {
-  set_time_limit(120s)
-  var player = Player.new(App.for_job(u32(each(0..30))))
-  yard = player.state.day.job.yard
-  text = player.press(keys_toward_fault(yard, yard.way_in.size - 1).join(""))
-  expect shows(text, [" {yard.way_in.size - 1} m of 18", "Here: a blockage"])
-  expect player.press("x\r").contains("FIXED")
 }
 
 test "the help fits the screen, and keys don't reach the game behind it" {
@@ -794,8 +655,6 @@ test "a shorter reel that reaches the fault changes no time or star" {
   expect shows(text, ["2:07 pm", "FIXED"]) and text.count("★") == 3
 }
 
-const eight_metres_in = "3{right}{up}{left}{up}{left}{up}{up}{up}{right}"
-
 test "a push past the reel's end is refused, and changes nothing" {
   var player = Player.new(App.for_job(3, reel: 8))
   at_end = ["1:19 pm", "Cable ███████████ 8 m of 8", " 14 of 22"]
@@ -1025,17 +884,4 @@ test "on every screen, Shift changes nothing that an arrow does, and with Ctrl o
       expect with_shift.day == before.day and with_shift.news == before.news
     }
   }
-}
-
-test "the cable's bar isn't full with a metre left" {
-  var player = Player.new(App.for_job(3, reel: 12))
-  expect player.press(eight_metres_in + up + up + left).contains("Cable ██████████░ 11 m of 12")
-  expect player.press(up).contains("Cable ███████████ 12 m of 12")
-}
-
-test "drag's bar isn't full while there's room for another push" {
-  var player = Player.new(App.for_job(0))
-  text = player.press("3" + [up, left, up, up, left, up.repeat(5), right, up, right].join(""))
-  expect shows(text, ["Drag  ██████████░ 21 of 22", "Cable ████████░░░ 13 m of 18"])
-  expect shows(player.press(up), ["Drag  ███████████ 22 of 22", "1:27 pm"])
 }

@@ -11,6 +11,9 @@ pub const left = "\x1b[D"
 pub const to_fault = "b2{up}{right}{up}{up}{up}{up}{left}"
 pub const monday = "{to_fault}WDDDDDWx\r"
 
+// On job 3, these push the camera 8 m in from cover 3.
+pub const eight_metres_in = "3{right}{up}{left}{up}{left}{up}{up}{up}{right}"
+
 // Each key draws the whole screen, so a long list would be slow.
 pub type Choices = List<u8> where it.size <= 20
 
