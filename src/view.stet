@@ -217,7 +217,7 @@ fn is_arrow_pressed(arrow: Key) -> Bool {
   ui.is_pressed(arrow) or ui.is_pressed(arrow, mods: :shift)
 }
 
-fn screen(state: App, now: Duration, palette: ColorSupport) -> Frame {
+pub fn screen(state: App, now: Duration, palette: ColorSupport) -> Frame {
   var frame = titled_frame(state.job_number, state.week)
   if state.week is some(week) and state.scene is :shop(last_sale) {
     shop.put(edit frame, week, last_sale)

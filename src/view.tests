@@ -1,14 +1,12 @@
 import ./camera { Reel }
-import ./helpers { as_shown, at, backgrounds, job_of, sample_job }
+import ./helpers { as_shown, at, job_of, sample_job }
 import ./twin { in_view, twin_of }
 import ./play/player { Player, screen_after, thursday_with }
 import ./play/reading {
-  body, heading, help_text, lawn, map_rows, message_line, pay_line, pencil_line, recorder_line,
-  shows, square_at,
+  body, heading, help_text, message_line, pay_line, pencil_line, recorder_line, shows,
 }
 import ./play/typing {
-  Choices, down, eight_metres_in, keys_between, keys_toward_fault, left, monday, right, to_fault,
-  up,
+  Choices, down, eight_metres_in, keys_toward_fault, left, monday, right, to_fault, up,
 }
 
 test "a small terminal is asked to grow, and the game waits" {
@@ -17,126 +15,6 @@ test "a small terminal is asked to grow, and the game waits" {
   expect player.state.day.elapsed == 0s
   _ = player.press("qy")
   expect player.session.has_quit()
-}
-
-test "digging needs a mark, and a miss uncovers only its own square" {
-  expect screen_after("\r").contains("mark it with x first")
-  text = screen_after("wwax\rwx\r")
-  expect lawn(text) == """
-    3 · · · · · · · ·
-    · · · ()· · · · ·
-    · · · ══· · · · 2
-    · · · · · · · · ·
-    · · · · 1 · · · ·
-    · · · · · · · · ·
-    · · · · · · · · ·
-    """
-  expect shows(text, ["2:30 pm", "Nothing but earth. The soil is sodden"])
-}
-
-fn Player.tinted_squares(edit self, palette: ColorSupport = :true_color) -> List<grid.Spot> {
-  shown = backgrounds(@frame_after("", palette), palette)
-  tint = as_shown(yard_map.sodden_earth, palette)
-  grid.all_spots().filter(spot => shown[spot.y + 1][spot.x * 2..][..2].has(tint))
-}
-
-test "a hole's clue outlasts a second Enter, and the next action" {
-  var player = Player.new(App.for_job(3))
-  text = player.press("2ddddwwx\r\rk")
-  expect text.contains("2:00 pm")
-  expect pencil_line(text) == "Pencil 2 m north, 4 m east of cover 2 (sodden)"
-  expect pencil_line(player.press("a")) == "Pencil 2 m north, 3 m east of cover 2"
-  expect player.tinted_squares() == [at(10, 3)]
-}
-
-test "of two holes that show a pipe, only the one within 2 m is sodden, even under a flag and mark" {
-  var player = Player.new(App.for_job(3))
-  text = player.press("2ddddwx\rax\r")
-  expect text.contains("2:40 pm") and pencil_line(text).ends_with(" (firm)")
-  expect message_line(text)
-    == "A pipe, but not the fault. The soil is firm: the fault is more than 2 m away."
-  expect text.lines()[5].contains("════") and player.tinted_squares() == [at(10, 4)]
-  expect pencil_line(player.press("dfx")) == "Pencil 1 m north, 4 m east of cover 2 (sodden)"
-  beside_fault = player.press("d")
-  expect pencil_line(beside_fault) == "Pencil 1 m north, 5 m east of cover 2"
-  expect beside_fault.contains("2:40 pm")
-}
-
-test "without colour, the pencil reads a hole under a cover" {
-  (number, keys, line) = each<(u32, Text, Text)>(
-    (40, "2x\r", "Pencil on cover 2 (sodden)"),
-    (3, "x\r", "Pencil on cover 1 (firm)"),
-  )
-  var player = Player.new(App.for_job(number))
-  expect pencil_line(player.press(keys)) == line
-}
-
-test "a sodden hole is still tinted when all of the pipes are uncovered" {
-  var player = Player.new(App.for_job(3))
-  _ = player.press("2ddddwx\rdwx\r")
-  player.session.advance(5s)
-  text = player.press("")
-  expect shows(text, ["2:40 pm", "FIXED"]) and text.count("★") == 2
-  expect player.tinted_squares() == [at(10, 4)]
-}
-
-test "a hole in the puddle isn't called dry" {
-  var player = Player.new(App.for_job(3))
-  expect message_line(player.press("3dddddddwwx\r"))
-    == "Nothing but earth. Under the puddle, the soil is firm: the fault is more than 2 m away."
-}
-
-test "a hole at the flood's edge is only under the puddle while the tap runs" {
-  (tap, opening) = each(("b", "Under the puddle, the"), ("", "The"))
-  var player = Player.new(App.for_job(3))
-  text = player.press(tap + "3dddddwx\r")
-  expect message_line(text)
-    == "Nothing but earth. {opening} soil is firm: the fault is more than 2 m away."
-  expect pencil_line(text) == "Pencil 1 m north, 5 m east of cover 3 (firm)"
-}
-
-test "a hole in the flood that's 2 m from the fault is sodden, and stands out from the puddle" {
-  palette = each<ColorSupport>(:ansi16, :ansi256, :true_color)
-  var player = Player.new(App.for_job(7))
-  expect message_line(player.press("b2wwwddx\r"))
-    == "Nothing but earth. The soil is sodden: the fault is within 2 m."
-  expect player.press("w").contains("~~()") and player.tinted_squares(palette) == [at(9, 9)]
-}
-
-// Holes, in metres east and south of the fault. A sixth would end the job.
-type Offset = Int where -3 <= it <= 3
-type Misses = List<(Offset, Offset)> where it.size <= 5
-
-test "whatever she does next, the pencil reads each hole's soil for free, and no other square's" (
-  number: u32,
-  misses: Misses,
-  choices: Choices,
-) {
-  set_time_limit(120s)
-  var player = Player.new(App.for_job(number))
-  fault = player.state.day.job.yard.fault
-  nearby = grid.all_spots().filter(spot => spot.distance(fault) <= 6)
-  holes = nearby.filter(spot => {
-    spot.is_lawn()
-      and spot != fault
-      and misses.any(((east, south)) => spot.x == fault.x + east and spot.y == fault.y + south)
-  })
-
-  for hole in holes { player.state.act(:dig(hole), 0s) }
-
-  // A mark is only made at the end, so that Enter digs no more holes.
-  moves = [up, left, right, down, " ", "1", "2", "3", "k", "b", "l", "\r", "W", "D", "e", "f"]
-  player.state.page.pencil = holes.last() else fault
-  _ = player.press(choices.map(choice => moves[choice % moves.size]).join("") + "x")
-  elapsed = player.state.day.elapsed
-  for spot in holes + nearby.filter(spot => spot.distance(fault) <= 1) {
-    line = pencil_line(player.press(keys_between(player.state.page.pencil, spot)))
-    soil = if spot.distance(fault) <= 2 { " (sodden)" } else { " (firm)" }
-    cover = "cover {player.state.day.cover + 1}"
-    expect line.ends_with(if holes.has(spot) { cover + soil } else { cover })
-  }
-
-  expect player.state.day.elapsed == elapsed
 }
 
 fn expect_whole_message(state: App) {
@@ -254,26 +132,6 @@ test "wherever the camera is, the redraws only stop if the screen has stopped ch
   expect_still_if_resting(state)
 }
 
-test "digging on the fault uncovers all of the pipes, and then there's a next job" {
-  var player = Player.new()
-  expect player.press("n").contains("job 1 ")
-  expect lawn(player.press("WWAAx\r")).count("║") == 0
-  player.session.advance(5s)
-  text = player.press(up + "wx")
-  expect lawn(text) == """
-    3 · · · ║ · · · ║
-    ║ · · · ║ · · · ║
-    ╚═══!═══╣ · · · 2
-    · · · · % · · · ║
-    · · · · 1═════╦═╝
-    · · · · ║ · · ║ ·
-    · · · · ║ · · # ·
-    """
-  expect shows(text, ["There it is!", "FIXED", "next job"])
-  expect player.session.next_timeout() is none
-  expect shows(player.press("n"), ["job 2 ", "1:00 pm", "Pencil on cover 1"])
-}
-
 test "on any colour terminal, nothing is written in the colour of its background" {
   palette = each<ColorSupport>(:ansi16, :ansi256, :true_color)
   var player = Player.new(App.for_job(3))
@@ -290,20 +148,6 @@ test "on any colour terminal, nothing is written in the colour of its background
       }
     }
   }
-}
-
-test "job 0 follows the last one" {
-  var player = Player.new(App.new(4294967295, sample_job()))
-  _ = player.press("wwaax\r")
-  expect player.press("n").contains("job 0 ")
-  expect player.state.day.job.yard.covers == App.for_job(0).day.job.yard.covers
-}
-
-test "a miss in the dark loses the job, and shows where the fault was" {
-  var player = Player.new()
-  _ = player.press("k".repeat(48) + "dddddx\r")
-  player.session.advance(5s)
-  expect shows(player.press(""), ["STILL FLOODING", "╚═══!═══╣", "5:45 pm"])
 }
 
 // The same yard as far as anyone can see from cover 1. It has a longer main, no spur, and another
@@ -734,81 +578,6 @@ test "whatever the reel, the yard is the same, and the counter stays within the 
     gauge = player.press(key).cut_text("Cable ").1 else panic("there's no gauge")
     [_, counter, "m", "of", length, ..] = gauge.words().list() else panic("not a gauge")
     expect counter.to_int() is some(out) and length.to_int() is some(whole) and out <= whole
-  }
-}
-
-// On job 3, this square is bare lawn.
-const west_of_cover_2 = at(5, 5)
-
-test "a wrong flag goes as the job is fixed, and leaves only the real blockages" {
-  palette = each<ColorSupport>(:no_color, :true_color)
-  var player = Player.new(App.for_job(3))
-  expect square_at(player.frame_after("dddwwwwfffff", palette).text(), west_of_cover_2) == "# "
-  ending = player.frame_after("2wdddddwx\r", palette).text()
-  expect shows(ending, ["FIXED", "1:55 pm"]) and square_at(ending, west_of_cover_2) == "· "
-  text = player.uncover_all(palette)
-  expect square_at(text, west_of_cover_2) == "· " and map_rows(text).join("").count("#") == 2
-  south_east = map_rows(text)[grid.rows / 2..]
-    .map(row => row.char_list()[grid.columns..].count(char => char == '#'))
-  expect south_east.sum() == 2
-}
-
-test "at the ending, a sketched line shows where a flag was, and is still scored" {
-  var player = Player.new(App.for_job(3))
-  expect shows(player.press("dddwwwwaDfffff2wdddddwx\r"), ["FIXED", "1:55 pm"])
-  text = player.uncover_all()
-  expect square_at(text, west_of_cover_2) == "╴ "
-  expect shows(text, ["Of the 1 m that you sketched,", "0 m is really there."])
-}
-
-test "a flag on the wall isn't a second downpipe when the job is lost" {
-  var player = Player.new(App.for_job(3))
-  expect map_rows(player.press("ddd" + "w".repeat(8) + "f"))[1].count("K") == 1
-  expect shows(player.press("2" + "k".repeat(46) + "x\r"), ["STILL FLOODING", "5:45 pm"])
-  wall = map_rows(player.uncover_all())[1]
-  expect wall.char_list().filter(char => char is 'A'..='Z') == ['L', 'B', 'K']
-}
-
-test "after a miss, the job goes on and a flag still shows beside the hole" {
-  var player = Player.new(App.for_job(3))
-  text = player.press("dddwwwwfffffx\r")
-  expect shows(text, ["1:45 pm", "Pencil "]) and square_at(text, west_of_cover_2) == "(#"
-}
-
-// Each is a square, how often f is pressed there, and perhaps a metre of line from it.
-type Jottings = List<(grid.Spot, u8, Direction?)> where it.size <= 20
-
-test "however a job ends, from that moment the screen is as if she had flagged nothing" (
-  number: u32,
-  jottings: Jottings,
-  is_lost: Bool,
-) {
-  set_time_limit(120s)
-  var flagged = App.for_job(number), plain = App.for_job(number)
-  yard = flagged.day.job.yard
-  miss = at(0, 2)  // No pipe runs along the yard's edge.
-  for (spot, presses, line) in jottings {
-    (flagged.page.pencil, plain.page.pencil) = (spot, spot)
-    for _ in 0..presses % 6 { flagged.page.next_flag() }
-    direction = line else continue
-    flagged.page.draw(direction)
-    plain.page.draw(direction)
-  }
-
-  for spot in yard.covers[..] + yard.inlets[..] + yard.way_in + [miss] {
-    flagged.page.pencil = spot
-    flagged.page.next_flag()
-  }
-
-  delay: List<afternoon.Action> = List.filled(if is_lost { 48 } else { 0 }, :turn_tap(:kitchen))
-  for action in delay + [:dig(miss), :dig(yard.fault)] {
-    flagged.act(action, 0s)
-    plain.act(action, 0s)
-  }
-
-  expect flagged.day.stage == if is_lost { :beaten } else { :fixed }
-  for now in [0s, 300ms, 5s] {
-    expect screen(flagged, now, :true_color).runs() == screen(plain, now, :true_color).runs()
   }
 }
 
