@@ -140,7 +140,7 @@ fn leaving_dialog(edit state: App) {
   })
 }
 
-fn is_animating(state: App, now: Duration) -> Bool {
+pub fn is_animating(state: App, now: Duration) -> Bool {
   if state.day.is_over() {
     return uncovered_metres(state, now) < grid.columns + grid.rows
   }

@@ -1,213 +1,11 @@
 import ./camera { Reel }
-import ./helpers { as_shown, at, job_of, sample_job }
-import ./twin { in_view, twin_of }
-import ./play/player { Player, screen_after, thursday_with }
+import ./helpers { at }
+import ./play/player { Player, expect_whole_message, screen_after, thursday_with }
 import ./play/reading {
   body, heading, help_text, message_line, pay_line, pencil_line, recorder_line, shows,
 }
 import ./play/typing {
   Choices, down, eight_metres_in, keys_toward_fault, left, monday, right, to_fault, up,
-}
-
-test "a small terminal is asked to grow, and the game waits" {
-  var player = Player.new(size: each((79, 24), (80, 23), (20, 5)))
-  expect player.press(up).contains("enlarge")
-  expect player.state.day.elapsed == 0s
-  _ = player.press("qy")
-  expect player.session.has_quit()
-}
-
-fn expect_whole_message(state: App) {
-  whole = words.message(state.day, state.news)
-  shown = message_line(screen(state, 0s, :no_color).text())
-  expect shown == whole
-    or shown == "{whole} It's five o'clock, and there's only time to dig one last hole."
-}
-
-test "the longest messages aren't cut short, even as the light goes" {
-  (keys, part) = each<(Text, Text)>(
-    ("", "The garden floods"),
-    ("dddssx\r", "nobody uses. Under the puddle"),
-    ("k".repeat(39) + "dddssx\r", "nobody uses. Under the puddle"),
-    ("l".repeat(47) + "b", "stays as it was. It's five"),
-    ("k".repeat(46) + up + "  " + up + left + (up + down).repeat(2) + down, "before. It's five"),
-  )
-  yard = job.Yard { ..helpers.sample_yard(), puddle: at(7, 8) }
-  var player = Player.new(App.new(1, job_of(yard)))
-  expect message_line(player.press(keys)).contains(part)
-  expect_whole_message(player.state)
-}
-
-test "whatever she does, at any time of day, the message isn't cut short" (
-  tap_turns: u8,
-  actions: List<afternoon.Action>,
-) {
-  set_time_limit(120s)
-  var state = App.new(1, sample_job())
-  for _ in 0..tap_turns % 48 { state.act(:turn_tap(:kitchen), 0s) }
-  for action in actions.first_items(20) {
-    state.act(action, 0s)
-    expect_whole_message(state)
-  }
-}
-
-test "at five o'clock, only digging is left" {
-  expect shows(screen_after("k".repeat(48)), ["5:00 pm", "the light has gone", "one last hole"])
-}
-
-test "a camera that snags as the light goes isn't to be twisted" {
-  text = screen_after("k".repeat(47) + right + (up + down).repeat(2) + left + up + " ")
-  expect text.contains("the light has gone") and not text.contains("Twist with Space")
-}
-
-test "whatever work uses up the daylight, the only advice from then on is to dig" {
-  var state = App.new(1, sample_job())
-  for _ in 0..each(43..=47) { state.act(:turn_tap(:kitchen), 0s) }
-
-  // Each trip along the clear pipe takes 75 s.
-  trip: List<afternoon.Action> = [:steer(:right), :steer(:ahead), :pull, :steer(:left)]
-  for _ in 0..each(0..4) {
-    for action in trip { state.act(action, 0s) }
-  }
-
-  work: List<afternoon.Action> = [
-    :steer(:ahead),
-    :twist,
-    :twist,
-    :steer(:ahead),
-    :steer(:left),
-    :pull,
-    :pull,
-    :move_to(1),
-  ]
-  for action in work {
-    state.act(action, 0s)
-    text = message(state).text().replace("\n", " ")
-    if state.day.is_dark() {
-      expect text.contains("one last hole") and not text.contains("Space")
-    }
-  }
-}
-
-test "the picture moves while the camera glides or water runs, and otherwise rests" {
-  var player = Player.new()
-  gliding = player.press(right + up)
-  player.session.advance(1s)
-  expect player.press("") != gliding and player.session.next_timeout() is none
-  _ = player.press("l")
-  player.session.advance(1s)
-  _ = player.press("")
-  expect player.session.next_timeout() is not none
-}
-
-test "water that's seen from a dry pipe keeps rippling" {
-  var player = Player.new()
-  _ = player.press("b2" + left + up + up + right + up)
-  player.session.advance(1s)
-  expect shows(player.press(""), ["No water here", "In 2 m: cover 1"])
-  expect player.session.next_timeout() is not none
-}
-
-// Tries this place, and every place that the camera can go on to.
-fn expect_still_if_resting(state: App) {
-  if not is_animating(state, 10s) {
-    expect screen(state, 10s, :true_color).runs() == screen(state, 10300ms, :true_color).runs()
-  }
-
-  for turn in grid.Turn.all {
-    var next = copy state
-    next.act(:steer(turn), 0s)
-    if next.news is not :did(:pushed(_)) { continue }
-    while next.day.probe.snag > 0 { next.act(:twist, 0s) }
-    expect_still_if_resting(next)
-  }
-}
-
-test "wherever the camera is, the redraws only stop if the screen has stopped changing" {
-  set_time_limit(120s)
-  var state = App.new(1, sample_job())
-  state.act(:turn_tap(each(Room.all)), 0s)
-  state.act(:move_to(each(0..3)), 0s)
-  for _ in 0..each(0..3) { state.act(:steer(:right), 0s) }
-  expect_still_if_resting(state)
-}
-
-test "on any colour terminal, nothing is written in the colour of its background" {
-  palette = each<ColorSupport>(:ansi16, :ansi256, :true_color)
-  var player = Player.new(App.for_job(3))
-
-  // These run a tap, draw each flag, dig up earth, and then mark and dig the fault.
-  for keys in ["bDfDffDfffDffffDfffff", "sx\r", "2WDDDDDWx", "\r"] {
-    _ = player.press(keys)
-    player.session.advance(5s)
-    for row in player.frame_after("", palette).runs() {
-      // The picture's half blocks are two pixels, which may well match.
-      for run in row.filter(run => not run.text.replace("▀", "").is_blank()) {
-        if run.style.background is :usual { continue }
-        expect as_shown(run.style.color, palette) != as_shown(run.style.background, palette)
-      }
-    }
-  }
-}
-
-// The same yard as far as anyone can see from cover 1. It has a longer main, no spur, and another
-// course for the kitchen's drain and its fault.
-fn twin_job() -> job.Job {
-  var pipes = helpers.draw_network("""
-    .........
-    v...v...v
-    v...v...v
-    >>>>v...v
-    ....v...v
-    ....v...v
-    ....v<<<<
-    ....v....
-    ....v....
-    ....>>>>S
-    """)
-  pipes.obstruct(at(3, 3), :blockage)
-  pipes.obstruct(at(4, 5), :roots(1))
-  way_in: List<grid.Spot> = [at(4, 6), at(4, 5), at(4, 4), at(4, 3), at(3, 3)]
-  yard = job.Yard { ..helpers.sample_yard(), pipes, fault: at(3, 3), way_in }
-  job_of(yard)
-}
-
-// The twins from `twin_of` don't cover this: they lack no pipe, and nobody sketches on them.
-test "pipes that are out of the lamp's sight leave no trace on the screen" (choices: Choices) {
-  set_time_limit(120s)
-  var player = Player.new(), twin = Player.new(App.new(1, twin_job()))
-  keys = "wasdWASDefxkbl".char_list()
-  typed = choices.map(choice => "{keys[choice % keys.size]}").join("")
-  expect player.press(typed) == twin.press(typed)
-}
-
-test "on any job, with any cover or kit, what she hasn't reached makes no difference to the screen" (
-  number: u32,
-  kit: Kit?,
-  metres: u8,
-  choices: Choices,
-) {
-  set_time_limit(120s)
-  week = kit.map(items => thursday_with(items))
-  var player = Player.new(App.for_job(number, week))
-  yard = player.state.day.job.yard
-  moves = [up, up, up, left, right, down, "   ", "1", "2", "3", "k", "b", "l", "wx\r", "dx\r", "?"]
-  keys = keys_toward_fault(yard, metres % yard.way_in.size)
-    + choices.map(choice => copy moves[choice % moves.size])
-
-  var seen = Set.of(in_view(player.state.day)), frames = List<Frame>(), day = player.state.day
-  for key in keys {
-    frame = player.frame_after(key, :true_color)
-    if player.state.day.is_over() { break }
-    frames.push(frame)
-    day = player.state.day
-    seen.extend(in_view(day))
-  }
-
-  var other = Player.new(App.new(number, twin_of(day, seen), week))
-  for i, frame in frames {
-    expect other.frame_after(keys[i], :true_color).runs() == frame.runs()
-  }
 }
 
 test "the help fits the screen, and keys don't reach the game behind it" {
@@ -355,15 +153,6 @@ test "the digger makes a hole in 20 minutes, as the help says, and a miss is pai
   ending = player.press("3wwwwwwddddddddx\r")
   expect heading(ending) == "job 4 Tuesday £215 2:20"
   expect pay_line(ending) == "Pay £80 + £160 − £25 = £215"
-}
-
-test "below its top line, the shop is the same whichever job comes next" {
-  shops = [u32(3), 40].map(number => {
-    var player = Player.new(App.new(number, sample_job(), Week.new()))
-    player.frame_after("wwaax\rn2", :true_color).runs()
-  })
-
-  expect shops[0][1..] == shops[1][1..]
 }
 
 test "lost days empty the purse but don't end the week, and the sheet sums it up" {

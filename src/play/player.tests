@@ -7,7 +7,9 @@ import ../app { App }
 import ../gear { Item }
 import ../helpers { sample_job }
 import ../view
+import ../words
 import ../working_week { Week }
+import ./reading { message_line }
 import ./typing { keys_between }
 
 pub data Player { state: App, session: ui.Session }
@@ -57,4 +59,11 @@ pub fn thursday_with(kit: [Item]) -> Week {
 
   for item in kit { _ = week.buy(item) }
   week
+}
+
+pub fn expect_whole_message(state: App) {
+  whole = words.message(state.day, state.news)
+  shown = message_line(view.screen(state, 0s, :no_color).text())
+  expect shown == whole
+    or shown == "{whole} It's five o'clock, and there's only time to dig one last hole."
 }
