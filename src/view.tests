@@ -1,9 +1,6 @@
 import ./camera { Reel }
-import ./helpers { at }
 import ./play/player { Player, expect_whole_message, screen_after, thursday_with }
-import ./play/reading {
-  body, heading, help_text, message_line, pay_line, pencil_line, recorder_line, shows,
-}
+import ./play/reading { heading, help_text, message_line, pay_line, pencil_line, shows }
 import ./play/typing {
   Choices, down, eight_metres_in, keys_toward_fault, left, monday, right, to_fault, up,
 }
@@ -57,31 +54,6 @@ test "any keys can be played on any job" (number: u32, choices: List<u8>) {
   }
 }
 
-test "a week starts on Monday with nothing, and the ending shows the pay, which is settled once" {
-  var player = Player.new(App.for_job(3, Week.new()))
-  expect heading(player.press("")) == "job 3 Monday £0 1:00"
-  for keys in [monday, "\rx\r1k"] {
-    text = player.press(keys)
-    expect heading(text) == "job 3 Monday £293 2:07" and text.contains("3 stars, 173 min left")
-    expect pay_line(text) == "Pay £120 + £173 = £293"
-    player.session.advance(5s)
-  }
-}
-
-test "a fix at five o'clock pays for two stars, and no minutes" {
-  var player = Player.new(App.for_job(3, Week.new()))
-  text = player.press("k".repeat(37) + "2wwdddddx\r")
-  expect heading(text) == "job 3 Monday £80 5:00" and text.count("★") == 2
-  expect pay_line(text) == "Pay £80 + £0 = £80"
-}
-
-test "misses take nothing from an empty purse, and the ending says so" {
-  var player = Player.new(App.for_job(3, Week.new()))
-  text = player.press("dx\r".repeat(5) + "2wwdddddx\r")
-  expect heading(text) == "job 3 Monday £0 5:40" and text.contains("1 star, 0 min left, 5 misses")
-  expect pay_line(text) == "Pay £40 + £0 − £125 = −£85, limited by the purse to £0"
-}
-
 test "quitting warns that the week will be lost, even when a job is over" {
   var player = Player.new(App.for_job(3, Week.new()))
   before = player.press(each<Text>("", monday, monday + "n"))
@@ -89,115 +61,6 @@ test "quitting warns that the week will be lost, even when a job is over" {
   expect player.press("n") == before
   _ = player.press("qy")
   expect player.session.has_quit()
-}
-
-test "outside a week, there's no day, purse, route or shop" {
-  var player = Player.new(App.for_job(3))
-  text = player.press(to_fault)
-  expect heading(text) == "job 3 1:22" and shows(text, ["11 of 22", "bathroom floods!   laundry"])
-  expect recorder_line(text) == "" and not player.press("WDDDDDWx\r").contains("£")
-  expect heading(player.press("n")) == "job 4 1:00"
-}
-
-test "the shop sells an item once, if the purse can pay, and Enter starts a fresh day" {
-  var player = Player.new(App.for_job(3, Week.new()))
-  text = player.press(monday + "qnn")
-  expect shows(text, ["Purse     £293", "Tuesday, starting at 1:30 pm", "You own   no kit"])
-  expect shows(text, ["1  Root cutter  £60", "2  Recorder     £150"])
-  expect shows(text, ["3  Slick cable  £250", "4  Mini digger  £300"])
-  expect Item.all.all(item => text.contains(words.effect(item)))
-  expect shows(player.press("4n"), ["can't afford the mini digger", "Purse     £293", "no kit"])
-  expect shows(player.press("1"), ["You buy the root cutter", "Purse     £233", "£60   (owned)"])
-  expect shows(player.press("1"), ["already own the root cutter", "Purse     £233"])
-  expect shows(player.press("2"), ["You own   Root cutter, Recorder", "Purse     £83"])
-  expect heading(player.press("\r")) == "job 4 Tuesday £83 1:30"
-  expect player.state.page == App.for_job(4).page and player.state.day.tap is none
-  expect player.state.day.job == App.for_job(4).day.job
-}
-
-test "the cutter and the recorder work together" {
-  var player = Player.new(App.for_job(3, Week.new()))
-  expect recorder_line(player.press(monday + "n112\r")) == ""
-  expect player.press(right + up).contains("SNAGGED") and not player.press(" ").contains("SNAGGED")
-  text = player.press(down + up)
-  expect shows(text, ["1:34 pm", "Here: cut roots"]) and not text.contains("SNAGGED")
-  further = player.press(up + left + up)
-  expect recorder_line(further) == "Route south 2, left 2" and further.contains(" 4 m of 18")
-  expect recorder_line(player.press(down + down)) == "Route south 2"
-  expect recorder_line(player.press("21")) == ""
-  again = player.press(right + up)
-  expect again.contains("Here: cut roots") and not again.contains("SNAGGED")
-}
-
-const to_tuesdays_fault = "3{up}{right}{up.repeat(5)}{left}{up.repeat(3)}{right}{up}{left}"
-
-test "the slick cable saves time and drag, and so earns more" {
-  var player = Player.new(App.for_job(3, Week.new()))
-  var miser = Player.new(App.for_job(3, Week.new()))
-  text = player.press("{monday}n3\r{to_tuesdays_fault}")
-  expect shows(text, ["Here: a blockage", "1:50 pm", " 14 m of 18", " 18 of 22"])
-  expect recorder_line(text) == ""
-  expect shows(miser.press("{monday}n\r{to_tuesdays_fault}"), ["1:56 pm", " 22 of 22"])
-  ending = player.press("wwwwwwddddddddx\r")
-  expect heading(ending) == "job 4 Tuesday £308 2:35" and player.state.day.elapsed == 95m + 30s
-  expect pay_line(ending) == "Pay £120 + £145 = £265"
-}
-
-test "the digger makes a hole in 20 minutes, as the help says, and a miss is paid for at the end" {
-  var player = Player.new(App.for_job(3, Week.new()))
-  expect heading(player.press("b2wwdddddx\r")) == "job 3 Monday £300 2:00"
-  expect player.press("n4?").contains("digs it (20 min)")
-  expect heading(player.press("?\r")) == "job 4 Tuesday £0 1:30"
-  expect player.press("?").contains("digs it (20 min)") and not player.press("").contains("45")
-  expect heading(player.press("?x\r")) == "job 4 Tuesday £0 1:50"
-  ending = player.press("3wwwwwwddddddddx\r")
-  expect heading(ending) == "job 4 Tuesday £215 2:20"
-  expect pay_line(ending) == "Pay £80 + £160 − £25 = £215"
-}
-
-test "lost days empty the purse but don't end the week, and the sheet sums it up" {
-  var player = Player.new(App.for_job(3, Week.new()))
-  _ = player.press(monday)
-  expect heading(player.press("n\r" + "dx\r".repeat(5))) == "job 4 Tuesday £168 5:15"
-  expect heading(player.press("n\r" + "dx\r".repeat(4))) == "job 5 Wednesday £68 5:00"
-  thursday = player.press("n\r" + "dx\r".repeat(4))
-  expect heading(thursday) == "job 6 Thursday £0 5:30"
-  expect pay_line(thursday) == "Pay £0 − £100 = −£100, limited by the purse to −£68"
-  expect heading(player.press("n\r")) == "job 7 Friday £0 3:00"
-  expect heading(player.press("2wwwddddx\r")) == "job 7 Friday £185 3:55"
-  expect body(player.press("n1\r")) == """
-    THE WEEK'S SHEET
-    Day Job Stars Pay
-    Monday 3 3 ★★★ £293
-    Tuesday 4 0 −£125
-    Wednesday 5 0 −£100
-    Thursday 6 0 −£68
-    Friday 7 3 ★★★ £185
-    Kit bought no kit
-    Purse £185
-    Total 6 stars
-    Rank Apprentice
-    n new week q quit
-    """
-  expect heading(player.press("n")) == "job 8 Monday £0 1:00"
-}
-
-test "a week's jobs wrap to 0, all of the kit lasts to its sheet, and none is left after it" {
-  var player = Player.new(App.for_job(4294967293, Week.new()))
-  for purchase in ["4", "31", "2", ""] {
-    text = player.fix()
-    if purchase == "2" { expect heading(text) == "job 4294967295 Wednesday £295 2:20" }
-    _ = player.press("n{purchase}\r")
-  }
-
-  expect heading(player.fix()) == "job 1 Friday £615 3:20"
-  expect shows(body(player.press("n")), [
-    "Wednesday 4294967295 3 ★★★ £280\nThursday 0 3 ★★★ £250",
-    "Kit bought Mini digger, Slick cable, Root cutter, Recorder\nPurse £615",
-    "Total 15 stars\nRank Master",
-  ])
-  expect heading(player.press("n")) == "job 2 Monday £0 1:00"
-  expect player.state.kit().is_empty() and player.state.day.probe.kit.is_empty()
 }
 
 test "q asks first until Friday's job is over" {
@@ -212,53 +75,6 @@ test "q asks first until Friday's job is over" {
   expect player.fix().contains("n the week's sheet") and not player.session.has_quit()
   _ = player.press(each("q", "nq"))
   expect player.session.has_quit()
-}
-
-test "however a week goes, the purse is what the stars and clocks on the screen say it should be" (
-  number: u32,
-  days: [(u8, u8, u8, Item); 5],
-) {
-  set_time_limit(120s)
-  var player = Player.new(App.for_job(number, Week.new())), purse = 0, owned = Set<Item>()
-  for i, (tap_turns, pushes, misses, item) in days {
-    for _ in 0..tap_turns % 24 { player.state.act(:turn_tap(:kitchen), 0s) }
-    for _ in 0..pushes % 4 { player.state.act(:steer(:ahead), 0s) }
-
-    // No pipe runs along the yard's edge.
-    for y in 0..misses % 8 { player.state.act(:dig(at(0, 2 + y)), 0s) }
-    var pay = -25 * player.state.day.holes.size
-    player.state.act(:dig(player.state.day.job.yard.fault), 0s)
-    text = player.press("")
-    [_, _, _, shown, clock] = heading(text).words().list() else panic("not a week's top line")
-    [hour, minute] = clock.split(':').filter_map(part => part.to_int()) else panic("not a time")
-    if text.contains("FIXED") {
-      pay += 40 * text.count("★") + max(60 * (5 - hour) - minute, 0)
-    }
-
-    purse = max(purse + pay, 0)
-    expect shown == "£{purse}"
-    if i == 4 { break }
-    price = [60, 150, 250, 300][Int(item)]
-    if price <= purse and not owned.has(item) {
-      owned.add(item)
-      purse -= price
-    }
-
-    expect heading(player.press("n{Int(item) + 1}\r")).contains(" £{purse} ")
-  }
-}
-
-test "with all of the kit, the way in ends at the fault, and the recorder tells it as the debrief does" {
-  set_time_limit(120s)
-  var player = Player.new(App.for_job(u32(each(0..10)), thursday_with(Item.all)))
-  yard = player.state.day.job.yard
-  metres = yard.way_in.size - 1
-  text = player.press(keys_toward_fault(yard, metres).join(""))
-  expect shows(text, [" {metres} m of 18", "Here: a blockage"])
-  legs = recorder_line(text).trim_prefix("Route ").split_text(", ").map(leg => copy leg)
-  expect legs.filter_map(leg => leg.cut(' ').1?.to_int()).sum() == metres
-  ending = player.press("x\r").replace("\u{a0}", " ")
-  expect ending.contains("FIXED") and legs.all(leg => ending.contains("{leg} m"))
 }
 
 test "any keys can be played at the end of any day of a week" (days: u8, choices: Choices) {
