@@ -1,14 +1,51 @@
 // What happens as the light goes.
+import extra/tui { Frame, Style }
 import ../afternoon { Action }
 import ../app { App }
 import ../helpers { sample_job }
+import ../paint
 import ../view
-import ./player { screen_after }
-import ./reading { message_line, shows }
+import ../working_week { Week }
+import ./player { Player, screen_after }
+import ./reading { debrief_text, heading, message_line, shows }
 import ./typing { down, left, right, up }
 
 test "at five o'clock, only digging is left" {
   expect shows(screen_after("k".repeat(48)), ["5:00 pm", "the light has gone", "one last hole"])
+}
+
+fn daylight_bar_style(frame: Frame) -> Style {
+  bar = frame.runs()[0].first_where(run => run.text.contains("█")) else panic("there's no bar")
+  bar.style
+}
+
+test "the daylight bar warns once a hole would use up the light" {
+  var player = Player.new(App.for_job(3))
+  in_time = player.frame_after("k".repeat(38), :true_color)
+  expect heading(in_time.text()) == "job 3 4:10"
+  expect daylight_bar_style(in_time) == Style { color: :yellow }
+  expect daylight_bar_style(player.frame_after("k", :true_color)) == paint.warning
+}
+
+test "with the digger, the daylight bar warns later" {
+  var player = Player.new(App.for_job(3, Week.new()))
+  in_time = player.frame_after("b2wwdddddx\rn4\r" + "k".repeat(37), :true_color)
+  expect heading(in_time.text()) == "job 4 Tuesday £0 4:35"
+  expect daylight_bar_style(in_time) == Style { color: :yellow }
+  expect daylight_bar_style(player.frame_after("k", :true_color)) == paint.warning
+}
+
+test "after dark the camera can't be pushed, but the last hole can still fix the job" {
+  var player = Player.new(App.for_job(7))
+  expect message_line(player.press("k".repeat(48) + up))
+    == "It's too dark for that. Mark one last hole with x, and dig it with Enter."
+  text = player.press("d".repeat(5) + "s".repeat(7) + "x\r")
+  expect heading(text) == "job 7 5:45" and text.contains("FIXED") and text.count("★") == 2
+  expect shows(debrief_text(text), [
+    "1 hole, finished by torchlight.",
+    "The fault was in the bathroom and laundry drain.",
+  ])
+  expect text.lines()[17].starts_with("═ pipe  ─ sketch  ! fault  # disused  % roots")
 }
 
 test "a camera that snags as the light goes isn't to be twisted" {

@@ -3,7 +3,7 @@ import ../app { App }
 import ../words
 import ../working_week { Week }
 import ./player { Player, screen_after }
-import ./reading { help_text, shows }
+import ./reading { heading, help_text, shows }
 import ./typing { left, monday, right, up }
 
 test "the help fits the screen, and keys don't reach the game behind it" {
@@ -27,6 +27,20 @@ test "the help's second page explains the week, and has room for all of its word
     == words.week_instructions().words().list().join(" ") + " space about the job escape back"
   expect shows(shown, ["--week", "30 min later", "£40 a star", "£25", "Recorder £150", "from 14"])
   expect screen_after("?" + turn + turn) == screen_after("?")
+}
+
+test "the help numbers its pages, and Space turns them" {
+  var player = Player.new(App.for_job(3))
+  expect player.press("x?").contains("How to play, page 1 of 2")
+  expect player.press(" ").contains("How to play, page 2 of 2")
+}
+
+test "Enter or q closes the help, and neither digs nor asks about leaving" {
+  var player = Player.new(App.for_job(3))
+  marked = player.press("x")
+  expect player.press("?").contains("How to play, page 1 of 2")
+  expect player.press(each("\r", "q")) == marked and heading(marked) == "job 3 1:00"
+  expect player.state.dialog is none and not player.session.has_quit()
 }
 
 test "quitting asks first, unless the job is over" {

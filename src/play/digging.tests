@@ -5,7 +5,7 @@ import ../grid { Spot }
 import ../helpers { as_shown, at, backgrounds }
 import ../yard_map
 import ./player { Player, screen_after }
-import ./reading { lawn, message_line, pencil_line, shows }
+import ./reading { heading, lawn, message_line, pencil_line, shows, square_at }
 import ./typing { Choices, down, keys_between, left, right, up }
 
 test "digging needs a mark, and a miss uncovers only its own square" {
@@ -21,6 +21,20 @@ test "digging needs a mark, and a miss uncovers only its own square" {
     · · · · · · · · ·
     """
   expect shows(text, ["2:30 pm", "Nothing but earth. The soil is sodden"])
+}
+
+test "the wall can't be dug, and the mark stays on it" {
+  var player = Player.new(App.for_job(3))
+  text = player.press("w".repeat(8) + "x\r")
+  expect message_line(text) == "You can only dig in the lawn."
+  expect heading(text) == "job 3 1:00" and square_at(text, at(2, 1)).starts_with("X")
+}
+
+test "a square can't be dug twice, and the mark stays beside the hole" {
+  var player = Player.new(App.for_job(3))
+  text = player.press("dx\rx\r")
+  expect message_line(text) == "You've already dug there. Mark somewhere else with x."
+  expect heading(text) == "job 3 1:45" and square_at(text, at(3, 9)) == "(X"
 }
 
 fn Player.tinted_squares(edit self, palette: ColorSupport = :true_color) -> List<Spot> {

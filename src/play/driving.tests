@@ -1,7 +1,7 @@
 // Driving the camera, and what the monitor says of it.
 import ../app { App }
 import ./player { Player, screen_after }
-import ./reading { shows }
+import ./reading { heading, message_line, shows }
 import ./typing { down, eight_metres_in, keys_toward_fault, left, right, up }
 
 test "the arrows drive the camera, and the counter and captions follow" {
@@ -37,6 +37,22 @@ test "the keys that lead along the way in end at the fault" {
   text = player.press(keys_toward_fault(yard, yard.way_in.size - 1).join(""))
   expect shows(text, [" {yard.way_in.size - 1} m of 18", "Here: a blockage"])
   expect player.press("x\r").contains("FIXED")
+}
+
+test "going to the same cover, or twisting a free camera, is refused and takes no time" {
+  var player = Player.new(App.for_job(3))
+  expect message_line(player.press("1")) == "The camera is already down that cover."
+  text = player.press(" ")
+  expect message_line(text) == "The camera isn't caught on anything."
+  expect heading(text) == "job 3 1:00"
+}
+
+test "roots hold the camera until the last twist tears them" {
+  var player = Player.new(App.for_job(4))
+  expect message_line(player.press(right + up + "  ")) == "Roots have the camera. Twist with Space."
+  text = player.press(" ")
+  expect message_line(text) == "The roots tear, and the camera is free."
+  expect heading(text) == "job 4 1:06"
 }
 
 test "the gauges and the clock follow the work" {

@@ -5,7 +5,7 @@ import ../camera { Reel }
 import ../gear { Kit }
 import ../working_week { Week }
 import ./player { Player, thursday_with }
-import ./reading { pencil_line, shows }
+import ./reading { heading, message_line, pencil_line, shows }
 import ./typing { Choices, down, keys_toward_fault, left, monday, right, up }
 
 // Returns what a terminal sends for these keys, with Shift held for each arrow.
@@ -26,6 +26,18 @@ test "with Shift, an arrow aims and is refused as usual, and doesn't reach behin
   _ = player.press("?" + shifted(up))
   player.session.send_event(:key(:escape, :plain))
   expect shows(player.press(""), [" 0 m of 18", "1:00 pm"]) and player.state.dialog is none
+}
+
+test "capitals work too" {
+  var player = Player.new(App.for_job(3))
+  expect message_line(player.press("BB")) == "You turn off the tap, and the pipes drain."
+  expect player.press("DFdX").contains("1─K X")
+  expect shows(player.press("2WWDDDDDX\r"), ["FIXED", "2:05 pm"])
+  expect heading(player.press("N")) == "job 4 1:00"
+  expect player.press("Q").contains("The job and your sketch will be lost.")
+  expect not player.session.has_quit()
+  _ = player.press("Y")
+  expect player.session.has_quit()
 }
 
 test "on any job, with any kit or reel, the game goes the same with Shift on every arrow" (

@@ -3,7 +3,7 @@ import ../app { App }
 import ../gear { Item }
 import ../working_week { Week }
 import ./player { Player, thursday_with }
-import ./reading { heading, pay_line, recorder_line, shows }
+import ./reading { heading, message_line, pay_line, recorder_line, shows }
 import ./typing { down, keys_toward_fault, left, monday, right, up }
 
 test "the cutter and the recorder work together" {
@@ -18,6 +18,13 @@ test "the cutter and the recorder work together" {
   expect recorder_line(player.press("21")) == ""
   again = player.press(right + up)
   expect again.contains("Here: cut roots") and not again.contains("SNAGGED")
+}
+
+test "the cutter frees the camera with one twist, and says so" {
+  var player = Player.new(App.for_job(3, Week.new()))
+  text = player.press("{monday}n1\r{right}{up} ")
+  expect message_line(text) == "You cut through the roots, and the camera is free."
+  expect heading(text) == "job 4 Tuesday £233 1:32"
 }
 
 test "with all of the kit, the way in ends at the fault, and the recorder tells it as the debrief does" {

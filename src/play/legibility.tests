@@ -16,6 +16,13 @@ test "a small terminal is asked to grow, and the game waits" {
   expect player.session.has_quit()
 }
 
+test "on a large terminal, the game is centred" {
+  var player = Player.new(App.for_job(3), size: (100, 30))
+  text = player.press("")
+  expect text.lines()[..3].all(line => line.is_blank())
+  expect text.lines()[3].starts_with(" ".repeat(10) + "DOWN THE DRAIN")
+}
+
 test "the longest messages aren't cut short, even as the light goes" {
   (keys, part) = each<(Text, Text)>(
     ("", "The garden floods"),

@@ -12,10 +12,7 @@ pub fn heading(text: Str) -> Text {
 
 // Returns the lines below the top one that aren't blank, with single spaces.
 pub fn body(text: Str) -> Text {
-  text.lines()[1..]
-    .filter(line => not line.is_blank())
-    .map(line => line.words().list().join(" "))
-    .join("\n")
+  text.lines()[1..].filter(line => not line.is_blank()).map(line => single_spaced(line)).join("\n")
 }
 
 // Returns the map's rows, without the monitor beside them.
@@ -40,9 +37,16 @@ pub fn pay_line(text: Str) -> Text { text.lines()[19].trim() }
 // Joins the rows that the message is wrapped over.
 pub fn message_line(text: Str) -> Text { text.lines()[20..22].join(" ").trim() }
 
+// Returns the words of the debrief, which is beside the map at the ending, with single spaces.
+pub fn debrief_text(text: Str) -> Text {
+  single_spaced(rectangle(text, corner: (50, 2), size: (30, 17)).join(" "))
+}
+
 // Returns the words inside the help's box, with single spaces.
 pub fn help_text(text: Str) -> Text {
   top = text.lines().find_where(line => line.contains("│")) else panic("the help isn't open")
   height = text.lines().count(line => line.contains("│"))
-  rectangle(text, corner: (2, top), size: (76, height)).join(" ").words().list().join(" ")
+  single_spaced(rectangle(text, corner: (2, top), size: (76, height)).join(" "))
 }
+
+fn single_spaced(text: Str) -> Text { text.words().list().join(" ") }
