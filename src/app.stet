@@ -10,7 +10,8 @@ import ./working_week { Sale, Week }
 // The last thing that happened, for the message line.
 pub type News = arrived | arrived_without(Reel) | needs_mark | did(Report)
 
-pub type Scene = yard | shop(last_sale: (Item, Sale)?) | sheet
+// Which screen is showing, behind any dialog.
+pub type Scene = work | ending | shop(last_sale: (Item, Sale)?) | sheet
 
 pub type Topic = job | week
 
@@ -21,7 +22,7 @@ pub type App {
   pub readonly day: Afternoon,
   pub readonly week: Week?,
   pub readonly chosen_reel: Reel,
-  pub readonly scene: Scene = :yard,
+  pub readonly scene: Scene = :work,
   pub readonly news: News,
   pub readonly news_time: Duration = 0s,  // since the program started, for animations
   pub page: Sketch,
@@ -37,6 +38,8 @@ pub type App {
       week.is_paid() == @day.is_over() and (@day.is_over() or @day.probe.kit == week.kit)
     none => @day.probe.kit.is_empty()
   }
+  // The scene moves on from her work just as the job ends.
+  claim (@scene is :work) == not @day.is_over()
   // The shop is only open between two of a week's jobs.
   claim if @scene is :shop(_) {
     @week is some(week) and week.is_paid() and not week.is_over()
@@ -87,7 +90,10 @@ pub fn App.act(edit self, action: Action, now: Duration) {
   if report is :moved { @page.pencil = @day.probe.entry() }
   if report is :dug(_) {
     @page.clear_mark()
-    if @day.is_over() and edit @week is some(week) { week.settle(@job_number, @day) }
+    if @day.is_over() {
+      @scene = :ending
+      if edit @week is some(week) { week.settle(@job_number, @day) }
+    }
   }
 
   (@news, @news_time) = (:did(report), now)

@@ -23,6 +23,24 @@ const screen_columns = 80
 const screen_rows = 24
 const monitor_column = screen_columns - monitor.width
 
+// The rows, from the top. The monitor, or at the ending the debrief, is beside the map.
+const title_row = 0
+const map_row = 1
+const debrief_row = 2
+const message_row = 20
+const message_height = 2
+const keys_row = screen_rows - 1
+
+// The three rows under the map have these while she works.
+const pencil_row = map_row + grid.rows
+const taps_row = pencil_row + 1
+const recorder_row = pencil_row + 2
+
+// At the ending, they have these instead.
+const legend_row = map_row + grid.rows
+const pay_reasons_row = legend_row + 1
+const pay_sum_row = legend_row + 2
+
 const frame_time = 60ms
 const glide_time = 300ms
 
@@ -51,6 +69,8 @@ const shop_help = [
   ("?", "help"),
   ("q", "quit"),
 ]
+
+const sheet_help = [("n", "new week"), ("q", "quit")]
 
 // This runs again after every key or timer, so the state only changes inside a handler.
 pub fn show(edit state: App, palette: ColorSupport) {
@@ -83,13 +103,13 @@ pub fn show(edit state: App, palette: ColorSupport) {
 
 fn game_keys(edit state: App, now: Duration) {
   if ui.is_pressed(:char('?')) { state.dialog = :help(:job) }
-  if state.scene is :shop(_) {
-    shop_keys(edit state)
-  } else if state.day.is_over() {
-    if is_letter_pressed('n') { state.move_on() }
-  } else {
-    work_keys(edit state, now)
-    sketch_keys(edit state)
+  match state.scene {
+    :work => {
+      work_keys(edit state, now)
+      sketch_keys(edit state)
+    }
+    :ending | :sheet => if is_letter_pressed('n') { state.move_on() }
+    :shop(_) => shop_keys(edit state)
   }
 }
 
@@ -219,51 +239,62 @@ fn is_arrow_pressed(arrow: Key) -> Bool {
 
 pub fn screen(state: App, now: Duration, palette: ColorSupport) -> Frame {
   var frame = titled_frame(state.job_number, state.week)
-  if state.week is some(week) and state.scene is :shop(last_sale) {
-    shop.put(edit frame, week, last_sale)
-    put_keys(edit frame, 23, shop_help)
-    return frame
-  }
-
-  if state.week is some(week) and state.scene is :sheet {
-    sheet.put(edit frame, week)
-    put_keys(edit frame, 23, [("n", "new week"), ("q", "quit")])
-    return frame
-  }
-
-  frame.put_frame(0, 1, yard_map.draw(state.day, state.page, uncovered_metres(state, now)))
-  put_clock(edit frame, state.day.elapsed, state.day.is_dark(), state.day.probe.kit)
-  frame.put_frame(0, 19, message(state))
-  if state.day.is_over() {
-    frame.put_frame(monitor_column, 2, debrief.draw(state.day, state.page))
-    frame.put(0, 17, "═ pipe  ─ sketch  ! fault  # disused  % roots", muted)
-    if state.week is some(week) {
-      frame.put(0, 18, words.pay_reasons(week.payslips[week.today].work), Style {})
-      frame.put(0, 19, words.pay_sum(week.payslips[week.today]), strong)
+  match state.scene {
+    :work => put_work(edit frame, state, now, palette)
+    :ending => put_ending(edit frame, state, now)
+    :shop(last_sale) => {
+      shop.put(edit frame, state.week else panic("only a week has a shop"), last_sale)
+      put_keys(edit frame, keys_row, shop_help)
     }
-
-    next = match state.week {
-      some(week) => if week.is_over() { "the week's sheet" } else { "shop" }
-      none => "next job"
+    :sheet => {
+      sheet.put(edit frame, state.week else panic("only a week has a sheet"))
+      put_keys(edit frame, keys_row, sheet_help)
     }
-
-    put_keys(edit frame, 23, [("n", next), ("q", "quit")])
-    return frame
   }
 
-  frame.put(0, 17, pencil_position(state), muted)
+  frame
+}
+
+fn put_work(edit frame: Frame, state: App, now: Duration, palette: ColorSupport) {
+  put_yard(edit frame, state, now)
+  frame.put(0, pencil_row, pencil_position(state), muted)
   put_taps(edit frame, state.day.tap, state.day.is_flooding())
   if state.day.probe.kit.has(:recorder) {
-    frame.put(0, 19, words.recording(state.day.probe.route, screen_columns), Style { color: :cyan })
+    recording = words.recording(state.day.probe.route, screen_columns)
+    frame.put(0, recorder_row, recording, Style { color: :cyan })
   }
 
   motion = picture.Motion { lag: lens_lag(state, now), seconds: now.float_seconds() }
   seen = sight.look(state.day)
   cable = monitor.readings(state.day.probe)
-  frame.put_frame(monitor_column, 1, monitor.draw(cable, seen, motion, palette))
-  put_keys(edit frame, 22, camera_help)
-  put_keys(edit frame, 23, pencil_help)
-  frame
+  frame.put_frame(monitor_column, map_row, monitor.draw(cable, seen, motion, palette))
+  put_keys(edit frame, keys_row - 1, camera_help)
+  put_keys(edit frame, keys_row, pencil_help)
+}
+
+fn put_ending(edit frame: Frame, state: App, now: Duration) {
+  put_yard(edit frame, state, now)
+  frame.put_frame(monitor_column, debrief_row, debrief.draw(state.day, state.page))
+  frame.put(0, legend_row, "═ pipe  ─ sketch  ! fault  # disused  % roots", muted)
+  if state.week is some(week) {
+    slip = week.payslips[week.today]
+    frame.put(0, pay_reasons_row, words.pay_reasons(slip.work), Style {})
+    frame.put(0, pay_sum_row, words.pay_sum(slip), strong)
+  }
+
+  next = match state.week {
+    some(week) => if week.is_over() { "the week's sheet" } else { "shop" }
+    none => "next job"
+  }
+
+  put_keys(edit frame, keys_row, [("n", next), ("q", "quit")])
+}
+
+// The map, the clock and the message show both while she works and at the ending.
+fn put_yard(edit frame: Frame, state: App, now: Duration) {
+  frame.put_frame(0, map_row, yard_map.draw(state.day, state.page, uncovered_metres(state, now)))
+  put_clock(edit frame, state.day.elapsed, state.day.is_dark(), state.day.probe.kit)
+  frame.put_frame(0, message_row, message(state))
 }
 
 // Until the job ends, nothing that the plumber can't know makes any difference to the screen.
@@ -298,8 +329,8 @@ pub proof fn shop_shows_no_yard(a: App, b: App, now: Duration, palette: ColorSup
 
 fn titled_frame(job_number: u32, week: Week?) -> Frame {
   var frame = Frame.new((screen_columns, screen_rows))
-  frame.put(0, 0, "DOWN THE DRAIN", strong)
-  frame.put(16, 0, "job {job_number}", muted)
+  frame.put(0, title_row, "DOWN THE DRAIN", strong)
+  frame.put(16, title_row, "job {job_number}", muted)
   if week is some(books) {
     frame.append("  {words.weekday_name(books.today)}  {words.pounds(books.purse)}", strong)
   }
@@ -308,7 +339,7 @@ fn titled_frame(job_number: u32, week: Week?) -> Frame {
 }
 
 fn put_clock(edit frame: Frame, elapsed: Duration, is_dark: Bool, kit: Kit) {
-  frame.put(monitor_column, 0, "{words.time_of_day(elapsed)} ", strong)
+  frame.put(monitor_column, title_row, "{words.time_of_day(elapsed)} ", strong)
   if is_dark { return frame.append("the light has gone", warning) }
   left = afternoon.daylight - elapsed
   frame.append(
@@ -319,7 +350,7 @@ fn put_clock(edit frame: Frame, elapsed: Duration, is_dark: Bool, kit: Kit) {
 }
 
 fn put_taps(edit frame: Frame, tap: Room?, is_flooding: Bool) {
-  frame.put(0, 18, "Taps", muted)
+  frame.put(0, taps_row, "Taps", muted)
   for room in Room.all {
     frame.append(" ", Style {})
     frame.append(" {room.name} ", Style { color: paint.dye_color(room), reverse: tap == room })
@@ -330,14 +361,14 @@ fn put_taps(edit frame: Frame, tap: Room?, is_flooding: Bool) {
 }
 
 fn message(state: App) -> Frame {
-  var frame = Frame.new((screen_columns, 3))
+  var frame = Frame.new((screen_columns, message_height))
   is_setback = state.news is :did(:stuck(_) | :refused(_)) | :needs_mark
   var text = words.message(state.day, state.news)
   if state.day.is_dark() and not state.day.is_over() and not is_setback {
     text.add(" It's five o'clock, and there's only time to dig one last hole.")
   }
 
-  paint.paragraph(edit frame, 1, text, if is_setback { warning } else { Style {} })
+  paint.paragraph(edit frame, 0, text, if is_setback { warning } else { Style {} })
   frame
 }
 
