@@ -10,6 +10,9 @@ import ./working_week { Sale, Week }
 // The last thing that happened, for the message line.
 pub type News = arrived | arrived_without(Reel) | needs_mark | did(Report)
 
+// Whether what she last tried came to nothing.
+pub fn News.is_setback(self) -> Bool { self is :did(:stuck(_) | :refused(_)) | :needs_mark }
+
 // Which screen is showing, behind any dialog.
 pub type Scene = work | ending | shop(last_sale: (Item, Sale)?) | sheet
 

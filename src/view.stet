@@ -81,9 +81,7 @@ pub fn show(edit state: App, palette: ColorSupport) {
 
   ui.with_size((columns, rows) => {
     if columns < screen_columns or rows < screen_rows {
-      ui.text(
-        "Please enlarge the terminal to {screen_columns} by {screen_rows}, or press q to quit."
-      )
+      ui.text(words.too_small(screen_columns, screen_rows))
     } else {
       (left, top) = ((columns - screen_columns) / 2, (rows - screen_rows) / 2)
       ui.canvas((edit frame) => frame.put_frame(left, top, screen(state, now, palette)))
@@ -148,13 +146,7 @@ fn help_dialog(edit state: App, topic: Topic) {
 
 fn leaving_dialog(edit state: App) {
   ui.dialog("leaving", "Pack up and leave?", () => {
-    stake = if state.week is none {
-      "The job and your sketch"
-    } else {
-      "Nothing is saved, so the week"
-    }
-
-    ui.text("{stake} will be lost.\nPress y to leave, or n to stay.")
+    ui.text(words.leaving_warning(is_in_week: state.week is not none))
     if is_letter_pressed('y') { ui.quit() }
     if is_letter_pressed('n') or ui.is_pressed(:escape) { state.dialog = none }
   })
@@ -257,7 +249,7 @@ pub fn screen(state: App, now: Duration, palette: ColorSupport) -> Frame {
 
 fn put_work(edit frame: Frame, state: App, now: Duration, palette: ColorSupport) {
   put_yard(edit frame, state, now)
-  frame.put(0, pencil_row, pencil_position(state), muted)
+  frame.put(0, pencil_row, words.pencil_position(state.day, state.page), muted)
   put_taps(edit frame, state.day.tap, state.day.is_flooding())
   if state.day.probe.kit.has(:recorder) {
     recording = words.recording(state.day.probe.route, screen_columns)
@@ -275,7 +267,7 @@ fn put_work(edit frame: Frame, state: App, now: Duration, palette: ColorSupport)
 fn put_ending(edit frame: Frame, state: App, now: Duration) {
   put_yard(edit frame, state, now)
   frame.put_frame(monitor_column, debrief_row, debrief.draw(state.day, state.page))
-  frame.put(0, legend_row, "═ pipe  ─ sketch  ! fault  # disused  % roots", muted)
+  frame.put(0, legend_row, words.legend, muted)
   if state.week is some(week) {
     slip = week.payslips[week.today]
     frame.put(0, pay_reasons_row, words.pay_reasons(slip.work), Style {})
@@ -311,7 +303,7 @@ pub proof fn gives_nothing_away(a: App, b: App, now: Duration, palette: ColorSup
   prove words.message(a.day, a.news) == words.message(b.day, b.news)
   prove identical(message(a), message(b))
   prove uncovered_metres(a, now) == uncovered_metres(b, now)
-  prove pencil_position(a) == pencil_position(b)
+  prove words.pencil_position(a.day, a.page) == words.pencil_position(b.day, b.page)
   prove a.day.probe.counter == b.day.probe.counter and a.day.probe.bends == b.day.probe.bends
   prove identical(lens_lag(a, now), lens_lag(b, now))
   prove identical(sight.look(a.day), sight.look(b.day))
@@ -362,40 +354,9 @@ fn put_taps(edit frame: Frame, tap: Room?, is_flooding: Bool) {
 
 fn message(state: App) -> Frame {
   var frame = Frame.new((screen_columns, message_height))
-  is_setback = state.news is :did(:stuck(_) | :refused(_)) | :needs_mark
-  var text = words.message(state.day, state.news)
-  if state.day.is_dark() and not state.day.is_over() and not is_setback {
-    text.add(" It's five o'clock, and there's only time to dig one last hole.")
-  }
-
-  paint.paragraph(edit frame, 0, text, if is_setback { warning } else { Style {} })
+  style = if state.news.is_setback() { warning } else { Style {} }
+  paint.paragraph(edit frame, 0, words.message(state.day, state.news), style)
   frame
-}
-
-fn pencil_position(state: App) -> Text {
-  // Whatever has happened since, the line tells the soil of a hole, and of no other square.
-  claim if state.day.stage is :working {
-    is_hole = state.day.holes.has(state.page.pencil)
-    is_near = state.page.pencil.distance(state.day.job.yard.fault) <= 2
-    result.ends_with(" (sodden)") == (is_hole and is_near)
-      and result.ends_with(" (firm)") == (is_hole and not is_near)
-  }
-
-  cover = state.day.probe.entry()
-  east = state.page.pencil.x - cover.x
-  south = state.page.pencil.y - cover.y
-  var parts = List<Text>()
-  if south != 0 {
-    parts.push("{south.abs()} m {if south > 0 { "south" } else { "north" }}")
-  }
-
-  if east != 0 {
-    parts.push("{east.abs()} m {if east > 0 { "east" } else { "west" }}")
-  }
-
-  place = if parts.is_empty() { "on" } else { "{parts.join(", ")} of" }
-  clue = if state.day.soil_at(state.page.pencil) is some(soil) { " ({soil.name})" } else { "" }
-  "Pencil {place} cover {state.day.cover + 1}{clue}"
 }
 
 fn put_keys(edit frame: Frame, row: Int, keys: [(Str, Str)]) {

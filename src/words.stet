@@ -1,4 +1,5 @@
-// The game's prose.
+// The wording of the dialogs, the messages, the monitor's captions and the lines under the map. The
+// debrief, the shop and the sheet each word their own panel.
 import ./afternoon { Afternoon, Report, Soil }
 import ./app { News }
 import ./camera
@@ -6,9 +7,21 @@ import ./gear { Item, Kit }
 import ./grid { Spot, Turn }
 import ./legs
 import ./sight { Landmark, Side, Sight, Square }
+import ./sketch { Sketch }
 import ./working_week { Payslip, Weekday, Work }
 
 const start_of_afternoon = 13h
+
+pub const legend = "═ pipe  ─ sketch  ! fault  # disused  % roots"
+
+pub fn too_small(columns: Int, rows: Int) -> Text {
+  "Please enlarge the terminal to {columns} by {rows}, or press q to quit."
+}
+
+pub fn leaving_warning(is_in_week: Bool) -> Text {
+  stake = if is_in_week { "Nothing is saved, so the week" } else { "The job and your sketch" }
+  "{stake} will be lost.\nPress y to leave, or n to stay."
+}
 
 pub fn instructions(kit: Kit) -> Text {
   [
@@ -144,6 +157,33 @@ pub fn ahead(seen: Sight) -> Text {
   if last.is_joint() { "In {metres} m: {joint(last)}" } else { "No joint within {metres} m" }
 }
 
+// Says where the pencil is, from the cover that the camera went down.
+pub fn pencil_position(day: Afternoon, page: Sketch) -> Text {
+  // Whatever has happened since, the line tells the soil of a hole, and of no other square.
+  claim if day.stage is :working {
+    is_hole = day.holes.has(page.pencil)
+    is_near = page.pencil.distance(day.job.yard.fault) <= 2
+    result.ends_with(" (sodden)") == (is_hole and is_near)
+      and result.ends_with(" (firm)") == (is_hole and not is_near)
+  }
+
+  cover = day.probe.entry()
+  east = page.pencil.x - cover.x
+  south = page.pencil.y - cover.y
+  var parts = List<Text>()
+  if south != 0 {
+    parts.push("{south.abs()} m {if south > 0 { "south" } else { "north" }}")
+  }
+
+  if east != 0 {
+    parts.push("{east.abs()} m {if east > 0 { "east" } else { "west" }}")
+  }
+
+  place = if parts.is_empty() { "on" } else { "{parts.join(", ")} of" }
+  clue = if day.soil_at(page.pencil) is some(soil) { " ({soil.name})" } else { "" }
+  "Pencil {place} cover {day.cover + 1}{clue}"
+}
+
 // The recorder's line. If it wouldn't fit in `columns`, its turns are shortened.
 pub fn recording(route: [Spot], columns: Int) -> Text {
   if route.size == 1 { return "" }
@@ -166,7 +206,14 @@ pub fn flow(seen: Sight) -> Text {
   }
 }
 
+// Tells the news. After dark it adds what's left to do, unless it's telling of a setback.
 pub fn message(day: Afternoon, news: News) -> Text {
+  text = news_text(day, news)
+  if not day.is_dark() or day.is_over() or news.is_setback() { return text }
+  "{text} It's five o'clock, and there's only time to dig one last hole."
+}
+
+fn news_text(day: Afternoon, news: News) -> Text {
   // A miss is called sodden if the fault is within 2 m, and otherwise firm.
   claim if news is :did(:dug(spot)) and spot != day.job.yard.fault {
     if spot.distance(day.job.yard.fault) <= 2 {

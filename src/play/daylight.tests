@@ -11,7 +11,11 @@ import ./reading { debrief_text, heading, message_line, shows }
 import ./typing { down, left, right, up }
 
 test "at five o'clock, only digging is left" {
-  expect shows(screen_after("k".repeat(48)), ["5:00 pm", "the light has gone", "one last hole"])
+  text = screen_after("k".repeat(48))
+  expect shows(text, ["5:00 pm", "the light has gone"])
+  expect message_line(text)
+    == "You turn off the tap, and the pipes drain. "
+      + "It's five o'clock, and there's only time to dig one last hole."
 }
 
 fn daylight_bar_style(frame: Frame) -> Style {

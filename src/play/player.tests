@@ -62,8 +62,6 @@ pub fn thursday_with(kit: [Item]) -> Week {
 }
 
 pub fn expect_whole_message(state: App) {
-  whole = words.message(state.day, state.news)
   shown = message_line(view.screen(state, 0s, :no_color).text())
-  expect shown == whole
-    or shown == "{whole} It's five o'clock, and there's only time to dig one last hole."
+  expect shown == words.message(state.day, state.news)
 }
