@@ -1,13 +1,15 @@
 // What the screen shows, and what each key does.
 import colors { ColorSupport }
 import extra/term_ui as ui
-import extra/tui { Frame, Key, Style }
+import extra/tui { Frame, Style }
 import ./afternoon
-import ./app { App, Topic }
+import ./app { App }
 import ./debrief
-import ./gear { Item, Kit }
-import ./grid { Direction }
+import ./dialogs
+import ./gear { Kit }
+import ./grid
 import ./job { Room }
+import ./keys
 import ./monitor
 import ./paint { muted, strong, warning }
 import ./picture
@@ -85,71 +87,13 @@ pub fn show(edit state: App, palette: ColorSupport) {
     } else {
       (left, top) = ((columns - screen_columns) / 2, (rows - screen_rows) / 2)
       ui.canvas((edit frame) => frame.put_frame(left, top, screen(state, now, palette)))
-      game_keys(edit state, now)
+      keys.handle_scene(edit state, now)
     }
   })
 
-  // The key for quitting is next to the pencil's, so a job or a week in progress asks first.
-  if is_letter_pressed('q') {
-    is_over = if state.week is some(week) { week.is_over() } else { state.day.is_over() }
-    if is_over { ui.quit() } else { state.dialog = :leaving }
-  }
-
-  if state.dialog is :help(topic) { help_dialog(edit state, topic) }
-  if state.dialog is :leaving { leaving_dialog(edit state) }
-}
-
-fn game_keys(edit state: App, now: Duration) {
-  if ui.is_pressed(:char('?')) { state.dialog = :help(:job) }
-  match state.scene {
-    :work => {
-      work_keys(edit state, now)
-      sketch_keys(edit state)
-    }
-    :ending | :sheet => if is_letter_pressed('n') { state.move_on() }
-    :shop(_) => shop_keys(edit state)
-  }
-}
-
-fn shop_keys(edit state: App) {
-  for i, digit in ['1', '2', '3', '4'] {
-    if ui.is_pressed(:char(digit)) { state.buy(Item.all[i]) }
-  }
-
-  if ui.is_pressed(:enter) { state.leave_shop() }
-}
-
-fn help_dialog(edit state: App, topic: Topic) {
-  ui.dialog("help", "How to play, page {Int(topic) + 1} of 2", width: :fixed(78), () => {
-    (text, other) = match topic {
-      :job => (words.instructions(state.kit()), Topic.week)
-      :week => (words.week_instructions(), Topic.job)
-    }
-
-    ui.text(text)
-    if ui.is_pressed(:char(' '), help: "about the {other.name}")
-        or is_arrow_pressed(:left)
-        or is_arrow_pressed(:right) {
-      state.dialog = :help(other)
-    }
-
-    if ui.is_pressed(:escape, help: "back")
-        or ui.is_pressed(:char('?'))
-        or ui.is_pressed(:enter)
-        or is_letter_pressed('q') {
-      state.dialog = none
-    }
-
-    ui.key_help()
-  })
-}
-
-fn leaving_dialog(edit state: App) {
-  ui.dialog("leaving", "Pack up and leave?", () => {
-    ui.text(words.leaving_warning(is_in_week: state.week is not none))
-    if is_letter_pressed('y') { ui.quit() }
-    if is_letter_pressed('n') or ui.is_pressed(:escape) { state.dialog = none }
-  })
+  // She can quit even while the terminal is too small.
+  keys.handle_quit(edit state)
+  dialogs.show(edit state)
 }
 
 pub fn is_animating(state: App, now: Duration) -> Bool {
@@ -176,57 +120,6 @@ fn lens_lag(state: App, now: Duration) -> F64 {
   }
 
   metres * remaining * remaining
-}
-
-table tap_key(room: Room) -> Char {
-  :kitchen  => 'k'
-  :bathroom => 'b'
-  :laundry  => 'l'
-}
-
-fn work_keys(edit state: App, now: Duration) {
-  if is_arrow_pressed(:up) { state.act(:steer(:ahead), now) }
-  if is_arrow_pressed(:left) { state.act(:steer(:left), now) }
-  if is_arrow_pressed(:right) { state.act(:steer(:right), now) }
-  if is_arrow_pressed(:down) { state.act(:pull, now) }
-  if ui.is_pressed(:char(' ')) { state.act(:twist, now) }
-  if ui.is_pressed(:enter) { state.dig_at_mark(now) }
-  for cover, digit in ['1', '2', '3'] {
-    if ui.is_pressed(:char(digit)) { state.act(:move_to(cover), now) }
-  }
-
-  for room in Room.all {
-    if is_letter_pressed(tap_key(room)) { state.act(:turn_tap(room), now) }
-  }
-}
-
-table pencil_keys(direction: Direction) -> (Key, Key) {
-  :north => (:char('w'), :char('W'))
-  :east  => (:char('d'), :char('D'))
-  :south => (:char('s'), :char('S'))
-  :west  => (:char('a'), :char('A'))
-}
-
-fn sketch_keys(edit state: App) {
-  for direction in Direction.all {
-    (move, draw) = pencil_keys(direction)
-    if ui.is_pressed(move) { state.page.move(direction) }
-    if ui.is_pressed(draw) { state.page.draw(direction) }
-  }
-
-  if is_letter_pressed('e') { state.page.erase() }
-  if is_letter_pressed('f') { state.page.next_flag() }
-  if is_letter_pressed('x') { state.page.toggle_mark() }
-}
-
-// Takes either case, since Shift is often still down from drawing.
-fn is_letter_pressed(letter: Char) -> Bool {
-  ui.is_pressed(:char(letter)) or ui.is_pressed(:char(letter.upper_ascii()))
-}
-
-// Allows for Shift too, which a terminal sends with an arrow as a modifier.
-fn is_arrow_pressed(arrow: Key) -> Bool {
-  ui.is_pressed(arrow) or ui.is_pressed(arrow, mods: :shift)
 }
 
 pub fn screen(state: App, now: Duration, palette: ColorSupport) -> Frame {
@@ -359,9 +252,9 @@ fn message(state: App) -> Frame {
   frame
 }
 
-fn put_keys(edit frame: Frame, row: Int, keys: [(Str, Str)]) {
+fn put_keys(edit frame: Frame, row: Int, help: [(Str, Str)]) {
   frame.put(0, row, "", Style {})
-  for (key, action) in keys {
+  for (key, action) in help {
     frame.append(key, paint.key)
     frame.append(" {action}  ", muted)
   }
