@@ -3,6 +3,7 @@ import colors { ColorSupport }
 import extra/term_ui as ui
 import extra/tui { Frame, Style }
 import ./afternoon
+import ./animation { frame_time, is_animating, lens_lag, uncovered_metres }
 import ./app { App }
 import ./debrief
 import ./dialogs
@@ -42,9 +43,6 @@ const recorder_row = pencil_row + 2
 const legend_row = map_row + grid.rows
 const pay_reasons_row = legend_row + 1
 const pay_sum_row = legend_row + 2
-
-const frame_time = 60ms
-const glide_time = 300ms
 
 const camera_help = [
   ("←↑→", "push"),
@@ -94,32 +92,6 @@ pub fn show(edit state: App, palette: ColorSupport) {
   // She can quit even while the terminal is too small.
   keys.handle_quit(edit state)
   dialogs.show(edit state)
-}
-
-pub fn is_animating(state: App, now: Duration) -> Bool {
-  if state.day.is_over() {
-    return uncovered_metres(state, now) < grid.columns + grid.rows
-  }
-
-  now - state.news_time < glide_time or picture.is_moving(sight.look(state.day))
-}
-
-// When the day is over, the trenches spread out from the last hole.
-fn uncovered_metres(state: App, now: Duration) -> Int {
-  (now - state.news_time).ms() / frame_time.ms()
-}
-
-// After a move, the picture glides to the camera's new place.
-fn lens_lag(state: App, now: Duration) -> F64 {
-  remaining = max(1.0 - (now - state.news_time).float_seconds() / glide_time.float_seconds(), 0.0)
-  metres = match state.news {
-    :did(:pushed(_)) => 1.0
-    :did(:pulled(_)) => -0.6
-    :did(:twisted | :stuck(_)) => -0.15
-    else => 0.0
-  }
-
-  metres * remaining * remaining
 }
 
 pub fn screen(state: App, now: Duration, palette: ColorSupport) -> Frame {

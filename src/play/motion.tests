@@ -1,4 +1,5 @@
 // When the screen moves by itself, and when it rests.
+import ../animation { is_animating }
 import ../app { App }
 import ../grid { Turn }
 import ../helpers { sample_job }
@@ -29,7 +30,7 @@ test "water that's seen from a dry pipe keeps rippling" {
 
 // Tries this place, and every place that the camera can go on to.
 fn expect_still_if_resting(state: App) {
-  if not view.is_animating(state, 10s) {
+  if not is_animating(state, 10s) {
     expect view.screen(state, 10s, :true_color).runs()
       == view.screen(state, 10300ms, :true_color).runs()
   }
