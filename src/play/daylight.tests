@@ -4,7 +4,7 @@ import ../afternoon { Action }
 import ../app { App }
 import ../helpers { sample_job }
 import ../paint
-import ../view
+import ../screen
 import ../working_week { Week }
 import ./player { Player, screen_after }
 import ./reading { debrief_text, heading, message_line, shows }
@@ -79,7 +79,7 @@ test "whatever work uses up the daylight, the only advice from then on is to dig
   ]
   for action in work {
     state.act(action, 0s)
-    text = message_line(view.screen(state, 0s, :no_color).text())
+    text = message_line(screen.draw(state, 0s, :no_color).text())
     if state.day.is_dark() {
       expect text.contains("one last hole") and not text.contains("Space")
     }

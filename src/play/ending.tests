@@ -4,7 +4,7 @@ import ../afternoon { Action }
 import ../app { App }
 import ../grid { Direction, Spot }
 import ../helpers { at, sample_job }
-import ../view
+import ../screen
 import ./player { Player }
 import ./reading { lawn, map_rows, shows, square_at }
 import ./typing { up }
@@ -114,7 +114,7 @@ test "however a job ends, from that moment the screen is as if she had flagged n
 
   expect flagged.day.stage == if is_lost { :beaten } else { :fixed }
   for now in [0s, 300ms, 5s] {
-    expect view.screen(flagged, now, :true_color).runs()
-      == view.screen(plain, now, :true_color).runs()
+    expect screen.draw(flagged, now, :true_color).runs()
+      == screen.draw(plain, now, :true_color).runs()
   }
 }

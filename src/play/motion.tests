@@ -4,7 +4,7 @@ import ../app { App }
 import ../grid { Turn }
 import ../helpers { sample_job }
 import ../job { Room }
-import ../view
+import ../screen
 import ./player { Player }
 import ./reading { shows }
 import ./typing { left, right, up }
@@ -31,8 +31,8 @@ test "water that's seen from a dry pipe keeps rippling" {
 // Tries this place, and every place that the camera can go on to.
 fn expect_still_if_resting(state: App) {
   if not is_animating(state, 10s) {
-    expect view.screen(state, 10s, :true_color).runs()
-      == view.screen(state, 10300ms, :true_color).runs()
+    expect screen.draw(state, 10s, :true_color).runs()
+      == screen.draw(state, 10300ms, :true_color).runs()
   }
 
   for turn in Turn.all {

@@ -6,6 +6,7 @@ import ../afternoon { Afternoon }
 import ../app { App }
 import ../gear { Item }
 import ../helpers { sample_job }
+import ../screen
 import ../view
 import ../words
 import ../working_week { Week }
@@ -62,6 +63,6 @@ pub fn thursday_with(kit: [Item]) -> Week {
 }
 
 pub fn expect_whole_message(state: App) {
-  shown = message_line(view.screen(state, 0s, :no_color).text())
+  shown = message_line(screen.draw(state, 0s, :no_color).text())
   expect shown == words.message(state.day, state.news)
 }
