@@ -43,7 +43,7 @@ pub type Soil = sodden | firm
 pub type Afternoon {
   pub readonly job: Job,
   pub readonly probe: Camera,
-  pub readonly way_in: List<Spot>,  // a route to the fault, which the debrief tells
+  pub readonly debrief_route: List<Spot>,  // a way in that today's reel could take
   pub readonly cover: Cover = 0,
   pub readonly tap: Room? = none,
   pub readonly holes: List<Spot> = [],
@@ -53,7 +53,7 @@ pub type Afternoon {
   // The camera is in this job's pipes, and its cable comes up through the chosen cover.
   claim identical(@probe.pipes, @job.yard.pipes) and @probe.entry() == @job.yard.covers[@cover]
   // The fault is within reach of a cover, with the kit and the reel that she has today.
-  claim is_way_in(@job.yard, @way_in, @probe.kit, @probe.reel)
+  claim is_way_in(@job.yard, @debrief_route, @probe.kit, @probe.reel)
   // Digging on the fault wins, and nothing else does.
   claim (@stage is :fixed) == @holes.has(@job.yard.fault)
   // Nobody loses in daylight, or without having dug.
@@ -76,15 +76,15 @@ pub fn Afternoon.new(
   claim result.holes.is_empty() and result.tap is none and result.probe.is_at_entry()
   claim result.probe.kit == kit and result.probe.cut_roots.is_empty()
   claim is_right_reel(result, reel)
-  claim if reel == 18 { result.way_in == chosen.yard.way_in }
+  claim if reel == 18 { result.debrief_route == chosen.yard.planned_route }
 
-  (todays_reel, way_in) = match chosen.way_in(kit, reel) {
+  (todays_reel, debrief_route) = match chosen.find_way_in(kit, reel) {
     some(way) => (reel, way)
-    none => (full_reel, chosen.yard.way_in)
+    none => (full_reel, chosen.yard.planned_route)
   }
 
   probe = Camera.new(chosen.yard.pipes, chosen.yard.covers[0], kit, todays_reel)
-  Afternoon { probe, way_in, job: chosen, elapsed: start }
+  Afternoon { probe, debrief_route, job: chosen, elapsed: start }
 }
 
 pub fn Afternoon.is_over(self) -> Bool { @stage is not :working }

@@ -94,7 +94,9 @@ test "a plumber who starts at the right cover has time to try every branch" {
     if not day.is_flooding() { _ = day.act(:turn_tap(room)) }
   }
 
-  _ = day.act(:move_to(day.job.yard.covers.find(day.job.yard.way_in[0]) else panic("no cover")))
+  _ = day.act(
+    :move_to(day.job.yard.covers.find(day.job.yard.planned_route[0]) else panic("no cover"))
+  )
   expect day.search()
   _ = day.act(:dig(day.probe.tip()))
   expect day.stage is :fixed and not day.is_dark()

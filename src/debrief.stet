@@ -18,7 +18,7 @@ pub fn draw(day: Afternoon, page: Sketch) -> Frame {
 
   paragraphs = [
     verdict(day),
-    fault_story(day.job.yard, day.way_in),
+    fault_story(day.job.yard, day.debrief_route),
     sketch_score(day.job.yard, page),
   ]
   paint.paragraph(edit frame, 2, paragraphs.join("\n\n"))
@@ -35,10 +35,10 @@ fn verdict(day: Afternoon) -> Text {
   "{holes}, the nearest {miss} m out."
 }
 
-fn fault_story(yard: Yard, way_in: [Spot]) -> Text {
+fn fault_story(yard: Yard, route: [Spot]) -> Text {
   rooms = Room.all.filter(room => yard.floods(room)).map(room => room.name).join(" and ")
-  cover = yard.covers.find(way_in[0]) else panic("the way in starts at a cover")
-  "The fault was in the {rooms} drain. From cover {cover + 1}: {directions(way_in)}."
+  cover = yard.covers.find(route[0]) else panic("the route starts at a cover")
+  "The fault was in the {rooms} drain. From cover {cover + 1}: {directions(route)}."
 }
 
 // Returns a route of at least a metre in words, such as "north 2 m, left 3 m".

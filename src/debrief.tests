@@ -1,8 +1,8 @@
 import ./helpers { at, sample_job, sample_yard }
 import ./layout
 
-test "the way in is told as the camera would drive it" {
-  expect fault_story(sample_yard(), sample_yard().way_in).replace("\u{a0}", " ")
+test "the debrief's route is told as the camera would drive it" {
+  expect fault_story(sample_yard(), sample_yard().planned_route).replace("\u{a0}", " ")
     == "The fault was in the kitchen drain. From cover 1: north 2 m, left 2 m."
 }
 
@@ -42,14 +42,14 @@ test "a lost job says how near the best hole was" {
   expect day.stage is :beaten and verdict(day) == "6 holes, the nearest 4 m out."
 }
 
-test "the way in names the cover that it starts from" {
-  way_in: List<Spot> = [at(0, 2), at(0, 3), at(0, 4), at(1, 4), at(2, 4)]
-  expect fault_story(sample_yard(), way_in)
+test "the debrief's route names the cover that it starts from" {
+  route: List<Spot> = [at(0, 2), at(0, 3), at(0, 4), at(1, 4), at(2, 4)]
+  expect fault_story(sample_yard(), route)
     .replace("\u{a0}", " ")
     .ends_with("From cover 3: south 2 m, left 2 m.")
 }
 
-test "the way in is one that the day's reel could have taken" {
+test "the debrief's route is one that the day's reel could have taken" {
   (reel, opening) = each((18, "cover 2:"), (14, "cover 2:"), (13, "cover 3:"), (12, "cover 2:"))
   var day = Afternoon.new(layout.job_for(5), reel: reel)
   _ = day.act(:dig(day.job.yard.fault))

@@ -79,7 +79,7 @@ pub fn sample_yard() -> Yard {
     inlets: [at(0, 1), at(4, 1), at(8, 1)],
     covers: [at(4, 6), at(8, 4), at(0, 2)],
     fault: at(2, 4),
-    way_in: [at(4, 6), at(4, 5), at(4, 4), at(3, 4), at(2, 4)],
+    planned_route: [at(4, 6), at(4, 5), at(4, 4), at(3, 4), at(2, 4)],
     puddle: at(15, 10),
   }
 }

@@ -15,7 +15,7 @@ pub data Yard {
   inlets: [Spot; 3],            // where each Room's waste pipe comes down from upstairs
   covers: [Spot; cover_count],  // the camera's entries
   fault: Spot,
-  way_in: List<Spot>,  // the camera's route from a cover to the fault
+  planned_route: List<Spot>,  // the route from a cover to the fault that it was made with
   shrubs: List<Spot> = [],
   puddle: Spot,  // the lawn's low spot, which isn't near the fault
 }
@@ -26,8 +26,11 @@ pub fn Yard.floods(self, room: Room) -> Bool { water.held_at(@pipes, @inlet(room
 
 pub type Job { pub readonly yard: Yard }
   // The fault is within cable reach of an entry on the full reel, with any kit or none.
-  claim every kit: Kit { is_within_reach(@yard.pipes, @yard.way_in, kit, full_reel) }
-  claim @yard.covers.has(@yard.way_in[0]) and @yard.way_in[@yard.way_in.size - 1] == @yard.fault
+  claim every kit: Kit {
+    is_within_reach(@yard.pipes, @yard.planned_route, kit, full_reel)
+  }
+  claim @yard.covers.has(@yard.planned_route[0])
+    and @yard.planned_route[@yard.planned_route.size - 1] == @yard.fault
   // It's under the lawn, it holds back a tap's water, and no other blockage does.
   claim @yard.fault.is_lawn()
   claim any inlet in @yard.inlets { water.first_blockage(@yard.pipes, inlet) == @yard.fault }
@@ -39,7 +42,7 @@ pub type Job { pub readonly yard: Yard }
 pub fn Job.of(take yard: Yard) -> Job? {
   claim if result is some(fair) { identical(fair.yard, old yard) }
 
-  probe = try drive(yard.pipes, yard.way_in)
+  probe = try drive(yard.pipes, yard.planned_route)
   if not yard.covers.has(probe.entry()) or probe.tip() != yard.fault { return none }
   if not yard.fault.is_lawn() or not has_one_fault(yard) { return none }
   Job { yard }
@@ -68,25 +71,27 @@ pub fn drive(pipes: Network, route: [Spot]) -> Camera? {
   probe
 }
 
-// The camera can take this route, and it leads from a cover to the fault.
+// A way in is any route that the camera can take from a cover to the fault.
 pub spec fn is_way_in(yard: Yard, route: [Spot], kit: Kit, reel: Reel) -> Bool {
   is_within_reach(yard.pipes, route, kit, reel)
     and yard.covers.has(route[0])
     and route[route.size - 1] == yard.fault
 }
 
-// Returns the yard's own way in if this reel is long enough for it, or else one from another cover.
+// Returns the planned route if this reel is long enough for it, or else one from another cover.
 // It's none if the fault is out of reach from all of them.
-pub fn Job.way_in(self, kit: Kit, reel: Reel) -> List<Spot>? {
+pub fn Job.find_way_in(self, kit: Kit, reel: Reel) -> List<Spot>? {
   claim match result {
     some(way) => is_way_in(@yard, way, kit, reel)
     none => every route: [Spot] { not is_way_in(@yard, route, kit, reel) }
   }
 
-  claim if reel == 18 { result == @yard.way_in }
+  claim if reel == 18 { result == @yard.planned_route }
 
-  proof camera.is_a_metre_a_square(@yard.pipes, @yard.way_in)
-  if @yard.way_in.size - 1 <= reel { return @yard.way_in }
+  // Only its length needs checking. Job.of drove it with no kit, and drag's limit is the same on
+  // every reel, while kit can only lessen the drag.
+  proof camera.is_a_metre_a_square(@yard.pipes, @yard.planned_route)
+  if @yard.planned_route.size - 1 <= reel { return @yard.planned_route }
   for cover in @yard.covers {
     probe = Camera.new(copy @yard.pipes, cover, copy kit, reel)
     if way_onward(probe, @yard.fault) is some(way) { return way }

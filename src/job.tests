@@ -7,10 +7,10 @@ test "a fair yard is a job, and only the blocked room floods it" {
   expect Room.all.map(room => yard.floods(room)) == [true, false, false]
 }
 
-test "the way in has to lead from a cover to the fault" {
-  way_in =
+test "the planned route has to lead from a cover to the fault" {
+  planned_route =
     each<List<Spot>>([], [at(4, 6), at(4, 5)], [at(4, 4), at(3, 4), at(2, 4)], [at(4, 6), at(2, 4)])
-  expect Job.of(Yard { ..sample_yard(), way_in }) is none
+  expect Job.of(Yard { ..sample_yard(), planned_route }) is none
 }
 
 test "a second blockage in a drain that's in use is unfair" {
@@ -23,7 +23,7 @@ test "a blockage that no water reaches isn't a fault" {
   var yard = sample_yard()
   yard.pipes.obstruct(yard.fault, :clear)
   yard.fault = at(7, 8)
-  yard.way_in = [at(4, 6), at(5, 6), at(6, 6), at(7, 6), at(7, 7), at(7, 8)]
+  yard.planned_route = [at(4, 6), at(5, 6), at(6, 6), at(7, 6), at(7, 7), at(7, 8)]
   expect Job.of(yard) is none
 }
 
@@ -37,7 +37,7 @@ test "a fault may be at the very end of the cable, but no further, and not under
     inlets: [at(23, y); 3],
     covers: [at(0, y); 3],
     fault: at(metres, y),
-    way_in: List.filled_by(metres + 1, x => at(x, y)),
+    planned_route: List.filled_by(metres + 1, x => at(x, y)),
     puddle: at(15, 10),
   }
 
@@ -47,12 +47,12 @@ test "a fault may be at the very end of the cable, but no further, and not under
 // Returns the cover that the way in starts from, as the screen numbers it, and its length.
 fn cover_and_metres(number: u32, kit: Kit, reel: Reel) -> (Int, Int)? {
   chosen = layout.job_for(number)
-  way = try chosen.way_in(kit, reel)
+  way = try chosen.find_way_in(kit, reel)
   expect way.last() == chosen.yard.fault
   ((try chosen.yard.covers.find(way[0])) + 1, way.size - 1)
 }
 
-test "a reel that's too short for the yard's own way in may reach from another cover, or from none" {
+test "a reel that's too short for the planned route may reach from another cover, or from none" {
   // Job 5's fault is 14 m from cover 2, and 13 m from cover 3.
   expect cover_and_metres(5, [], each(14, 18)) == (2, 14)
   expect cover_and_metres(5, [], 13) == (3, 13)

@@ -45,8 +45,8 @@ fn propose(edit rng: Rng) -> Yard? {
     pipes.obstruct(end, obstacle)
   }
 
-  way_in = try rng.choice(ways_to_good_faults(pipes, inlets, covers))
-  fault = way_in[way_in.size - 1]
+  planned_route = try rng.choice(ways_to_good_faults(pipes, inlets, covers))
+  fault = planned_route[planned_route.size - 1]
   pipes.obstruct(fault, :blockage)
 
   shrubs = plant_shrubs(edit pipes, covers, edit rng)
@@ -54,7 +54,7 @@ fn propose(edit rng: Rng) -> Yard? {
     4 <= spot.y <= 12 and spot.distance(fault) >= 4 and covers.all(it => it.distance(spot) >= 3)
   }))
 
-  Yard { pipes, inlets, covers, fault, way_in, shrubs, puddle }
+  Yard { pipes, inlets, covers, fault, planned_route, shrubs, puddle }
 }
 
 type Goal = house | dead_end

@@ -1,7 +1,7 @@
 test "every job's fault takes some finding, and can be found" (number: u32) {
   set_time_limit(120s)
   yard = job_for(number).yard
-  probe = job.drive(yard.pipes, yard.way_in) else panic("the fault is out of reach")
+  probe = job.drive(yard.pipes, yard.planned_route) else panic("the fault is out of reach")
   expect probe.tip() == yard.fault and probe.counter >= 7 and probe.bends >= 2
   expect job.Room.all.count(room => yard.floods(room)) is 1 | 2
 }

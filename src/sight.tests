@@ -48,7 +48,7 @@ test "water that runs past a blocked branch isn't shown in it" {
   // The fault is a metre up from the junction that the bathroom drains through.
   var yard = sample_yard()
   yard.pipes.obstruct(yard.fault, :clear)
-  _ = yard.way_in.pop()
+  _ = yard.planned_route.pop()
   yard.fault = at(3, 4)
   yard.pipes.obstruct(yard.fault, :blockage)
   var day = Afternoon.new(job_of(yard))

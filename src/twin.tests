@@ -34,11 +34,11 @@ pub fn twin_of(original: Afternoon, seen: Set<Spot>) -> Job {
     }
   }
 
-  if twin.way_in.size > 2 and not seen.has(twin.fault) {
+  if twin.planned_route.size > 2 and not seen.has(twin.fault) {
     var moved = twin
     moved.pipes.obstruct(moved.fault, :clear)
-    _ = moved.way_in.pop()
-    moved.fault = moved.way_in[moved.way_in.size - 1]
+    _ = moved.planned_route.pop()
+    moved.fault = moved.planned_route[moved.planned_route.size - 1]
     moved.pipes.obstruct(moved.fault, :blockage)
     is_hidden = not seen.has(moved.fault) and has_same_clues(twin, moved, seen, original.holes)
     if is_hidden and Job.of(moved) is some(fair) { return fair }

@@ -71,8 +71,10 @@ fn wrong_reels(chosen: Job) -> List<Text> {
     for asked in 8..=18 {
       day = Afternoon.new(copy chosen, kit, reel: asked)
       reel = if slack_ways.any(way => way.size - 1 <= asked) { asked } else { 18 }
-      if day.probe.reel != reel or not slack_ways.has(day.way_in) or day.way_in.size - 1 > reel {
-        problems.push("has the wrong reel or way in for {asked} m, with the kit {kit}")
+      if day.probe.reel != reel
+          or not slack_ways.has(day.debrief_route)
+          or day.debrief_route.size - 1 > reel {
+        problems.push("has the wrong reel or route for {asked} m, with the kit {kit}")
       }
     }
   }

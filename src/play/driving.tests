@@ -30,12 +30,12 @@ test "the monitor says how far off the next landmark is" {
   expect screen_after("k3" + left).contains("No joint within 1 m")
 }
 
-test "the keys that lead along the way in end at the fault" {
+test "the keys that lead along the planned route end at the fault" {
   set_time_limit(120s)
   var player = Player.new(App.for_job(u32(each(0..30))))
   yard = player.state.day.job.yard
-  text = player.press(keys_toward_fault(yard, yard.way_in.size - 1).join(""))
-  expect shows(text, [" {yard.way_in.size - 1} m of 18", "Here: a blockage"])
+  text = player.press(keys_toward_fault(yard, yard.planned_route.size - 1).join(""))
+  expect shows(text, [" {yard.planned_route.size - 1} m of 18", "Here: a blockage"])
   expect player.press("x\r").contains("FIXED")
 }
 

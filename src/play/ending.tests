@@ -101,7 +101,7 @@ test "however a job ends, from that moment the screen is as if she had flagged n
     plain.page.draw(direction)
   }
 
-  for spot in yard.covers[..] + yard.inlets[..] + yard.way_in + [miss] {
+  for spot in yard.covers[..] + yard.inlets[..] + yard.planned_route + [miss] {
     flagged.page.pencil = spot
     flagged.page.next_flag()
   }

@@ -53,7 +53,7 @@ test "on any job, with any kit or reel, the game goes the same with Shift on eve
   var other = Player.new(App.for_job(number, week, reel))
   yard = player.state.day.job.yard
   moves = [up, up, left, right, down, " ", "2", "b", "W", "D", "dx\r", "?", "q", "n"]
-  keys = keys_toward_fault(yard, metres % yard.way_in.size)
+  keys = keys_toward_fault(yard, metres % yard.planned_route.size)
     + choices.map(choice => copy moves[choice % moves.size])
   for key in keys {
     expect other.frame_after(shifted(key), :true_color).runs()

@@ -27,11 +27,11 @@ test "the cutter frees the camera with one twist, and says so" {
   expect heading(text) == "job 4 Tuesday £233 1:32"
 }
 
-test "with all of the kit, the way in ends at the fault, and the recorder tells it as the debrief does" {
+test "with all of the kit, the camera gets to the fault, and the recorder agrees with the debrief" {
   set_time_limit(120s)
   var player = Player.new(App.for_job(u32(each(0..10)), thursday_with(Item.all)))
   yard = player.state.day.job.yard
-  metres = yard.way_in.size - 1
+  metres = yard.planned_route.size - 1
   text = player.press(keys_toward_fault(yard, metres).join(""))
   expect shows(text, [" {metres} m of 18", "Here: a blockage"])
   legs = recorder_line(text).trim_prefix("Route ").split_text(", ").map(leg => copy leg)

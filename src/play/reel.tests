@@ -40,7 +40,7 @@ test "whatever the reel, the yard is the same, and the counter stays within the 
   yard = player.state.day.job.yard
   expect yard == App.for_job(number).day.job.yard
   moves = [up, up, up, left, right, down, "   "]
-  keys = keys_toward_fault(yard, yard.way_in.size - 2)
+  keys = keys_toward_fault(yard, yard.planned_route.size - 2)
     + choices.map(choice => copy moves[choice % moves.size])
   for key in keys {
     gauge = player.press(key).cut_text("Cable ").1 else panic("there's no gauge")

@@ -27,8 +27,8 @@ fn twin_job() -> Job {
     """)
   pipes.obstruct(at(3, 3), :blockage)
   pipes.obstruct(at(4, 5), :roots(1))
-  way_in: List<Spot> = [at(4, 6), at(4, 5), at(4, 4), at(4, 3), at(3, 3)]
-  yard = Yard { ..sample_yard(), pipes, fault: at(3, 3), way_in }
+  planned_route: List<Spot> = [at(4, 6), at(4, 5), at(4, 4), at(4, 3), at(3, 3)]
+  yard = Yard { ..sample_yard(), pipes, fault: at(3, 3), planned_route }
   job_of(yard)
 }
 
@@ -52,7 +52,7 @@ test "on any job, with any cover or kit, what she hasn't reached makes no differ
   var player = Player.new(App.for_job(number, week))
   yard = player.state.day.job.yard
   moves = [up, up, up, left, right, down, "   ", "1", "2", "3", "k", "b", "l", "wx\r", "dx\r", "?"]
-  keys = keys_toward_fault(yard, metres % yard.way_in.size)
+  keys = keys_toward_fault(yard, metres % yard.planned_route.size)
     + choices.map(choice => copy moves[choice % moves.size])
 
   var seen = Set.of(in_view(player.state.day)), frames = List<Frame>(), day = player.state.day

@@ -24,9 +24,9 @@ pub fn keys_between(from: Spot, to: Spot) -> Text {
   across.repeat((to.x - from.x).abs()) + along.repeat((to.y - from.y).abs())
 }
 
-// Returns the keys that drive the camera this far along the way in, and leave the pencil over it.
+// Returns the keys that take the camera this far along the planned route, with the pencil over it.
 pub fn keys_toward_fault(yard: Yard, metres: Int) -> List<Text> {
-  route = yard.way_in
+  route = yard.planned_route
   ways =
     List.filled_by(route.size - 1, i => route[i].direction_to(route[i + 1]) else panic("a gap"))
   cover = yard.covers.find(route[0]) else panic("no cover")
