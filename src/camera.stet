@@ -50,7 +50,7 @@ pub spec fn is_within_reach(pipes: Network, route: [Spot], kit: Kit, reel: Reel)
 
 // How many twists it would take to get free, after a push into this square.
 pub spec fn grip_at(probe: Camera, spot: Spot) -> Int {
-  some(:roots(grip)) = probe.pipes.pipes.get(spot)?.obstacle else return 0
+  some(:roots(grip)) = probe.pipes.by_spot.get(spot)?.obstacle else return 0
   if probe.cut_roots.has(spot) { 0 } else if probe.kit.has(:cutter) { 1 } else { grip }
 }
 
@@ -148,7 +148,7 @@ pub fn Camera.push(edit self, next: Spot) {
   @bends += bends_added(@route, next)
   @counter += 1
   @route.push(next)
-  if @pipes.pipes[next].obstacle is :roots(grip) and not @cut_roots.has(next) {
+  if @pipes.by_spot[next].obstacle is :roots(grip) and not @cut_roots.has(next) {
     @snag = if @kit.has(:cutter) { 1 } else { grip }
   }
 }
@@ -229,7 +229,9 @@ pub proof fn never_revisits(pipes: Network, route: [Spot], i: Int, j: Int) {
 }
 
 spec fn is_higher(pipes: Network, a: Spot, b: Spot) -> Bool {
-  pipes.pipes.has(a) and pipes.pipes.has(b) and pipes.pipes[a].height > pipes.pipes[b].height
+  pipes.by_spot.has(a)
+    and pipes.by_spot.has(b)
+    and pipes.by_spot[a].height > pipes.by_spot[b].height
 }
 
 // After a step uphill, the only way down is back.

@@ -115,7 +115,7 @@ test "the counter is the shortest way back, however the camera wandered" (
   moves: List<u8>,
 ) {
   pipes = grow_network(growth)
-  entry = pipes.pipes.keys().last() else panic("there's always a sewer")
+  entry = pipes.by_spot.keys().last() else panic("there's always a sewer")
   if pipes.openings(entry).is_empty() { return }
   var probe = Camera.new(pipes, entry)
   for move in moves {

@@ -57,8 +57,8 @@ pub fn sample_network() -> Network {
 pub fn grow_network(growth: [(u8, Direction, network.Obstacle)]) -> Network {
   var pipes = Network.new(at(12, 8))
   for (age, direction, obstacle) in growth {
-    low = pipes.pipes.keys().reversed()[age % pipes.pipes.size]
-    if low.step(direction) is some(high) and not pipes.pipes.has(high) {
+    low = pipes.by_spot.keys().reversed()[age % pipes.by_spot.size]
+    if low.step(direction) is some(high) and not pipes.by_spot.has(high) {
       pipes.lay(high, low)
       pipes.obstruct(high, obstacle)
     }

@@ -61,7 +61,7 @@ type Goal = house | dead_end
 
 // Lays a branch from somewhere on the network, and returns its upper end.
 fn add_branch(edit pipes: Network, goal: Goal, edit rng: Rng) -> Spot? {
-  starts = if pipes.pipes.size == 1 { pipes.pipes.keys() } else { junction_sites(pipes, goal) }
+  starts = if pipes.by_spot.size == 1 { pipes.by_spot.keys() } else { junction_sites(pipes, goal) }
   for _ in 0..tries_per_branch {
     start = try rng.choice(starts)
     branch = wander(start, goal, edit rng) else continue
@@ -78,7 +78,7 @@ fn junction_sites(pipes: Network, goal: Goal) -> List<Spot> {
 }
 
 fn straight_pipes(pipes: Network) -> List<Spot> {
-  pipes.pipes.keys().filter(spot => spot.is_lawn() and pipes.is_straight(spot))
+  pipes.by_spot.keys().filter(spot => spot.is_lawn() and pipes.is_straight(spot))
 }
 
 // Returns `start`, and then a few straight runs at right angles. It's none if they leave the lawn
@@ -116,7 +116,8 @@ fn run_direction(is_sideways: Bool, goal: Goal, edit rng: Rng) -> Direction {
 // A branch keeps a square of earth between itself and any other pipe, so that a sketch is legible.
 fn has_room(pipes: Network, branch: [Spot]) -> Bool {
   for i in 1..branch.size {
-    is_near = pipes.pipes.any((spot, _) => spot != branch[i - 1] and spot.distance(branch[i]) <= 1)
+    is_near =
+      pipes.by_spot.any((spot, _) => spot != branch[i - 1] and spot.distance(branch[i]) <= 1)
     if is_near or branch[..i - 1].any(spot => spot.distance(branch[i]) <= 1) { return false }
   }
 
@@ -179,5 +180,5 @@ fn plant_shrubs(edit pipes: Network, covers: [Spot], edit rng: Rng) -> List<Spot
 }
 
 fn bare_lawn(pipes: Network) -> List<Spot> {
-  grid.all_spots().filter(spot => spot.is_lawn() and not pipes.pipes.has(spot))
+  grid.all_spots().filter(spot => spot.is_lawn() and not pipes.by_spot.has(spot))
 }

@@ -13,36 +13,36 @@ pub data Pipe {
   obstacle: Obstacle = :clear,
 }
 
-pub type Network { pub readonly pipes: Map<Spot, Pipe> }
+pub type Network { pub readonly by_spot: Map<Spot, Pipe> }
   // Every pipe drains into a lower one, a metre away.
-  claim every spot, pipe in @pipes {
+  claim every spot, pipe in @by_spot {
     if pipe.drains_to is some(next) {
-      spot.distance(next) == 1 and @pipes.has(next) and @pipes[next].height + 1 == pipe.height
+      spot.distance(next) == 1 and @by_spot.has(next) and @by_spot[next].height + 1 == pipe.height
     }
   }
 
 pub fn Network.new(sewer: Spot) -> Network {
-  Network { pipes: Map.of_pairs([(sewer, Pipe { drains_to: none, height: 0 })]) }
+  Network { by_spot: Map.of_pairs([(sewer, Pipe { drains_to: none, height: 0 })]) }
 }
 
 // Lays a metre of pipe in an empty square, draining into the pipe in a neighbouring one.
 pub fn Network.lay(edit self, spot: Spot, drains_to: Spot) {
-  require not @pipes.has(spot), @pipes.has(drains_to), spot.distance(drains_to) == 1
+  require not @by_spot.has(spot), @by_spot.has(drains_to), spot.distance(drains_to) == 1
 
-  @pipes[spot] = Pipe { drains_to, height: @pipes[drains_to].height + 1 }
+  @by_spot[spot] = Pipe { drains_to, height: @by_spot[drains_to].height + 1 }
 }
 
 pub fn Network.obstruct(edit self, spot: Spot, obstacle: Obstacle) {
-  require @pipes.has(spot)
+  require @by_spot.has(spot)
 
-  @pipes[spot].obstacle = obstacle
+  @by_spot[spot].obstacle = obstacle
 }
 
 // Returns none at the sewer, and where there's no pipe.
-pub fn Network.below(self, spot: Spot) -> Spot? { (try @pipes.get(spot)).drains_to }
+pub fn Network.below(self, spot: Spot) -> Spot? { (try @by_spot.get(spot)).drains_to }
 
 pub fn Network.is_blocked(self, spot: Spot) -> Bool {
-  @pipes.get(spot) is some(pipe) and pipe.obstacle is :blockage
+  @by_spot.get(spot) is some(pipe) and pipe.obstacle is :blockage
 }
 
 // Pipes that only lie side by side aren't joined.

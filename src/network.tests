@@ -3,7 +3,7 @@ import ./helpers { at, draw_network, sample_network }
 test "pipes rise from the sewer" {
   sample = sample_network()
   expect sample.below(at(4, 9)) is none and sample.below(at(3, 4)) == at(4, 4)
-  expect sample.pipes[at(0, 1)].height == 12
+  expect sample.by_spot[at(0, 1)].height == 12
 }
 
 test "junctions, bends and ends have their openings" {

@@ -50,14 +50,14 @@ pub fn look(day: Afternoon) -> Sight {
   flow = flow_at_tip(day)
   lamp = if flow is :submerged { lamp_metres_under_water } else { lamp_metres }
   var spot = day.probe.tip(), squares: List<Square> = [square_at(day, spot)]
-  while squares.size <= lamp and not day.probe.pipes.is_blocked(spot) {
+  while squares.size <= lamp and not day.job.yard.pipes.is_blocked(spot) {
     invariant unseen.lit(day, squares.size - 1) == spot
     invariant squares.size == 1 or not unseen.is_joint(day, spot)
     invariant every metres, square in squares {
       unseen.lit(day, metres) is some(place) and square == square_at(day, place)
     }
 
-    spot = day.probe.pipes.follow(spot, facing) else break
+    spot = day.job.yard.pipes.follow(spot, facing) else break
     squares.push(square_at(day, spot))
     if squares[squares.size - 1].is_joint() { break }
   }
@@ -128,7 +128,7 @@ fn square_at(day: Afternoon, spot: Spot) -> Square {
   claim result.water == day.water_at(spot)
     or (result.water is :dry and day.job.yard.pipes.is_blocked(spot))
 
-  pipes = day.probe.pipes
+  pipes = day.job.yard.pipes
   facing = day.probe.facing()
   if pipes.is_blocked(spot) {
     // Only its near side shows.
@@ -149,13 +149,13 @@ fn landmark_at(day: Afternoon, spot: Spot) -> Landmark? {
   if yard.covers.find(spot) is some(cover) { return :cover(cover) }
   if yard.inlets.has(spot) { return :downpipe }
   if yard.pipes.below(spot) is none { return :sewer }
-  if yard.pipes.pipes[spot].obstacle is not :roots(_) { return none }
+  if yard.pipes.by_spot[spot].obstacle is not :roots(_) { return none }
   if day.probe.cut_roots.has(spot) { :cut_roots } else { :roots }
 }
 
 fn flow_at_tip(day: Afternoon) -> Flow {
   tip = day.probe.tip()
-  pipes = day.probe.pipes
+  pipes = day.job.yard.pipes
   match day.water_at(tip) {
     :dry => :dry
     :standing => if square_at(day, tip).water is :dry { :held_back } else { :submerged }

@@ -14,7 +14,7 @@ pub fn in_view(day: Afternoon) -> List<Spot> {
     if yard.pipes.is_blocked(spot) { break }
     spot = yard.pipes.follow(spot, day.probe.facing()) else break
     seen.push(spot)
-    is_plain = yard.pipes.is_straight(spot) and yard.pipes.pipes[spot].obstacle is :clear
+    is_plain = yard.pipes.is_straight(spot) and yard.pipes.by_spot[spot].obstacle is :clear
     if not is_plain or yard.covers.has(spot) { break }
   }
 
@@ -26,11 +26,13 @@ pub fn in_view(day: Afternoon) -> List<Spot> {
 pub fn twin_of(original: Afternoon, seen: Set<Spot>) -> Job {
   yard = original.job.yard
   var twin = yard
-  for spot, pipe in yard.pipes.pipes {
+  for spot, pipe in yard.pipes.by_spot {
     if seen.has(spot) or pipe.obstacle is :blockage { continue }
     twin.pipes.obstruct(spot, if pipe.obstacle is :clear { :roots(3) } else { :clear })
     for beside in Direction.all.filter_map(direction => spot.step(direction)) {
-      if not seen.has(beside) and not twin.pipes.pipes.has(beside) { twin.pipes.lay(beside, spot) }
+      if not seen.has(beside) and not twin.pipes.by_spot.has(beside) {
+        twin.pipes.lay(beside, spot)
+      }
     }
   }
 

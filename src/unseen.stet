@@ -40,7 +40,7 @@ pub spec fn is_alike_from_above(a: Afternoon, b: Afternoon) -> Bool {
 // A hole shows what's in its own square, and whether the fault is within 2 m.
 spec fn digs_alike(a: Afternoon, b: Afternoon, hole: Spot) -> Bool {
   (one, other) = (a.job.yard, b.job.yard)
-  one.pipes.pipes.get(hole)?.obstacle == other.pipes.pipes.get(hole)?.obstacle
+  one.pipes.by_spot.get(hole)?.obstacle == other.pipes.by_spot.get(hole)?.obstacle
     and opens_alike(a, b, hole)
     and (every room: Room { (one.inlet(room) == hole) == (other.inlet(room) == hole) })
     and (hole.distance(one.fault) <= 2) == (hole.distance(other.fault) <= 2)
@@ -96,7 +96,7 @@ pub spec fn is_joint(day: Afternoon, spot: Spot) -> Bool {
 
 // How hard the roots grip is a secret.
 spec fn has_roots(day: Afternoon, spot: Spot) -> Bool {
-  day.job.yard.pipes.pipes.get(spot) is some(pipe) and pipe.obstacle is :roots(_)
+  day.job.yard.pipes.by_spot.get(spot) is some(pipe) and pipe.obstacle is :roots(_)
 }
 
 // Only the near side of a blockage shows, so from a dry pipe the fault looks like any other. From a

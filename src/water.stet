@@ -8,7 +8,7 @@ pub const backup_metres = 4
 pub type Water = dry | running | standing
 
 spec fn height(pipes: Network, spot: Spot) -> Int {
-  if pipes.pipes.get(spot) is some(pipe) { pipe.height } else { 0 }
+  if pipes.by_spot.get(spot) is some(pipe) { pipe.height } else { 0 }
 }
 
 // Whether water that's poured in at `from` gets to `spot` by running downhill.
@@ -69,7 +69,7 @@ pub fn water_at(pipes: Network, inlet: Spot, spot: Spot) -> Water {
   claim never panics
 
   if held_at(pipes, inlet) is some(dam) and held_at(pipes, spot) == dam {
-    if pipes.pipes[spot].height - pipes.pipes[dam].height <= backup_metres { return :standing }
+    if pipes.by_spot[spot].height - pipes.by_spot[dam].height <= backup_metres { return :standing }
   }
 
   if flows_through(pipes, inlet, spot) { :running } else { :dry }

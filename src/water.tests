@@ -8,7 +8,7 @@ fn water_map(blockages: [Spot], inlet: Spot) -> Text {
   rows = List.filled_by(9, y => {
     List
       .filled_by(9, x => match water_at(pipes, inlet, at(x, y + 1)) {
-        :dry => if pipes.pipes.has(at(x, y + 1)) { "o" } else { "." }
+        :dry => if pipes.by_spot.has(at(x, y + 1)) { "o" } else { "." }
         :running => "~"
         :standing => "#"
       })
@@ -64,8 +64,8 @@ test "water never vanishes from an open pipe, or appears from nowhere" (
   growth: List<(u8, Direction, network.Obstacle)>,
 ) {
   pipes = grow_network(growth)
-  inlet = pipes.pipes.keys().last() else panic("there's always a sewer")
-  for spot, pipe in pipes.pipes {
+  inlet = pipes.by_spot.keys().last() else panic("there's always a sewer")
+  for spot, pipe in pipes.by_spot {
     if water_at(pipes, inlet, spot) is :dry { continue }
     if pipe.drains_to is some(next) and not pipes.is_blocked(spot) {
       expect water_at(pipes, inlet, next) != :dry

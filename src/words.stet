@@ -275,7 +275,7 @@ fn hole_text(day: Afternoon, spot: Spot) -> Text {
   if spot == day.job.yard.fault { return "There it is! The pipe is choked and split." }
   find = if pipes.is_blocked(spot) {
     "An old blockage, in a pipe that nobody uses."
-  } else if pipes.pipes.has(spot) {
+  } else if pipes.by_spot.has(spot) {
     "A pipe, but not the fault."
   } else {
     "Nothing but earth."

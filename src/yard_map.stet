@@ -59,7 +59,7 @@ pub proof fn ends_without_flags(day: Afternoon, a: Sketch, b: Sketch, uncovered_
 
 // If this is the sign of a find, that find is really in the square.
 spec fn is_truthful(text: Str, yard: Yard, spot: Spot) -> Bool {
-  obstacle = yard.pipes.pipes.get(spot)?.obstacle
+  obstacle = yard.pipes.by_spot.get(spot)?.obstacle
   match text {
     "#" => obstacle is some(:blockage) and spot != yard.fault
     "%" => obstacle is some(:roots(_))
@@ -136,7 +136,7 @@ fn is_uncovered(day: Afternoon, spot: Spot, uncovered_metres: Int) -> Bool {
 
   if day.holes.has(spot) { return true }
   day.is_over()
-    and day.job.yard.pipes.pipes.has(spot)
+    and day.job.yard.pipes.by_spot.has(spot)
     and day.holes.last() is some(hole)
     and hole.distance(spot) <= uncovered_metres
 }
@@ -209,7 +209,7 @@ fn find_at(day: Afternoon, spot: Spot) -> Cell? {
 
   yard = day.job.yard
   if spot == yard.fault { return Cell { text: "!", color: chalk, background: alarm } }
-  flag = match (try yard.pipes.pipes.get(spot)).obstacle {
+  flag = match (try yard.pipes.by_spot.get(spot)).obstacle {
     :blockage => Flag.blockage
     :roots(_) => Flag.roots
     :clear => room_flag(try Room.all.first_where(room => yard.inlet(room) == spot))

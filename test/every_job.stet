@@ -36,9 +36,9 @@ fn try_job(number: u32) -> Outcome {
 
 fn broken_rules(yard: Yard) -> List<Text> {
   ways = yard.covers.map(cover => route_between(yard.pipes, cover, yard.fault))
-  roots = yard.pipes.pipes.keys().filter(spot => yard.pipes.pipes[spot].obstacle is :roots(_))
+  roots = yard.pipes.by_spot.keys().filter(spot => yard.pipes.by_spot[spot].obstacle is :roots(_))
   old_blockages =
-    yard.pipes.pipes.keys().filter(spot => yard.pipes.is_blocked(spot) and spot != yard.fault)
+    yard.pipes.by_spot.keys().filter(spot => yard.pipes.is_blocked(spot) and spot != yard.fault)
   drains = yard.inlets.flat_map(inlet => way_down(yard.pipes, inlet))
   rules: List<(Bool, Text)> = [
     (ways.all(way => way.size - 1 >= 7), "the fault is 7 m or more from any cover"),
@@ -53,7 +53,7 @@ fn broken_rules(yard: Yard) -> List<Text> {
     (roots.all(spot => yard.shrubs.any(shrub => shrub.distance(spot) == 1)), "roots have a shrub"),
     (yard.inlets.all(inlet => inlet.y == 1), "the taps are in the house"),
     (
-      yard.covers.all(cover => cover.is_lawn() and yard.pipes.pipes.has(cover)),
+      yard.covers.all(cover => cover.is_lawn() and yard.pipes.by_spot.has(cover)),
       "covers are on pipes in the lawn",
     ),
   ]

@@ -35,7 +35,7 @@ pub fn keys_toward_fault(yard: Yard, metres: Int) -> List<Text> {
   for i, way in ways[..metres] {
     turn = ways[max(i - 1, 0)].turn_to(way) else panic("it doubles back")
     keys.push([left, up, right][Int(turn)])
-    if yard.pipes.pipes[route[i + 1]].obstacle is :roots(grip) { keys.push(" ".repeat(grip)) }
+    if yard.pipes.by_spot[route[i + 1]].obstacle is :roots(grip) { keys.push(" ".repeat(grip)) }
     keys.push(["w", "d", "s", "a"][Int(way)])
   }
 
