@@ -1,8 +1,11 @@
 // The plumber's own drawing of the pipes. It knows nothing about the real ones.
 import ./grid { Direction, Spot }
+import ./job { Room }
 
 // What she can jot on a square.
-pub type Flag = kitchen | bathroom | laundry | roots | blockage
+pub type Flag = room(Room) | roots | blockage
+
+const flag_order: List<Flag> = Room.all.map(room => Flag.room(room)) + [:roots, :blockage]
 
 pub type Sketch {
   pub pencil: Spot,
@@ -47,8 +50,13 @@ pub fn Sketch.erase(edit self) {
 
 // Goes through the flags in turn, and then back to none.
 pub fn Sketch.next_flag(edit self) {
-  position = if @flags.get(@pencil) is some(flag) { Int(flag) + 1 } else { 0 }
-  if Flag.all.get(position) is some(next) {
+  position = if @flags.get(@pencil) is some(flag) {
+    (flag_order.find(flag) else panic("every flag has its turn")) + 1
+  } else {
+    0
+  }
+
+  if flag_order.get(position) is some(next) {
     @flags[@pencil] = next
   } else {
     @flags.swap_remove(@pencil)

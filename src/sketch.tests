@@ -25,7 +25,7 @@ test "erasing clears one square, and leaves no loose ends pointing at it" {
 
 test "flags come round in turn" {
   var page = Sketch.new(at(0, 0))
-  for flag in Flag.all {
+  for flag in [Flag.room(:kitchen), :room(:bathroom), :room(:laundry), :roots, :blockage] {
     page.next_flag()
     expect page.flags.get(at(0, 0)) == flag
   }

@@ -212,7 +212,7 @@ fn find_at(day: Afternoon, spot: Spot) -> Cell? {
   flag = match (try yard.pipes.by_spot.get(spot)).obstacle {
     :blockage => Flag.blockage
     :roots(_) => Flag.roots
-    :clear => room_flag(try Room.all.first_where(room => yard.inlet(room) == spot))
+    :clear => Flag.room(try Room.all.first_where(room => yard.inlet(room) == spot))
   }
 
   Cell { ..flag_cell(flag), background: soil_color(day, spot) }
@@ -228,17 +228,15 @@ fn jottings_at(page: Sketch, spot: Spot) -> List<Cell> {
   jottings
 }
 
-table room_flag(room: Room) -> Flag {
-  :kitchen  => :kitchen
-  :bathroom => :bathroom
-  :laundry  => :laundry
+table room_letter(room: Room) -> Str {
+  :kitchen  => "K"
+  :bathroom => "B"
+  :laundry  => "L"
 }
 
 fn flag_cell(flag: Flag) -> Cell {
   match flag {
-    :kitchen => Cell { text: "K", color: paint.dye_color(:kitchen) }
-    :bathroom => Cell { text: "B", color: paint.dye_color(:bathroom) }
-    :laundry => Cell { text: "L", color: paint.dye_color(:laundry) }
+    :room(room) => Cell { text: room_letter(room), color: paint.dye_color(room) }
     :roots => Cell { text: "%", color: :numbered(222) }
     :blockage => Cell { text: "#", color: :numbered(209) }
   }
