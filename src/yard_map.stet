@@ -1,5 +1,5 @@
-// Draws the yard from above, with the sketch on it. A square is two columns wide: one for its mark,
-// and one for a line to the east.
+// Draws the yard from above, with the sketch on it. A square is two columns wide. The left one has
+// what's in the square, and the right one has a line to the east or a second symbol.
 import extra/tui { Color, Frame, Run, Style }
 import ./afternoon { Afternoon }
 import ./grid { Direction, Spot }
@@ -17,20 +17,25 @@ const pipe_lines: List<Text> = " ║═╚║║╔╠═╝═╩╗╣╦╬".
 const chalk: Color = :numbered(231)
 const clay: Color = :numbered(216)
 const alarm: Color = :numbered(160)
-const pond: Color = :numbered(24)
+const puddle_water: Color = :numbered(24)
 const earth: Color = :rgb(70, 45, 25)
 
-// With 16 colours it's blue, and the pond is cyan.
+// With 16 colours it's blue, and the puddle is cyan.
 pub const sodden_earth: Color = :rgb(70, 0, 170)
 
 // Any greener, and with 16 colours it would be green like the lawn, and not yellow.
 const leaves: Color = :numbered(191)
 
+const under_pencil = Style { color: :numbered(226), reverse: true, bold: true }
+
 // One column of a square. It keeps the ground's background unless it has one of its own.
 data Cell { text: Text, color: Color, background: Color? = none }
 
+// The two columns of a square, in one layer of the map.
+data Layer { left: Cell, right: Cell }
+
 // The two columns of a square, as they're drawn.
-data Tile { spot: Spot, mark: Run, east: Run }
+data Tile { spot: Spot, left: Run, right: Run }
 
 // Once the day is over, every pipe within `uncovered_metres` of the last hole is shown.
 pub fn draw(day: Afternoon, page: Sketch, uncovered_metres: Int) -> Frame {
@@ -57,7 +62,7 @@ pub proof fn ends_without_flags(day: Afternoon, a: Sketch, b: Sketch, uncovered_
   }
 }
 
-// If this is the sign of a find, that find is really in the square.
+// If this is the symbol of a find, that find is really in the square.
 spec fn is_truthful(text: Str, yard: Yard, spot: Spot) -> Bool {
   obstacle = yard.pipes.by_spot.get(spot)?.obstacle
   match text {
@@ -73,20 +78,22 @@ spec fn is_truthful(text: Str, yard: Yard, spot: Spot) -> Bool {
 fn lay_out(tiles: [Tile]) -> Frame {
   var frame = Frame.new((width, grid.rows))
   for tile in tiles {
-    frame.put(tile.spot.x * 2, tile.spot.y, tile.mark.text, tile.mark.style)
-    frame.put(tile.spot.x * 2 + 1, tile.spot.y, tile.east.text, tile.east.style)
+    frame.put(tile.spot.x * 2, tile.spot.y, tile.left.text, tile.left.style)
+    frame.put(tile.spot.x * 2 + 1, tile.spot.y, tile.right.text, tile.right.style)
   }
 
   frame
 }
 
+// A square is built from the bottom up: the ground, a trench or else her sketched line, a cover,
+// her jottings, and last the pencil. The jottings and the pencil go as the job ends.
 fn tile_at(day: Afternoon, page: Sketch, spot: Spot, uncovered_metres: Int) -> Tile {
   // Only a miss within 2 m of the fault is tinted. It always is, unless something is on top of it.
   claim {
     is_near_miss = day.holes.has(spot) and 1 <= spot.distance(day.job.yard.fault) <= 2
     is_bare = not day.job.yard.covers.has(spot)
       and (day.is_over() or not (page.flags.has(spot) or page.mark == spot or page.pencil == spot))
-    every run in [result.mark, result.east] {
+    every run in [result.left, result.right] {
       if run.style.background == sodden_earth {
         is_near_miss
       } else {
@@ -97,36 +104,37 @@ fn tile_at(day: Afternoon, page: Sketch, spot: Spot, uncovered_metres: Int) -> T
 
   // Once the job has ended, nothing passes for a find that isn't one.
   claim if day.is_over() {
-    every run in [result.mark, result.east] { is_truthful(run.text, day.job.yard, spot) }
+    every run in [result.left, result.right] { is_truthful(run.text, day.job.yard, spot) }
   }
 
-  (ground, ground_east) = ground_at(day, spot)
+  ground = ground_at(day, spot)
   is_open = is_uncovered(day, spot, uncovered_metres)
-  (line, line_east) = if is_open {
-    trench(day, spot)
-  } else {
-    sketched(page, spot) else (ground, ground_east)
+  var top = if is_open { trench(day, spot) } else { sketched(page, spot) else copy ground }
+  cover = cover_at(day, spot)
+  if cover is some(number) { top.left = number }
+
+  is_working = not day.is_over()
+  if is_working {
+    top.jot(jottings_at(page, spot), is_left_taken: is_open or cover is not none)
   }
 
-  // A second sign takes the place of the line to the east.
-  var signs = List<Cell>()
-  if cover_at(day, spot) is some(cover) {
-    signs.push(cover)
-  } else if is_open {
-    signs.push(find_at(day, spot) else line)
-  }
-
-  if not day.is_over() { signs.append(jottings_at(page, spot)) }
-  (mark, east) = (signs.get(0) else line, signs.get(1) else line_east)
-  var style = style_of(mark, ground)
-  if spot == page.pencil and not day.is_over() {
-    style = Style { color: :numbered(226), reverse: true, bold: true }
-  }
-
+  has_pencil = is_working and spot == page.pencil
+  left_style = if has_pencil { under_pencil } else { style_of(top.left, ground.left) }
   Tile {
     spot,
-    mark: Run { text: mark.text, style },
-    east: Run { text: east.text, style: style_of(east, ground_east) },
+    left: Run { text: top.left.text, style: left_style },
+    right: Run { text: top.right.text, style: style_of(top.right, ground.right) },
+  }
+}
+
+// Jottings fill the free columns from the left, and one that has no room isn't shown.
+fn Layer.jot(edit self, jottings: [Cell], is_left_taken: Bool) {
+  first = jottings.get(0) else return
+  if is_left_taken {
+    @right = first
+  } else {
+    @left = first
+    if jottings.get(1) is some(second) { @right = second }
   }
 }
 
@@ -145,52 +153,63 @@ fn style_of(cell: Cell, ground: Cell) -> Style {
   Style { color: cell.color, background: cell.background else ground.background else :usual }
 }
 
-fn pair(left: Str, right: Str, color: Color, background: Color? = none) -> (Cell, Cell) {
-  (Cell { text: left, color, background }, Cell { text: right, color, background })
+fn layer_of(left: Str, right: Str, color: Color, background: Color? = none) -> Layer {
+  Layer {
+    left: Cell { text: left, color, background },
+    right: Cell { text: right, color, background },
+  }
 }
 
-// Returns this square's two characters of a sign that starts at the yard's west edge.
-fn sign(text: Str, spot: Spot, color: Color, background: Color) -> (Cell, Cell) {
+// Returns this square's two characters of a label that starts at the yard's west edge.
+fn lettering(text: Str, spot: Spot, color: Color, background: Color) -> Layer {
   line = text.pad_end(width)
   at = spot.x * 2
-  pair(line[at..at + 1], line[at + 1..at + 2], color, background)
+  layer_of(line[at..at + 1], line[at + 1..at + 2], color, background)
 }
 
-fn ground_at(day: Afternoon, spot: Spot) -> (Cell, Cell) {
-  claim every cell in [result.0, result.1] { cell.text is not "#" | "%" | "K" | "B" | "L" }
+fn ground_at(day: Afternoon, spot: Spot) -> Layer {
+  claim every cell in [result.left, result.right] { cell.text is not "#" | "%" | "K" | "B" | "L" }
 
   if spot.y == 0 {
-    return sign(" T H E   H O U S E", spot, :numbered(223), :numbered(95))
+    return lettering(" T H E   H O U S E", spot, :numbered(223), :numbered(95))
   }
 
-  if spot.y < grid.house_rows { return pair("_", "|", :numbered(173), :numbered(131)) }
-  if spot.y == grid.street_row { return sign(" street", spot, :numbered(248), :numbered(237)) }
+  if spot.y < grid.house_rows { return layer_of("_", "|", :numbered(173), :numbered(131)) }
+  if spot.y == grid.street_row {
+    return lettering(" street", spot, :numbered(248), :numbered(237))
+  }
 
   // The lawn is mown in a check, to count metres by.
   grass: Color = if (spot.x + spot.y) % 2 == 0 { :rgb(20, 85, 30) } else { :rgb(28, 100, 38) }
   is_wet = day.is_puddle(spot)
   if day.job.yard.shrubs.has(spot) {
-    return pair("♣", " ", leaves, if is_wet { pond } else { grass })
+    return layer_of("♣", " ", leaves, if is_wet { puddle_water } else { grass })
   }
 
-  if is_wet { return pair("~", "~", :numbered(117), pond) }
-  pair("·", " ", :numbered(114), grass)
+  if is_wet { return layer_of("~", "~", :numbered(117), puddle_water) }
+  layer_of("·", " ", :numbered(114), grass)
 }
 
 fn line_glyph(glyphs: [Text], ways: [Direction]) -> Text { glyphs[ways.sum(way => 1 << Int(way))] }
 
-fn sketched(page: Sketch, spot: Spot) -> (Cell, Cell)? {
+fn sketched(page: Sketch, spot: Spot) -> Layer? {
   ways = page.lines_from(spot)
   if ways.is_empty() { return none }
-  pair(line_glyph(pencil_lines, ways), if ways.has(:east) { "─" } else { " " }, chalk)
+  layer_of(line_glyph(pencil_lines, ways), if ways.has(:east) { "─" } else { " " }, chalk)
 }
 
 // A square with the turf off, and whatever is really under it.
-fn trench(day: Afternoon, spot: Spot) -> (Cell, Cell) {
+fn trench(day: Afternoon, spot: Spot) -> Layer {
   ways = day.job.yard.pipes.openings(spot)
   soil = soil_color(day, spot)
-  if ways.is_empty() { return pair("(", ")", :numbered(180), soil) }
-  pair(line_glyph(pipe_lines, ways), if ways.has(:east) { "═" } else { " " }, clay, soil)
+  var dug = if ways.is_empty() {
+    layer_of("(", ")", :numbered(180), soil)
+  } else {
+    layer_of(line_glyph(pipe_lines, ways), if ways.has(:east) { "═" } else { " " }, clay, soil)
+  }
+
+  if find_at(day, spot) is some(find) { dug.left = find }
+  dug
 }
 
 fn soil_color(day: Afternoon, spot: Spot) -> Color {
@@ -203,7 +222,7 @@ fn cover_at(day: Afternoon, spot: Spot) -> Cell? {
   Cell { text: "{cover + 1}", color: :numbered(16), background }
 }
 
-// Labels an uncovered pipe, in the same signs as the sketch uses.
+// Labels an uncovered pipe, in the same symbols as the sketch uses.
 fn find_at(day: Afternoon, spot: Spot) -> Cell? {
   claim if result is some(find) { is_truthful(find.text, day.job.yard, spot) }
 
@@ -218,6 +237,7 @@ fn find_at(day: Afternoon, spot: Spot) -> Cell? {
   Cell { ..flag_cell(flag), background: soil_color(day, spot) }
 }
 
+// The digging mark comes before the flag, so that it always shows.
 fn jottings_at(page: Sketch, spot: Spot) -> List<Cell> {
   var jottings = List<Cell>()
   if page.mark == spot {

@@ -18,10 +18,10 @@ test "driving the camera to the fault changes nothing on the map" {
   expect day.probe.tip() == at(2, 4)
 }
 
-// Returns the squares where the map has this mark.
-fn squares_with(mark: Char, day: Afternoon) -> List<Spot> {
+// Returns the squares where the map has this symbol.
+fn squares_with(symbol: Char, day: Afternoon) -> List<Spot> {
   lines = draw(day, Sketch.new(at(0, 0)), 0).text().lines().map(line => line.char_list())
-  grid.all_spots().filter(spot => lines[spot.y].get(spot.x * 2) == mark)
+  grid.all_spots().filter(spot => lines[spot.y].get(spot.x * 2) == symbol)
 }
 
 test "the map shows each shrub and cover where it is" {
@@ -55,14 +55,14 @@ test "a mark or a flag shows in its own square, whatever else is there" {
     square = rectangle(draw(day, page, 0).text(), corner: (spot.x * 2, spot.y), size: (2, 1))[0]
     if is_marked { expect square.has('X') }
 
-    // A square has room for two signs.
+    // A square has room for two symbols.
     is_full = is_marked and (day.holes.has(spot) or day.job.yard.covers.has(spot))
     if is_flagged and not is_full { expect square.has('K') }
   }
 }
 
 test "with 16 colours, the lawn's dots still show, to count metres by" {
-  (dot, _) = ground_at(Afternoon.new(sample_job()), at(each(0, 1), 14))
+  dot = ground_at(Afternoon.new(sample_job()), at(each(0, 1), 14)).left
   grass = dot.background else panic("the lawn has no colour")
   expect as_shown(dot.color, :ansi16) != as_shown(grass, :ansi16)
 }
@@ -71,8 +71,8 @@ test "with 16 colours, a shrub is neither of the lawn's greens, and shows in the
   spot = each(at(10, 10), at(11, 10), at(15, 10))
   yard = job.Yard { ..helpers.sample_yard(), shrubs: [spot] }
   day = Afternoon.new(job_of(yard))
-  (shrub, _) = ground_at(day, spot)
-  (dot, _) = ground_at(day, at(0, 14))
+  shrub = ground_at(day, spot).left
+  dot = ground_at(day, at(0, 14)).left
   other = each<Color?>(dot.color, dot.background, shrub.background) else panic("it has no colour")
   expect shrub.text == "♣" and as_shown(shrub.color, :ansi16) != as_shown(other, :ansi16)
 }
@@ -126,8 +126,8 @@ test "a sodden hole still shows what the spade found, in any palette" {
   var day = Afternoon.new(crowded_job())
   _ = day.act(:dig(hole))
   tile = tile_at(day, Sketch.new(at(0, 0)), hole, 0)
-  expect tile.mark.text + tile.east.text == find
-  for run in [tile.mark, tile.east] {
+  expect tile.left.text + tile.right.text == find
+  for run in [tile.left, tile.right] {
     expect as_shown(run.style.color, palette) != as_shown(run.style.background, palette)
   }
 }
