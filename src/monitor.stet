@@ -51,23 +51,23 @@ pub fn draw(cable: Readings, seen: Sight, motion: picture.Motion, palette: Color
 }
 
 fn put_gauges(edit frame: Frame, row: Int, cable: Readings) {
+  cable_cells = filled_cells(cable.metres, cable.reel)
   frame.put(0, row, "Cable ", muted)
-  frame.append(bar(cable.metres, cable.reel), Style { color: :cyan })
+  frame.append(paint.bar(cable_cells, gauge_width), Style { color: :cyan })
   frame.append(" {cable.metres} m", strong)
   frame.append(" of {cable.reel}", muted)
 
+  drag_cells = filled_cells(cable.drag, camera.max_drag)
   is_tight = cable.drag + 1 + cable.drag_per_bend > camera.max_drag
   frame.put(0, row + 1, "Drag  ", muted)
   frame.append(
-    bar(cable.drag, camera.max_drag),
+    paint.bar(drag_cells, gauge_width),
     if is_tight { warning } else { Style { color: :yellow } },
   )
   if cable.is_snagged { return frame.append(" SNAGGED", warning) }
   frame.append(" {cable.drag}", strong)
   frame.append(" of {camera.max_drag}", muted)
 }
-
-fn bar(reading: Int, limit: Int) -> Text { paint.bar(filled_cells(reading, limit), gauge_width) }
 
 // Rounds up, but keeps the last cell for the limit, since a full bar tells her to stop pushing.
 fn filled_cells(reading: Int, limit: Int) -> Int {

@@ -19,11 +19,7 @@ pub fn dye_color(room: Room) -> Color {
   :rgb(red, green, blue)
 }
 
-// Rounds up, so it's only empty at 0, but may be full short of `total`.
-pub fn gauge(filled: Int, total: Int, width: Int) -> Text {
-  bar((filled * width).ceil_div(total), width)
-}
-
+// Draws a bar with its first `cells` filled. Each gauge has its own way of counting those.
 pub fn bar(cells: Int, width: Int) -> Text { "█".repeat(cells) + "░".repeat(width - cells) }
 
 // Wraps the text to the width of the frame, starting at `row`.

@@ -24,6 +24,7 @@ import ./yard_map
 pub const columns = 80
 pub const rows = 24
 const monitor_column = columns - monitor.width
+const daylight_width = 13
 
 // The rows, from the top. The monitor, or at the ending the debrief, is beside the map.
 const title_row = 0
@@ -147,10 +148,15 @@ fn put_clock(edit frame: Frame, elapsed: Duration, is_dark: Bool, kit: Kit) {
   if is_dark { return frame.append("the light has gone", warning) }
   left = afternoon.daylight - elapsed
   frame.append(
-    paint.gauge(left.seconds(), afternoon.daylight.seconds(), 13),
+    paint.bar(daylight_cells(left), daylight_width),
     if left <= afternoon.dig_time(kit) { warning } else { Style { color: :yellow } },
   )
   frame.append(" daylight", muted)
+}
+
+// Rounds up. Unlike the monitor's bars, this one doesn't keep its last cell for the limit.
+fn daylight_cells(left: Duration) -> Int {
+  (left.seconds() * daylight_width).ceil_div(afternoon.daylight.seconds())
 }
 
 fn put_taps(edit frame: Frame, tap: Room?, is_flooding: Bool) {
