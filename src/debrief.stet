@@ -7,6 +7,7 @@ import ./legs
 import ./monitor
 import ./paint
 import ./sketch { Sketch }
+import ./words
 
 pub fn draw(day: Afternoon, page: Sketch) -> Frame {
   var frame = Frame.new((monitor.width, 17))
@@ -44,7 +45,9 @@ fn fault_story(yard: Yard, route: [Spot]) -> Text {
 // Returns a route of at least a metre in words, such as "north 2 m, left 3 m".
 fn directions(route: [Spot]) -> Text {
   // No-break spaces keep each leg on one line.
-  legs.named(route).map(((way, metres)) => "{way}\u{a0}{metres}\u{a0}m").join(", ")
+  legs.as_steered(route)
+    .map(((steering, metres)) => "{words.steering_name(steering)}\u{a0}{metres}\u{a0}m")
+    .join(", ")
 }
 
 fn sketch_score(yard: Yard, page: Sketch) -> Text {

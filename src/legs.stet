@@ -1,8 +1,11 @@
 // A route as its straight runs, which is how the recorder and the debrief tell it.
 import ./camera
-import ./grid { Direction, Spot }
+import ./grid { Direction, Spot, Turn }
 
 pub data Leg { heading: Direction, metres: Size }
+
+// How the camera sets off along a leg.
+pub type Steering = heading(Direction) | turn(Turn)
 
 pub fn of(route: [Spot]) -> List<Leg> {
   require route.size >= 1
@@ -32,12 +35,12 @@ spec fn leads(legs: [Leg], from: Spot, to: Spot) -> Bool {
     and from.y + legs.sum(leg => leg.heading.dy * leg.metres) == to.y
 }
 
-// Names the first leg by the compass, and the rest by the camera's turns.
-pub fn named(route: [Spot]) -> List<(Text, Size)> {
+// Returns each leg's steering and metres: the first by the compass, and the rest by their turns.
+pub fn as_steered(route: [Spot]) -> List<(Steering, Size)> {
   legs = of(route)
   List.filled_by(legs.size, i => {
-    if i == 0 { return ("{legs[0].heading.name}", legs[0].metres) }
+    if i == 0 { return (Steering.heading(legs[0].heading), legs[0].metres) }
     turn = legs[i - 1].heading.turn_to(legs[i].heading) else panic("a route never doubles back")
-    ("{turn.name}", legs[i].metres)
+    (Steering.turn(turn), legs[i].metres)
   })
 }

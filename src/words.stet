@@ -5,7 +5,7 @@ import ./app { News }
 import ./camera
 import ./gear { Item, Kit }
 import ./grid { Spot, Turn }
-import ./legs
+import ./legs { Steering }
 import ./sight { Landmark, Side, Sight, Square }
 import ./sketch { Sketch }
 import ./working_week { Payslip, Weekday, Work }
@@ -184,11 +184,27 @@ pub fn pencil_position(day: Afternoon, page: Sketch) -> Text {
   "Pencil {place} cover {day.cover + 1}{clue}"
 }
 
+pub table steering_name(steering: Steering) -> Text {
+  :heading(direction) => "{direction.name}"
+  :turn(turn)         => "{turn.name}"
+}
+
+table short_steering_name(steering: Steering) -> Text {
+  :turn(:left)  => "L"
+  :turn(:right) => "R"
+  else          => steering_name(steering)
+}
+
 // The recorder's line. If it wouldn't fit in `columns`, its turns are shortened.
 pub fn recording(route: [Spot], columns: Int) -> Text {
   if route.size == 1 { return "" }
-  line = "Route {legs.named(route).map(((way, metres)) => "{way} {metres}").join(", ")}"
-  if line.size <= columns { line } else { line.replace("left", "L").replace("right", "R") }
+  steered = legs.as_steered(route)
+  line = route_line(steered, steering_name)
+  if line.size <= columns { line } else { route_line(steered, short_steering_name) }
+}
+
+fn route_line(steered: [(Steering, Size)], name: fn(Steering) -> Text) -> Text {
+  "Route {steered.map(((steering, metres)) => "{name(steering)} {metres}").join(", ")}"
 }
 
 table side_name(side: Side) -> Text {
