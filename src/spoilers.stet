@@ -10,6 +10,8 @@ pub proof fn gives_nothing_away(a: App, b: App, now: Duration, palette: ColorSup
 
   claim is_animating(a, now) == is_animating(b, now)
 
+  prove a.scene is :work and b.scene is :work
+
   yard_map.hides_the_pipes(a.day, b.day, a.page, uncovered_metres(a, now))
   sight.ends_with_the_lamp(a.day, b.day)
   prove words.message(a.day, a.news) == words.message(b.day, b.news)

@@ -49,6 +49,9 @@ pub proof fn hides_the_pipes(a: Afternoon, b: Afternoon, page: Sketch, uncovered
 
   prove every spot: Spot {
     tile_at(a, page, spot, uncovered_metres) == tile_at(b, page, spot, uncovered_metres)
+  } by {
+    prove ground_at(a, spot) == ground_at(b, spot) and cover_at(a, spot) == cover_at(b, spot)
+    if a.holes.has(spot) { prove trench(a, spot) == trench(b, spot) }
   }
 }
 
