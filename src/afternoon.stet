@@ -130,7 +130,7 @@ pub fn Afternoon.soil_at(self, spot: Spot) -> Soil? {
   if spot.distance(@job.yard.fault) <= sodden_metres { :sodden } else { :firm }
 }
 
-// The times in NOTES.md. The claims write their numbers out, so that a slip in a constant shows.
+// The times in README.md. The claims write their numbers out, so that a slip in a constant shows.
 spec fn time_taken(report: Report, bends: Int, kit: Kit) -> Duration {
   match report {
     :pushed(_) => if kit.has(:slick_cable) { 45s } else { 45s + 15s * bends }

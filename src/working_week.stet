@@ -66,7 +66,7 @@ pub fn Week.is_paid(self) -> Bool { @payslips.size > @today }
 
 pub fn Week.is_over(self) -> Bool { @payslips.size == day_count }
 
-// The pay in NOTES.md, with its numbers written out, so that a slip in a constant shows.
+// The pay in README.md, with its numbers written out, so that a slip in a constant shows.
 pub spec fn pay_due(day: Afternoon) -> Int {
   if day.stage is not :fixed { return -25 * day.holes.size }
   for_one_hole = if day.holes.size == 1 { 40 } else { 0 }
