@@ -1,5 +1,5 @@
 // Takes every job that the game can pick at random, and a few others. Each has to keep the rules in
-// NOTES.md, and be fixed by a player who starts out knowing nothing.
+// README.md and NOTES.md, and be fixed by a player who starts out knowing nothing.
 import cores
 import /src/afternoon { Afternoon }
 import /src/gear { Kit }
