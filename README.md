@@ -129,7 +129,7 @@ It's proved that:
   reel, and is the one blockage that holds back a tap's water.
 - You get the reel that you chose if it can reach the fault, and otherwise the full one. Your choice
   lasts from job to job, and doesn't change the yard.
-- The middle of the puddle is at least 4 m from the fault.
+- The middle of the puddle is at least 4 m from the fault, along the grid.
 
 The rest is only tested, on all 10,000 jobs that can be picked at random and a few others. Each gets
 a yard, its fault is at least 7 m and two bends from every cover, one or two taps flood, and roots
@@ -199,7 +199,7 @@ It's also proved that the shop's screen depends only on the week's pay and kit, 
 item that you asked for and the number of the job just done.
 
 Both proofs leave out the dialogs, and wouldn't catch a screen that worked out a yard from its job's
-number. Tests cover that case, by comparing the screens of jobs that should look the same.
+number. It's only tested that, below its top line, the shop is the same whichever job comes next.
 
 ## The code
 | In src/ | What it has |
@@ -216,5 +216,6 @@ number. Tests cover that case, by comparing the screens of jobs that should look
 | unseen, spoilers | What the plumber may know, and the proofs that the screen hides the rest |
 
 A module's own tests are beside it. Those in src/play/ play the whole game by its keys, with a file
-for each subject. test/ has two scripts, which play every random job and the built program.
-NOTES.md has the rules that must always hold, and the small ones that this page leaves out.
+for each subject. In test/, one script plays every job that can be picked at random, and another
+plays job 3 in the built program. NOTES.md has the rules that must always hold, and the small ones
+that this page leaves out.
